@@ -1,0 +1,47 @@
+// The player's pace notes. A notebook never sees the road, so it can't put a wrong note right.
+import ./road { Hazard, Kind }
+
+// A warning that a hazard starts this many meters from the start line.
+pub data Note { at: Size, hazard: Hazard }
+
+// A notebook has a line for each kind of hazard at each meter, numbered in road order.
+pub fn line_for(at: Size, kind: Kind) -> Int { at * 3 + Int(kind) }
+
+pub fn Note.line(self) -> Int { line_for(@at, @hazard.kind()) }
+
+// A note can only replace one of the same kind in the same place.
+pub proof fn lines_are_distinct(a: Note, b: Note) {
+  claim (a.line() == b.line()) == (a.at == b.at and a.hazard.kind() == b.hazard.kind())
+}
+
+pub type Notebook { pub readonly notes: List<Note> = [] }
+  // The notes are in road order, with at most one on each line.
+  claim every i in 0..@notes.size, j in i + 1..@notes.size {
+    @notes[i].at <= @notes[j].at and @notes[i].line() < @notes[j].line()
+  }
+
+pub fn Notebook.new() -> Notebook { Notebook {} }
+
+pub fn Notebook.find(self, at: Size, kind: Kind) -> Note? {
+  @notes.first_where(note => note.line() == line_for(at, kind))
+}
+
+// Replaces any note that's on the same line.
+pub fn Notebook.write(edit self, note: Note) {
+  claim @notes.has(note)
+  claim every other in old @notes { other.line() == note.line() or @notes.has(other) }
+  claim every other in @notes { other == note or (old @notes).has(other) }
+
+  index = @notes.find_where(other => other.line() >= note.line()) else @notes.size
+  if index < @notes.size and @notes[index].line() == note.line() {
+    @notes[index] = note
+  } else {
+    @notes.insert(index, note)
+  }
+}
+
+pub fn Notebook.erase(edit self, at: Size, kind: Kind) {
+  claim @notes == (old @notes).filter(note => note.at != at or note.hazard.kind() != kind)
+
+  @notes.retain(note => note.at != at or note.hazard.kind() != kind)
+}
