@@ -1,7 +1,42 @@
 // The game's state, and how it moves from one screen to the next. It knows nothing about drawing.
+import ./notes { Notebook }
+import ./recce { Recce, Tap }
 import ./road { Road, RoadNumber }
 
-// The road is frozen because the whole App is copied for each event.
-pub type App { pub readonly road: Frozen<Road> }
+// The game moves on in ticks of one length, however often the screen is drawn.
+const tick = 20ms
+
+// After a stall, or Ctrl-Z, the game skips the lost time so that the car doesn't drive on unseen.
+const max_catch_up = 200ms
+
+pub type Phase = title | recce(Recce)
+
+pub type App {
+  pub readonly road: Frozen<Road>,  // frozen because the whole App is copied for each event
+  pub readonly book: Notebook = Notebook(),
+  pub phase: Phase = :title,
+  clock: Duration = 0s,  // how far the game has been moved on
+}
 
 pub fn App.new(number: RoadNumber) -> App { App { road: Frozen.of(Road(number)) } }
+
+// `now` is the time since the program started.
+pub fn App.catch_up(edit self, now: Duration) {
+  @clock = max(@clock, now - max_catch_up)
+  while @clock + tick <= now {
+    @clock += tick
+    if edit @phase is :recce(recce) { recce.advance(@road, tick) }
+  }
+}
+
+pub fn App.start_recce(edit self) { @phase = :recce(Recce()) }
+
+pub fn App.tap(edit self, tap: Tap) {
+  if @phase is :recce(recce) { @book.write(recce.note_for(@road, tap)) }
+}
+
+pub fn App.erase(edit self) {
+  if @phase is :recce(recce) and recce.nearest_note(@road, @book.notes) is some(note) {
+    @book.erase(note.at, note.hazard.kind())
+  }
+}

@@ -1,14 +1,48 @@
-// What the screen shows, and what each key does.
+// What each key does, and which screen is shown.
 import extra/term_ui as ui
 import ./app { App }
+import ./road { Severity }
+import ./screens
+
+const frame_time = 40ms
 
 // This runs again after every key or timer, so change the state only inside a handler, such as
 // `if ui.is_pressed(…)` or `if ui.every(…)`.
 pub fn show(edit app: App) {
-  ui.panel("Trust Your Own Notes", height: :fill, () => {
-    ui.label("Road {app.road.number}, {app.road.length()} m")
-  })
+  if ui.every("frame", frame_time) { app.catch_up(ui.elapsed()) }
 
-  if ui.is_pressed(:char('q'), help: "quit") { ui.quit() }
+  match app.phase {
+    :title => show_title(edit app)
+    :recce(_) => show_recce(edit app)
+  }
+
+  if is_typed('q', help: "quit") { ui.quit() }
   ui.key_help()
+}
+
+fn show_title(edit app: App) {
+  screens.title(app.road)
+  if ui.is_pressed(:enter, help: "start the daylight drive") { app.start_recce() }
+}
+
+fn show_recce(edit app: App) {
+  :recce(recce) = edit app.phase else return
+  screens.recce(app.road, recce, app.book)
+  if ui.is_pressed(:up, help: "faster") { recce.speed_up() }
+  if ui.is_pressed(:down, help: "slower") { recce.slow_down() }
+  if typed_digit() is some(severity) { app.tap(:severity(severity)) }
+  if is_typed('c', help: "crest") { app.tap(:crest) }
+  if is_typed('g', help: "gravel") { app.tap(:gravel) }
+  if is_typed('x', help: "erase") { app.erase() }
+}
+
+fn is_typed(char: Char, help: Str = "") -> Bool { ui.is_pressed(:char(char), help: help) }
+
+fn typed_digit() -> Severity? {
+  var typed: Severity? = none
+  for index, char in "123456".char_list() {
+    if is_typed(char) { typed = index + 1 }
+  }
+
+  typed
 }

@@ -1,14 +1,68 @@
-// A Session runs the view with no terminal.
+// These play the game through its keys, in a Session, which runs the view with no terminal.
 
-// Returns the text on the screen after these keys are typed.
-fn screen_after(keys: Str) -> Text {
-  var app = App.new(7), session = ui.Session.new((40, 10))
-  session.send_keys(keys)
-  frame = session.render((edit provider) => with ui.View = edit provider { show(edit app) })
-  frame.text()
+const up = "\x1b[A"
+const down = "\x1b[B"
+const enter = "\r"
+
+type Player { app: App, session: ui.Session }
+
+fn Player.new(size: (Int, Int) = (80, 24)) -> Player {
+  var player = Player { app: App(7), session: ui.Session.new(size) }
+  _ = player.screen()
+  player
 }
 
-test "the screen shows the road and the keys" {
-  expect screen_after("").contains("Road 7")
-  expect screen_after("").contains("quit")
+fn Player.screen(edit self) -> Text {
+  @session.render((edit provider) => with ui.View = edit provider { show(edit @app) }).text()
+}
+
+fn Player.press(edit self, keys: Str) {
+  @session.send_keys(keys)
+  _ = @screen()
+}
+
+fn Player.wait(edit self, time: Duration) {
+  for _ in 0..time.ms() / 200 {
+    @session.advance(200ms)
+    _ = @screen()
+  }
+}
+
+test "the title names the road and the keys" {
+  var player = Player()
+  expect player.screen().contains("Road 7") and player.screen().contains("quit")
+}
+
+test "a bend is noted, changed and erased on the daylight drive" {
+  var player = Player()
+  player.press(enter)
+  player.wait(10s)
+  expect player.screen().contains("how tight is it?")
+  player.press("2")
+  player.press("5")
+  expect player.app.book.notes.size == 1 and player.screen().contains("T 5.")
+  player.press("x")
+  expect player.app.book.notes.is_empty()
+}
+
+test "crests and gravel are flagged" {
+  var player = Player()
+  player.press("{enter}cg")
+  expect player.screen().contains("Notes:  GRAVEL  CREST")
+}
+
+test "the arrows set the pace" {
+  var player = Player()
+  player.press("{enter}{up}")
+  expect player.screen().contains("Brisk, 60 km/h")
+  player.press(down.repeat(3))
+  player.wait(2s)
+  expect player.screen().contains("Stopped") and player.screen().contains("0.00 km of")
+}
+
+test "the car doesn't drive on while the program is stalled" {
+  var player = Player()
+  player.press(enter)
+  player.session.advance(1m)
+  expect player.screen().contains("0.00 km of")
 }

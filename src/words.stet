@@ -1,0 +1,41 @@
+// How notes, places and times are written for the player.
+import extra/tui { Color }
+import ./road { Hazard, Severity }
+
+pub table nickname(severity: Severity) -> Str {
+  1    => "hairpin"
+  2    => "tight"
+  3    => "square"
+  4    => "medium"
+  5    => "fast"
+  else => "kink"
+}
+
+pub table severity_color(severity: Severity) -> Color {
+  1    => :numbered(203)
+  2    => :numbered(208)
+  3    => :numbered(220)
+  4    => :numbered(190)
+  5    => :numbered(83)
+  else => :numbered(87)
+}
+
+pub fn hazard_name(hazard: Hazard) -> Text {
+  match hazard {
+    :gravel => "GRAVEL"
+    :crest => "CREST"
+    :bend(side, severity) => "{side.name.upper_ascii()} {severity}"
+  }
+}
+
+pub fn hazard_color(hazard: Hazard) -> Color {
+  match hazard {
+    :gravel => :numbered(180)
+    :crest => :numbered(213)
+    :bend(_, severity) => severity_color(severity)
+  }
+}
+
+pub fn kilometers(meters: Size) -> Text { "{meters / 1000}.{(meters % 1000 / 10).zero_pad(2)} km" }
+
+expect kilometers(1057) == "1.05 km"
