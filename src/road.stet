@@ -36,6 +36,9 @@ pub data Point {
   is_gravel: Bool = false,
 }
 
+// Where a car is: how far along the road, and how far from its center line.
+pub data Pose { distance: F64 = 0.0, offset: F64 = 0.0 }
+
 pub type Road {
   pub readonly number: RoadNumber,
   pub readonly features: List<Feature>,  // in road order
@@ -167,6 +170,17 @@ fn Point.ahead(self, distance: F64) -> Point {
     north: @north + chord.cos() * distance,
     heading: @heading + @curvature * distance,
   }
+}
+
+pub fn Point.beside(self, offset: F64) -> Point {
+  Point { ..self, east: @east + @heading.cos() * offset, north: @north - @heading.sin() * offset }
+}
+
+// How far this point is to the right of an eye, and how far in front of it.
+pub fn Point.seen_from(self, eye: Point) -> (F64, F64) {
+  (east, north) = (@east - eye.east, @north - eye.north)
+  (sine, cosine) = (eye.heading.sin(), eye.heading.cos())
+  (east * cosine - north * sine, east * sine + north * cosine)
 }
 
 pub fn Road.length(self) -> Size { @points.size - 1 }

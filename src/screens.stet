@@ -3,7 +3,8 @@ import extra/term_ui as ui
 import extra/tui { Run, Style }
 import ./notes { Notebook }
 import ./recce { Recce }
-import ./road { Road }
+import ./road { Pose, Road }
+import ./scene
 import ./words
 
 const bold = Style { bold: true }
@@ -23,7 +24,10 @@ pub fn recce(road: Road, drive: Recce, book: Notebook) {
     ui.label("{words.kilometers(drive.at())} of {words.kilometers(road.length())} ")
   })
 
-  ui.spacer()
+  ui.canvas((edit frame) => scene.draw(edit frame, road, :daylight, Pose {
+    distance: drive.distance,
+  }))
+
   ui.label(" {recce_prompt(road, drive, book)}", style: bold)
   notebook_line(drive, book)
   severity_key()

@@ -1,0 +1,20 @@
+// Draws only a road's first bend, as it looks from this far before it.
+fn first_bend(road: Road, weather: Weather, meters: Int) -> Picture {
+  bend = road.features.first_where(each => each.hazard is :bend(_, _)) else panic("no bend")
+  car = Pose { distance: F64(bend.at - meters) }
+  var scene = Scene(Picture(Frame.new((160, 40)), weather.haze), road, weather, car)
+  for strip in bend.at / strip_length + 1..bend.end / strip_length { scene.draw_strip(road, strip) }
+  scene.picture
+}
+
+test "a bend 40 m ahead shows in daylight, and not in fog" {
+  for weather in Weather.all {
+    blank = Picture(Frame.new((160, 40)), weather.haze)
+    expect (first_bend(Road(7), weather, 40) == blank) == (weather is :fog)
+  }
+}
+
+test "any part of the road can be drawn at any size" (columns: u8, rows: u8, tenths: u16) {
+  var frame = Frame.new((Int(columns), Int(rows) / 4))
+  draw(edit frame, Road(7), each(Weather.all), Pose { distance: F64(tenths % 22000) / 10.0 })
+}
