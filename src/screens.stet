@@ -2,8 +2,9 @@
 import extra/term_ui as ui
 import extra/tui { Run, Style }
 import ./notes { Notebook }
+import ./plan
 import ./recce { Recce }
-import ./road { Pose, Road }
+import ./road { Feature, Pose, Road }
 import ./scene
 import ./words
 
@@ -24,13 +25,21 @@ pub fn recce(road: Road, drive: Recce, book: Notebook) {
     ui.label("{words.kilometers(drive.at())} of {words.kilometers(road.length())} ")
   })
 
-  ui.canvas((edit frame) => scene.draw(edit frame, road, :daylight, Pose {
-    distance: drive.distance,
-  }))
+  ui.row(height: :fill, () => {
+    car = Pose { distance: drive.distance }
+    ui.canvas((edit frame) => scene.draw(edit frame, road, :daylight, car))
+    plan_panel(road, drive.distance, drive.target(road, :bend))
+  })
 
   ui.label(" {recce_prompt(road, drive, book)}", style: bold)
   notebook_line(drive, book)
   severity_key()
+}
+
+fn plan_panel(road: Road, distance: F64, marked: Feature?) {
+  ui.panel("From above", width: :percent(36), () => {
+    ui.canvas((edit frame) => plan.draw(edit frame, road, distance, marked))
+  })
 }
 
 fn recce_prompt(road: Road, drive: Recce, book: Notebook) -> Text {

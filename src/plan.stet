@@ -1,0 +1,62 @@
+// The road near one spot, from above. The scale never changes, so that bends can be compared.
+import extra/tui { Frame, Style }
+import ./road { Feature, Road }
+
+const meters_per_dot = 2.5
+const meters_shown_behind = 120
+const meters_shown_ahead = 220
+
+// A Braille character has two columns of four dots, each of which is a bit of its code.
+const blank_braille = 0x2800
+const dot_bits = [[0x01, 0x02, 0x04, 0x40], [0x08, 0x10, 0x20, 0x80]]
+
+data Cell { dots: Int = 0, is_marked: Bool = false }
+
+// Draws the road pointing up at `distance`, with the marked feature in a thicker, brighter line.
+pub fn draw(edit frame: Frame, road: Road, distance: F64, marked: Feature?) {
+  eye = road.point_at(distance)
+  (eye_column, eye_row) = (frame.columns / 2, frame.rows * 3 / 4)
+  here = distance.to_int_clamped(0, road.length())
+
+  var cells = Map<(Int, Int), Cell>()
+  for at in max(here - meters_shown_behind, 0)..=min(here + meters_shown_ahead, road.length()) {
+    is_marked = marked is some(feature) and feature.at <= at < feature.end
+    for offset in [0.0, -2.0, 2.0].first_items(if is_marked { 3 } else { 1 }) {
+      (right, ahead) = road.point_at(F64(at)).beside(offset).seen_from(eye)
+      x = eye_column * 2 + (right / meters_per_dot).round().to_int_clamped()
+      y = eye_row * 4 - (ahead / meters_per_dot).round().to_int_clamped()
+      edit cell = cells.get_or_insert((x.floor_div(2), y.floor_div(4)), Cell {})
+      cell.dots |= dot_bits[x.floor_mod(2)][y.floor_mod(4)]
+      cell.is_marked = cell.is_marked or is_marked
+    }
+  }
+
+  for (column, row), cell in cells {
+    char = Char.of(u32(blank_braille + cell.dots)) else panic("all Braille patterns are characters")
+    style = if cell.is_marked { Style { color: :yellow, bold: true } } else { Style {} }
+    frame.put(column, row, "{char}", style)
+  }
+
+  frame.put(eye_column, eye_row, "▲", Style { color: :cyan, bold: true })
+}
+
+test "a bend is drawn on the side that it turns to" {
+  road = Road(7)
+  for feature in road.features {
+    :bend(side, _) = feature.hazard else continue
+    var frame = Frame.new((25, 20))
+    draw(edit frame, road, F64(feature.at), feature)
+
+    // How far to the right of the car each marked cell is.
+    var lean = 0
+    for runs in frame.runs() {
+      var column = 0
+      for run in runs {
+        if run.style.color is :yellow { lean += column - 12 }
+        column += run.text.char_count()
+      }
+    }
+
+    expect F64(lean) * side.sign > 0.0
+  }
+}
