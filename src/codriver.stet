@@ -1,0 +1,73 @@
+// The co-driver, who reads the notes back. They have the notebook and the car's instruments, and
+// never see the road.
+import ./notes { Note, Notebook }
+
+// A speed in km/h, up to more than the car can do.
+pub type Kmh = Int where 0 <= it <= 200
+
+// A note that's within this many meters of the one before it is called together with that one.
+pub const link_distance = 135
+
+// How many meters ahead of the car a note is called.
+pub fn lead_distance(speed: Kmh) -> Size {
+  // There's room to go on for a second and a half, and then to stop at 9 m/s², which is less than
+  // the brakes give on tarmac. In meters, those are speed / 2.4 and speed² / 233.28.
+  claim result * 23328 >= speed * 9720 + speed * speed * 100
+
+  10 + speed + speed * speed / 600
+}
+
+pub proof fn faster_is_called_earlier(slow: Kmh, fast: Kmh) {
+  require slow < fast
+
+  claim lead_distance(slow) < lead_distance(fast)
+}
+
+pub type CoDriver { pub readonly book: Notebook, pub readonly called: Size = 0 }
+  claim @called <= @book.notes.size
+
+pub fn CoDriver.new(take book: Notebook) -> CoDriver {
+  claim result.book == book and result.called == 0
+
+  CoDriver { book }
+}
+
+// Returns the notes to call now that the car is `at` meters along the road.
+pub fn CoDriver.call(edit self, at: Size, speed: Kmh) -> List<Note> {
+  // Each call carries on from the last, so no note is skipped, repeated, moved or changed.
+  claim @book == old @book and old @called <= @called
+  claim result == @book.notes[old @called..@called]
+
+  // No note is left that's already due.
+  claim every i in @called..@book.notes.size { @book.notes[i].at > at + lead_distance(speed) }
+
+  // A call never stops between two close notes.
+  claim if 0 < @called < @book.notes.size {
+    @book.notes[@called].at - @book.notes[@called - 1].at > link_distance
+  }
+
+  // A note is only called before it's due if it's close to the one before it.
+  claim every i in old @called..@called {
+    @book.notes[i].at <= at + lead_distance(speed)
+      or (i > 0 and @book.notes[i].at - @book.notes[i - 1].at <= link_distance)
+  }
+
+  notes = @book.notes
+  first = @called
+  var end = first
+  while end < notes.size and (notes[end].at <= at + lead_distance(speed) or is_linked(notes, end)) {
+    invariant every i in first..end {
+      notes[i].at <= at + lead_distance(speed) or is_linked(notes, i)
+    }
+
+    end += 1
+  }
+
+  @called = end
+  copy notes[first..end]
+}
+
+// Whether a note is called together with the one before it.
+pub fn is_linked(notes: [Note], index: Size) -> Bool {
+  0 < index < notes.size and notes[index].at - notes[index - 1].at <= link_distance
+}
