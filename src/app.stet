@@ -1,10 +1,8 @@
 // The game's state, and how it moves from one screen to the next. It knows nothing about drawing.
+import ./car { tick }
 import ./notes { Notebook }
 import ./recce { Recce, Tap }
 import ./road { Road, RoadNumber }
-
-// The game moves on in ticks of one length, however often the screen is drawn.
-const tick = 20ms
 
 // After a stall, or Ctrl-Z, the game skips the lost time so that the car doesn't drive on unseen.
 const max_catch_up = 200ms

@@ -1,17 +1,15 @@
 // The co-driver, who reads the notes back. They have the notebook and the car's instruments, and
 // never see the road.
+import ./car { Kmh }
 import ./notes { Note, Notebook }
-
-// A speed in km/h, up to more than the car can do.
-pub type Kmh = Int where 0 <= it <= 200
 
 // A note that's within this many meters of the one before it is called together with that one.
 pub const link_distance = 135
 
 // How many meters ahead of the car a note is called.
 pub fn lead_distance(speed: Kmh) -> Size {
-  // There's room to go on for a second and a half, and then to stop at 9 m/s², which is less than
-  // the brakes give on tarmac. In meters, those are speed / 2.4 and speed² / 233.28.
+  // There's room to go on for a second and a half, and then to stop at 9 m/s², which the brakes
+  // can do on any surface. In meters, those are speed / 2.4 and speed² / 233.28.
   claim result * 23328 >= speed * 9720 + speed * speed * 100
 
   10 + speed + speed * speed / 600

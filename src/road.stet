@@ -60,7 +60,7 @@ table shape(severity: Severity) -> Shape {
 }
 
 const crest_length = 30
-const crest_height = 1.7
+pub const crest_height = 1.7
 const gravel_before_bend = 10
 
 // The road keeps within this many degrees of north where it can, so that it seldom doubles back.
@@ -93,9 +93,9 @@ fn lay_out(edit rng: random.Rng) -> List<Feature> {
   rng.shuffle(edit approaches)
   approaches.insert(0, :straight)
 
-  // Gravel costs a gear, and a hairpin has none to spare.
-  not_hairpins = List.filled_by(severities.size, i => i).filter(i => severities[i] > 1)
-  with_gravel = rng.sample(not_hairpins, 2)
+  // Gravel costs a gear. A hairpin has none to spare, and a kink is too short for it to matter.
+  middling = List.filled_by(severities.size, i => i).filter(i => 1 < severities[i] < 6)
+  with_gravel = rng.sample(middling, 2)
 
   var features = List<Feature>(), at = 0, bearing = 0
   for i, severity in severities {
@@ -170,6 +170,11 @@ fn Point.ahead(self, distance: F64) -> Point {
     north: @north + chord.cos() * distance,
     heading: @heading + @curvature * distance,
   }
+}
+
+// Which way the road bends here, or none on a straight.
+pub fn Point.turn(self) -> Side? {
+  if @curvature < 0.0 { :left } else if @curvature > 0.0 { :right } else { none }
 }
 
 pub fn Point.beside(self, offset: F64) -> Point {
