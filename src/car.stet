@@ -81,6 +81,12 @@ pub fn Car.kmh(self) -> Kmh {
 
 pub fn Car.is_on_verge(self) -> Bool { @offset.abs() > half_width }
 
+// Whether the car is on the road and gripping, and no longer sliding toward its edge.
+pub fn Car.is_settled(self) -> Bool {
+  is_heading_out = @drift * @offset > 0.0 and @drift.abs() > 0.3
+  @footing is :rolling and not (@is_skidding or @is_on_verge() or is_heading_out)
+}
+
 pub fn Car.pose(self) -> Pose { Pose { distance: @distance, offset: @offset } }
 
 pub fn Car.shift_up(edit self) { @gear = Gear.of(@gear + 1) else @gear }

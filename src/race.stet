@@ -1,0 +1,79 @@
+// One timed run: the car, the calls that it's given, and a record of what went wrong.
+import ./car { Car, Kmh, Mishap, tick }
+import ./codriver { CoDriver }
+import ./notes { Notebook }
+import ./road { Feature, Road }
+
+const countdown_time = 3s
+
+// A bend or a crest, or none for a straight, and the car's highest speed there.
+pub data Passage { feature: Feature? = none, speed: Kmh = 0 }
+
+// The worst that came of trouble which started in one passage.
+pub data Incident { at: Size, mishap: Mishap, cause: Passage }
+
+pub type Race {
+  pub car: Car = Car(),
+  pub readonly codriver: CoDriver,
+  pub readonly countdown: Duration = countdown_time,
+  pub readonly time: Duration = 0s,
+  pub readonly incidents: List<Incident> = [],
+  passage: Passage = Passage {},
+  is_in_trouble: Bool = false,
+  is_trouble_recorded: Bool = false,
+}
+
+pub fn Race.new(take book: Notebook) -> Race {
+  claim result.codriver.book == book and result.codriver.called == 0
+
+  Race { codriver: CoDriver(book) }
+}
+
+pub fn Race.is_finished(self, road: Road) -> Bool { @car.at() >= road.length() }
+
+// Moves the race on by one tick.
+pub fn Race.advance(edit self, road: Road) {
+  claim @codriver.book == old @codriver.book and @codriver.called >= old @codriver.called
+
+  if @is_finished(road) { return }
+  if @countdown > 0s {
+    @countdown -= tick
+    return
+  }
+
+  @time += tick
+  @follow_passage(road)
+  mishap = @car.advance(road)
+  @is_in_trouble =
+    mishap is not none or @car.is_skidding or (@is_in_trouble and not @car.is_settled())
+  if not @is_in_trouble { @is_trouble_recorded = false }
+  if mishap is some(happened) { @record(happened) }
+  _ = @codriver.call(@car.at(), @car.kmh())
+}
+
+// A slide or a jump belongs to the place where it began, even if it ends in the next bend.
+fn Race.follow_passage(edit self, road: Road) {
+  at = @car.at()
+  feature =
+    road.features.first_where(each => each.at <= at < each.end and each.hazard is not :gravel)
+  is_carried_over = @is_in_trouble or @car.footing is not :rolling
+  if feature == @passage.feature {
+    @passage.speed = max(@passage.speed, @car.kmh())
+  } else if not is_carried_over {
+    @passage = Passage { feature, speed: @car.kmh() }
+  }
+}
+
+// There's at most one incident for each bend or crest, and for each excursion from a straight.
+fn Race.record(edit self, mishap: Mishap) {
+  is_same_feature =
+    @passage.feature is not none and @incidents.last()?.cause.feature == @passage.feature
+  if @is_trouble_recorded or is_same_feature {
+    edit incident = @incidents[@incidents.size - 1]
+    if Int(mishap) > Int(incident.mishap) { incident.mishap = mishap }
+  } else {
+    @incidents.push(Incident { at: @car.at(), mishap, cause: @passage })
+  }
+
+  @is_trouble_recorded = true
+}

@@ -1,0 +1,73 @@
+import ./car { Gear }
+import ./codriver { lead_distance }
+import ./notes { Note }
+import ./pilot
+import ./road { RoadNumber, Side }
+
+test "with true notes, every road can be driven cleanly" (number: RoadNumber) {
+  road = Road(number)
+  race = pilot.drive(road, pilot.true_notes(road))
+  expect race.incidents.is_empty() and 60s < race.time < 100s
+}
+
+test "a race with no notes is slower, and has crashes" (number: RoadNumber) {
+  road = Road(number)
+  race = pilot.drive(road, Notebook())
+  expect race.time > pilot.drive(road, pilot.true_notes(road)).time + 5s
+  expect race.incidents.any(incident => incident.mishap is :crashed)
+}
+
+test "the same driving gives the same race" {
+  expect pilot.drive(Road(7), Notebook()) == pilot.drive(Road(7), Notebook())
+}
+
+test "the car and the clock wait for the countdown, and stop at the finish" {
+  road = Road(7)
+  var race = Race(Notebook())
+  for _ in 0..150 { race.advance(road) }
+  expect race.time == 0s and race.car.distance == 0.0
+  race.advance(road)
+  expect race.time == tick and race.car.distance > 0.0
+
+  finished = pilot.drive(road, Notebook())
+  var later = copy finished
+  later.advance(road)
+  expect later == finished
+}
+
+test "a crash is one incident, at the bend that caused it" {
+  road = Road(7)
+  hairpin = road.features.first_where(each => each.hazard is :bend(_, 1)) else panic("no hairpin")
+  var book = pilot.true_notes(road)
+  book.erase(hairpin.at, :bend)
+  expect pilot.drive(road, book).incidents.map(each => (each.mishap, each.cause.feature))
+    == [(:crashed, hairpin)]
+}
+
+type Control = shift(Gear) | steer(Side) | nothing
+
+test "however it's driven, the car finishes, and each note is called before it's reached" (
+  number: RoadNumber,
+  controls: List<Control>,
+  ticks_between: u8,
+) {
+  road = Road(number)
+  var race = Race(pilot.true_notes(road)), ticks = 0
+  period = Int(ticks_between) + 1
+  while not race.is_finished(road) {
+    if ticks % period == 0 and not controls.is_empty() {
+      match controls[ticks / period % controls.size] {
+        :shift(gear) => race.car.gear = gear
+        :steer(side) => race.car.steer(side)
+        :nothing => {}
+      }
+    }
+
+    race.advance(road)
+    ticks += 1
+    expect race.time < 30m
+    if race.codriver.book.notes.get(race.codriver.called) is some(next) {
+      expect next.at > race.car.at() + lead_distance(race.car.kmh())
+    }
+  }
+}
