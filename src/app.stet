@@ -1,13 +1,14 @@
 // The game's state, and how it moves from one screen to the next. It knows nothing about drawing.
 import ./car { tick }
 import ./notes { Notebook }
+import ./race { Race }
 import ./recce { Recce, Tap }
 import ./road { Road, RoadNumber }
 
 // After a stall, or Ctrl-Z, the game skips the lost time so that the car doesn't drive on unseen.
 const max_catch_up = 200ms
 
-pub type Phase = title | recce(Recce)
+pub type Phase = title | recce(Recce) | race(Race)
 
 pub type App {
   pub readonly road: Frozen<Road>,  // frozen because the whole App is copied for each event
@@ -23,11 +24,17 @@ pub fn App.catch_up(edit self, now: Duration) {
   @clock = max(@clock, now - max_catch_up)
   while @clock + tick <= now {
     @clock += tick
-    if edit @phase is :recce(recce) { recce.advance(@road, tick) }
+    match edit @phase {
+      :recce(recce) => recce.advance(@road, tick)
+      :race(race) => race.advance(@road)
+      :title => {}
+    }
   }
 }
 
 pub fn App.start_recce(edit self) { @phase = :recce(Recce()) }
+
+pub fn App.start_race(edit self) { @phase = :race(Race(@book)) }
 
 pub fn App.tap(edit self, tap: Tap) {
   if @phase is :recce(recce) { @book.write(recce.note_for(@road, tap)) }

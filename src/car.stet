@@ -87,7 +87,22 @@ pub fn Car.is_settled(self) -> Bool {
   @footing is :rolling and not (@is_skidding or @is_on_verge() or is_heading_out)
 }
 
-pub fn Car.pose(self) -> Pose { Pose { distance: @distance, offset: @offset } }
+pub fn Car.pose(self) -> Pose {
+  flight = if @footing is :airborne(time) {
+    time.float_seconds() / time_in_air.float_seconds()
+  } else {
+    0.0
+  }
+
+  Pose {
+    distance: @distance,
+    offset: @offset,
+    lift: 8.0 * flight * (1.0 - flight),
+    yaw: (@wheel?.sign else 0.0) * if @is_skidding { 1.0 } else { 0.45 },
+    is_braking: @kmh() > gear_speed(@gear),
+    is_skidding: @is_skidding,
+  }
+}
 
 pub fn Car.shift_up(edit self) { @gear = Gear.of(@gear + 1) else @gear }
 

@@ -12,12 +12,16 @@ pub data Passage { feature: Feature? = none, speed: Kmh = 0 }
 // The worst that came of trouble which started in one passage.
 pub data Incident { at: Size, mishap: Mishap, cause: Passage }
 
+// Where in the notebook a call started, and when it was made.
+pub data Call { first: Size = 0, time: Duration = 0s }
+
 pub type Race {
   pub car: Car = Car(),
   pub readonly codriver: CoDriver,
   pub readonly countdown: Duration = countdown_time,
   pub readonly time: Duration = 0s,
   pub readonly incidents: List<Incident> = [],
+  pub readonly latest_call: Call = Call {},
   passage: Passage = Passage {},
   is_in_trouble: Bool = false,
   is_trouble_recorded: Bool = false,
@@ -48,7 +52,10 @@ pub fn Race.advance(edit self, road: Road) {
     mishap is not none or @car.is_skidding or (@is_in_trouble and not @car.is_settled())
   if not @is_in_trouble { @is_trouble_recorded = false }
   if mishap is some(happened) { @record(happened) }
-  _ = @codriver.call(@car.at(), @car.kmh())
+
+  first = @codriver.called
+  notes = @codriver.call(@car.at(), @car.kmh())
+  if not notes.is_empty() { @latest_call = Call { first, time: @time } }
 }
 
 // A slide or a jump belongs to the place where it began, even if it ends in the next bend.

@@ -36,8 +36,15 @@ pub data Point {
   is_gravel: Bool = false,
 }
 
-// Where a car is: how far along the road, and how far from its center line.
-pub data Pose { distance: F64 = 0.0, offset: F64 = 0.0 }
+// Where a car is and how it looks, which is all that's needed to draw it.
+pub data Pose {
+  distance: F64 = 0.0,  // along the road
+  offset: F64 = 0.0,    // from the center line
+  lift: F64 = 0.0,      // above the road
+  yaw: F64 = 0.0,       // how far its nose is swung round, from -1 to 1
+  is_braking: Bool = false,
+  is_skidding: Bool = false,
+}
 
 pub type Road {
   pub readonly number: RoadNumber,

@@ -22,6 +22,7 @@ const gravel = [rgb(186, 152, 104), rgb(164, 130, 86)]
 const verge = [rgb(112, 126, 70), rgb(102, 116, 64)]
 const white = rgb(238, 238, 232)
 const red = rgb(208, 48, 44)
+const smoke = rgb(206, 204, 200)
 const black = rgb(22, 22, 26)
 
 const car_width = 2.1
@@ -208,27 +209,41 @@ fn Scene.draw_gate(edit self, line: Point) {
 
 fn Scene.draw_car(edit self, road: Road, car: Pose) {
   foot = @project(road.point_at(car.distance).beside(car.offset)) else return
+  if car.is_skidding { @draw_smoke(foot, car) }
+
   (columns, rows) = (car_sprite[0].size, car_sprite.size)
   pixel_size = car_width * foot.scale / F64(columns)
   width = (F64(columns) * pixel_size).round().to_int_clamped()
   height = (F64(rows) * pixel_size).round().to_int_clamped()
-  left = (foot.x - F64(width) / 2.0).round().to_int_clamped()
-  top = foot.y.round().to_int_clamped() - height
+  top = (foot.y - car.lift * foot.scale).round().to_int_clamped() - height
   for y in 0..height {
+    // The higher rows are further forward on the car, so they swing round with its nose.
+    swing = car.yaw * F64(height - y) * 0.6
+    left = (foot.x - F64(width) / 2.0).round().to_int_clamped() + swing.round().to_int_clamped()
     for x in 0..width {
       part = car_sprite[(y * 2 + 1) * rows / (height * 2)][(x * 2 + 1) * columns / (width * 2)]
-      color = car_color(part) else continue
+      color = car_color(part, car.is_braking) else continue
       @picture.plot(left + x, top + y, foot.depth - 3.0, color)
     }
   }
 }
 
-table car_color(part: u8) -> Rgb? {
-  'b'  => rgb(28, 84, 208)
-  'g'  => rgb(18, 28, 48)
-  'w'  => white
-  'y'  => rgb(250, 210, 60)
-  'l'  => rgb(140, 24, 28)
-  'k'  => black
-  else => none
+fn Scene.draw_smoke(edit self, foot: Projected, car: Pose) {
+  meter = car.distance.to_int_clamped()
+  for puff in 0..14 {
+    right = F64(scatter(meter * 40 + puff, 30)) / 10.0 - 1.5 - car.yaw * 0.7
+    up = F64(scatter(meter * 40 + puff + 20, 8)) / 10.0 - 0.5
+    @upright(Projected { ..foot, x: foot.x + right * foot.scale }, up, up + 0.3, 0.2, 0.2, smoke)
+  }
+}
+
+table car_color(part: u8, is_braking: Bool) -> Rgb? {
+  'b' | _     => rgb(28, 84, 208)
+  'g' | _     => rgb(18, 28, 48)
+  'w' | _     => white
+  'y' | _     => rgb(250, 210, 60)
+  'l' | true  => rgb(255, 70, 50)
+  'l' | false => rgb(110, 20, 26)
+  'k' | _     => black
+  _   | _     => none
 }

@@ -1,8 +1,11 @@
 // What each screen shows. Nothing here changes the game.
 import extra/term_ui as ui
-import extra/tui { Run, Style }
+import extra/tui { Frame, Run, Style }
+import ./car { Car }
+import ./cards
 import ./notes { Notebook }
 import ./plan
+import ./race { Race }
 import ./recce { Recce }
 import ./road { Feature, Pose, Road }
 import ./scene
@@ -27,7 +30,13 @@ pub fn recce(road: Road, drive: Recce, book: Notebook) {
 
   ui.row(height: :fill, () => {
     car = Pose { distance: drive.distance }
-    ui.canvas((edit frame) => scene.draw(edit frame, road, :daylight, car))
+    ui.canvas((edit frame) => {
+      scene.draw(edit frame, road, :daylight, car)
+      if drive.is_at_finish(road) {
+        banner(edit frame, "The fog is coming. Press Enter to race.")
+      }
+    })
+
     plan_panel(road, drive.distance, drive.target(road, :bend))
   })
 
@@ -69,4 +78,61 @@ fn severity_key() {
   }
 
   ui.styled_text(runs, wraps: false)
+}
+
+pub fn race(road: Road, run: Race) {
+  ui.row(gap: 2, () => {
+    ui.label(" {words.stopwatch(run.time)}", style: bold)
+    ui.progress_bar(min(run.car.at(), road.length()), road.length())
+    ui.label("{words.kilometers(max(road.length() - run.car.at(), 0))} to go ")
+  })
+
+  ui.canvas((edit frame) => {
+    scene.draw(edit frame, road, :fog, run.car.pose())
+    cards.draw(edit frame, run)
+    if race_banner(road, run) is some(message) { banner(edit frame, message) }
+  })
+
+  dashboard(run.car)
+}
+
+fn race_banner(road: Road, run: Race) -> Text? {
+  if run.countdown > 0s { return "Ready… {run.countdown.ms().ceil_div(1000)}" }
+  if run.time < 1s { return "GO!" }
+  if run.is_finished(road) { return "Finished in {words.stopwatch(run.time)}." }
+  if run.car.footing is :in_ditch(_) { return "In the ditch!" }
+  none
+}
+
+fn banner(edit frame: Frame, message: Str) {
+  style = Style { color: :numbered(231), background: :numbered(16), bold: true }
+  width = message.char_count() + 6
+  (column, row) = ((frame.columns - width) / 2, frame.rows / 2 - 2)
+  for offset, line in ["", message, ""] {
+    frame.put(column, row + offset, "   {line}".pad_end(width), style)
+  }
+}
+
+fn dashboard(car: Car) {
+  var runs: List<Run> = [Run { text: "{car.kmh()} km/h    ".pad_start(12), style: bold }]
+  runs.push(Run { text: "◀◀  ", style: if car.wheel == :left { bold } else { dim } })
+  for gear in 1..=6 {
+    style = Style { color: words.severity_color(gear), reverse: gear == car.gear, bold: true }
+    runs.push(Run { text: " {gear} ", style })
+  }
+
+  runs.push(Run { text: "  ▶▶", style: if car.wheel == :right { bold } else { dim } })
+  runs.push(Run { text: "    {car_state(car)}", style: Style { color: :red, bold: true } })
+
+  ui.row(() => {
+    ui.spacer()
+    ui.styled_text(runs, wraps: false, width: :fixed(50))
+    ui.spacer()
+  })
+}
+
+fn car_state(car: Car) -> Str {
+  if car.footing is :airborne(_) { return "AIRBORNE" }
+  if car.is_on_verge() { return "OFF ROAD" }
+  if car.is_skidding { "SKIDDING" } else { "" }
 }

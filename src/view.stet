@@ -14,6 +14,7 @@ pub fn show(edit app: App) {
   match app.phase {
     :title => show_title(edit app)
     :recce(_) => show_recce(edit app)
+    :race(_) => show_race(edit app)
   }
 
   if is_typed('q', help: "quit") { ui.quit() }
@@ -30,10 +31,22 @@ fn show_recce(edit app: App) {
   screens.recce(app.road, recce, app.book)
   if ui.is_pressed(:up, help: "faster") { recce.speed_up() }
   if ui.is_pressed(:down, help: "slower") { recce.slow_down() }
+  is_at_finish = recce.is_at_finish(app.road)
   if typed_digit() is some(severity) { app.tap(:severity(severity)) }
   if is_typed('c', help: "crest") { app.tap(:crest) }
   if is_typed('g', help: "gravel") { app.tap(:gravel) }
   if is_typed('x', help: "erase") { app.erase() }
+  if is_at_finish and ui.is_pressed(:enter, help: "race") { app.start_race() }
+}
+
+fn show_race(edit app: App) {
+  :race(race) = edit app.phase else return
+  screens.race(app.road, race)
+  if ui.is_pressed(:left, help: "steer") { race.car.steer(:left) }
+  if ui.is_pressed(:right, help: "steer") { race.car.steer(:right) }
+  if ui.is_pressed(:up, help: "gear up") { race.car.shift_up() }
+  if ui.is_pressed(:down, help: "gear down") { race.car.shift_down() }
+  if typed_digit() is some(gear) { race.car.gear = gear }
 }
 
 fn is_typed(char: Char, help: Str = "") -> Bool { ui.is_pressed(:char(char), help: help) }

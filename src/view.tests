@@ -66,3 +66,28 @@ test "the car doesn't drive on while the program is stalled" {
   player.session.advance(1m)
   expect player.screen().contains("0.00 km of")
 }
+
+test "the race starts from the end of the daylight drive, and calls what was tapped there" {
+  var player = Player()
+  player.press("{enter}{up}")
+  player.wait(7s)
+  player.press("1{enter}")
+  expect player.app.phase is :recce(_)
+  player.wait(130s)
+  expect player.screen().contains("Press Enter to race")
+  player.press(enter)
+  expect player.screen().contains("Ready… 3")
+  player.wait(7s)
+  expect player.screen().contains("LEFT 1")
+}
+
+test "digits and arrows choose the gear, and arrows steer" {
+  var player = Player()
+  player.app.start_race()
+  player.press("3{down}{down}{down}{up}")
+  player.wait(6s)
+  expect player.screen().contains("65 km/h")
+  player.press("\x1b[D")
+  player.wait(1s)
+  expect player.app.phase is :race(race) and race.car.offset < -1.0
+}

@@ -39,3 +39,10 @@ pub fn hazard_color(hazard: Hazard) -> Color {
 pub fn kilometers(meters: Size) -> Text { "{meters / 1000}.{(meters % 1000 / 10).zero_pad(2)} km" }
 
 expect kilometers(1057) == "1.05 km"
+
+pub fn stopwatch(time: Duration) -> Text {
+  hundredths = time.ms() / 10
+  "{hundredths / 6000}:{(hundredths / 100 % 60).zero_pad(2)}.{(hundredths % 100).zero_pad(2)}"
+}
+
+expect stopwatch(65040ms) == "1:05.04"
