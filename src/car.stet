@@ -25,8 +25,9 @@ pub table gear_speed(gear: Gear) -> Kmh {
 // The highest gear for a crest.
 pub const crest_gear = 4
 
-// The most that a gear's speed can be exceeded by and still count as that gear.
-pub const speed_margin = 4
+// The most that a gear's speed can be exceeded by and still count as that gear. Any more would
+// skid in a hairpin.
+pub const speed_margin = 2
 
 // What the tires can give, in m/s². A bend takes about 9.2 in its own gear, and 6.5 or less in the
 // gear below.
@@ -81,10 +82,9 @@ pub fn Car.kmh(self) -> Kmh {
 
 pub fn Car.is_on_verge(self) -> Bool { @offset.abs() > half_width }
 
-// Whether the car is on the road and gripping, and no longer sliding toward its edge.
+// Whether the car is on the road and gripping, and no longer sliding across it.
 pub fn Car.is_settled(self) -> Bool {
-  is_heading_out = @drift * @offset > 0.0 and @drift.abs() > 0.3
-  @footing is :rolling and not (@is_skidding or @is_on_verge() or is_heading_out)
+  @footing is :rolling and not (@is_skidding or @is_on_verge()) and @drift.abs() < 0.5
 }
 
 pub fn Car.pose(self) -> Pose {
