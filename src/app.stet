@@ -3,16 +3,17 @@ import ./car { tick }
 import ./notes { Notebook }
 import ./race { Race }
 import ./recce { Recce, Tap }
+import ./results { Results }
 import ./road { Road, RoadNumber }
 
 // After a stall, or Ctrl-Z, the game skips the lost time so that the car doesn't drive on unseen.
 const max_catch_up = 200ms
 
-pub type Phase = title | recce(Recce) | race(Race)
+pub type Phase = title | recce(Recce) | race(Race) | results(Results)
 
 pub type App {
   pub readonly road: Frozen<Road>,  // frozen because the whole App is copied for each event
-  pub readonly book: Notebook = Notebook(),
+  pub book: Notebook = Notebook(),
   pub phase: Phase = :title,
   clock: Duration = 0s,  // how far the game has been moved on
 }
@@ -27,7 +28,7 @@ pub fn App.catch_up(edit self, now: Duration) {
     match edit @phase {
       :recce(recce) => recce.advance(@road, tick)
       :race(race) => race.advance(@road)
-      :title => {}
+      :title | :results(_) => {}
     }
   }
 }
@@ -36,12 +37,24 @@ pub fn App.start_recce(edit self) { @phase = :recce(Recce()) }
 
 pub fn App.start_race(edit self) { @phase = :race(Race(@book)) }
 
+pub fn App.show_results(edit self) {
+  if @phase is :race(race) { @phase = :results(Results(@road, race)) }
+}
+
 pub fn App.tap(edit self, tap: Tap) {
-  if @phase is :recce(recce) { @book.write(recce.note_for(@road, tap)) }
+  match @phase {
+    :recce(recce) => @book.write(recce.note_for(@road, tap))
+    :results(results) => results.correct(edit @book, tap)
+    :title | :race(_) => {}
+  }
 }
 
 pub fn App.erase(edit self) {
-  if @phase is :recce(recce) and recce.nearest_note(@road, @book.notes) is some(note) {
-    @book.erase(note.at, note.hazard.kind())
+  match @phase {
+    :recce(recce) => if recce.nearest_note(@road, @book.notes) is some(note) {
+      @book.erase(note.at, note.hazard.kind())
+    }
+    :results(results) => results.erase(edit @book)
+    :title | :race(_) => {}
   }
 }

@@ -11,8 +11,8 @@ import ./road { Feature, Pose, Road }
 import ./scene
 import ./words
 
-const bold = Style { bold: true }
-const dim = Style { dim: true }
+pub const bold = Style { bold: true }
+pub const dim = Style { dim: true }
 
 pub fn title(road: Road) {
   ui.panel("Trust Your Own Notes", height: :fill, () => {
@@ -37,7 +37,7 @@ pub fn recce(road: Road, drive: Recce, book: Notebook) {
       }
     })
 
-    plan_panel(road, drive.distance, drive.target(road, :bend))
+    plan_panel(road, drive.distance, drive.target(road, :bend), width: :percent(36))
   })
 
   ui.label(" {recce_prompt(road, drive, book)}", style: bold)
@@ -45,8 +45,8 @@ pub fn recce(road: Road, drive: Recce, book: Notebook) {
   severity_key()
 }
 
-fn plan_panel(road: Road, distance: F64, marked: Feature?) {
-  ui.panel("From above", width: :percent(36), () => {
+pub fn plan_panel(road: Road, distance: F64, marked: Feature?, width: ui.Length) {
+  ui.panel("From above", width: width, () => {
     ui.canvas((edit frame) => plan.draw(edit frame, road, distance, marked))
   })
 }
@@ -69,7 +69,7 @@ fn notebook_line(drive: Recce, book: Notebook) {
   ui.styled_text(runs, wraps: false)
 }
 
-fn severity_key() {
+pub fn severity_key() {
   var runs = List<Run>()
   for severity in 1..=6 {
     style = Style { color: words.severity_color(severity), bold: true }
@@ -99,7 +99,10 @@ pub fn race(road: Road, run: Race) {
 fn race_banner(road: Road, run: Race) -> Text? {
   if run.countdown > 0s { return "Ready… {run.countdown.ms().ceil_div(1000)}" }
   if run.time < 1s { return "GO!" }
-  if run.is_finished(road) { return "Finished in {words.stopwatch(run.time)}." }
+  if run.is_finished(road) {
+    return "Finished in {words.stopwatch(run.time)}. Press Enter for the results."
+  }
+
   if run.car.footing is :in_ditch(_) { return "In the ditch!" }
   none
 }

@@ -1,6 +1,7 @@
 // What each key does, and which screen is shown.
 import extra/term_ui as ui
 import ./app { App }
+import ./results_screen
 import ./road { Severity }
 import ./screens
 
@@ -15,6 +16,7 @@ pub fn show(edit app: App) {
     :title => show_title(edit app)
     :recce(_) => show_recce(edit app)
     :race(_) => show_race(edit app)
+    :results(_) => show_results(edit app)
   }
 
   if is_typed('q', help: "quit") { ui.quit() }
@@ -32,10 +34,7 @@ fn show_recce(edit app: App) {
   if ui.is_pressed(:up, help: "faster") { recce.speed_up() }
   if ui.is_pressed(:down, help: "slower") { recce.slow_down() }
   is_at_finish = recce.is_at_finish(app.road)
-  if typed_digit() is some(severity) { app.tap(:severity(severity)) }
-  if is_typed('c', help: "crest") { app.tap(:crest) }
-  if is_typed('g', help: "gravel") { app.tap(:gravel) }
-  if is_typed('x', help: "erase") { app.erase() }
+  handle_note_keys(edit app)
   if is_at_finish and ui.is_pressed(:enter, help: "race") { app.start_race() }
 }
 
@@ -47,6 +46,24 @@ fn show_race(edit app: App) {
   if ui.is_pressed(:up, help: "gear up") { race.car.shift_up() }
   if ui.is_pressed(:down, help: "gear down") { race.car.shift_down() }
   if typed_digit() is some(gear) { race.car.gear = gear }
+
+  // The results wait for Enter, so that a last gear change can't rewrite a note.
+  if race.is_finished(app.road) and ui.is_pressed(:enter, help: "results") { app.show_results() }
+}
+
+fn show_results(edit app: App) {
+  :results(results) = edit app.phase else return
+  results.selected = results_screen.show(app.road, results, app.book)
+  handle_note_keys(edit app)
+  if ui.is_pressed(:enter, help: "race again") { app.start_race() }
+  if is_typed('d', help: "daylight") { app.start_recce() }
+}
+
+fn handle_note_keys(edit app: App) {
+  if typed_digit() is some(severity) { app.tap(:severity(severity)) }
+  if is_typed('c', help: "crest") { app.tap(:crest) }
+  if is_typed('g', help: "gravel") { app.tap(:gravel) }
+  if is_typed('x', help: "erase") { app.erase() }
 }
 
 fn is_typed(char: Char, help: Str = "") -> Bool { ui.is_pressed(:char(char), help: help) }

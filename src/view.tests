@@ -1,7 +1,11 @@
 // These play the game through its keys, in a Session, which runs the view with no terminal.
+import ./notes { Note, Notebook }
+import ./pilot
 
 const up = "\x1b[A"
 const down = "\x1b[B"
+const right = "\x1b[C"
+const left = "\x1b[D"
 const enter = "\r"
 
 type Player { app: App, session: ui.Session }
@@ -26,6 +30,31 @@ fn Player.wait(edit self, time: Duration) {
     @session.advance(200ms)
     _ = @screen()
   }
+}
+
+// Drives the race that has started to its finish, by pressing keys.
+fn Player.drive(edit self) {
+  while @app.phase is :race(race) and not race.is_finished(@app.road) {
+    var keys = "{pilot.chosen_gear(race, @app.road)}"
+    if pilot.chosen_side(race, @app.road) is some(side) and race.car.wheel != side {
+      keys.add(if side is :left { left } else { right })
+    }
+
+    @session.send_keys(keys)
+    @session.advance(80ms)
+    _ = @screen()
+  }
+}
+
+// Races on these notes, on a tiny screen to save time, and goes on to the results.
+fn after_race(take book: Notebook) -> Player {
+  var player = Player((4, 4))
+  player.app.book = book
+  player.app.start_race()
+  player.drive()
+  player.session.resize((80, 24))
+  player.press(enter)
+  player
 }
 
 test "the title names the road and the keys" {
@@ -87,7 +116,40 @@ test "digits and arrows choose the gear, and arrows steer" {
   player.press("3{down}{down}{down}{up}")
   player.wait(6s)
   expect player.screen().contains("65 km/h")
-  player.press("\x1b[D")
+  player.press(left)
   player.wait(1s)
   expect player.app.phase is :race(race) and race.car.offset < -1.0
+}
+
+test "a bad note is shown up, corrected, and called as corrected on the next attempt" {
+  road = App(7).road
+  hairpin = road.features.first_where(each => each.hazard is :bend(_, 1)) else panic("no hairpin")
+  :bend(side, _) = hairpin.hazard else panic("not a bend")
+  var book = pilot.true_notes(road)
+  book.write(Note { at: hairpin.at, hazard: :bend(side, 4) })
+
+  var player = after_race(book)
+  expect player.screen().contains("1 bad note, causing 1 mishap    0 driving mistakes")
+  expect player.screen().contains("too fast, crashed") and player.screen().contains("tighter")
+
+  player.press("cg1")
+  expect player.screen().contains(" 4 → ") and player.screen().contains("1 bad note")
+  player.press(enter)
+  expect player.app.phase is :race(race) and race.codriver.book == pilot.true_notes(road)
+}
+
+test "the results let a stray note be erased, and missing ones be added" {
+  road = App(7).road
+  var book = pilot.true_notes(road)
+  book.write(Note { at: 3, hazard: :crest })
+  book.erase(road.features[0].at, :gravel)
+
+  var player = after_race(book)
+  expect player.screen().contains("nothing there") and player.screen().contains("on gravel, ")
+  player.press("x{down}g")
+  expect player.app.book == pilot.true_notes(road)
+
+  // The notes are kept for another look by daylight.
+  player.press("d")
+  expect player.app.phase is :recce(_) and player.app.book == pilot.true_notes(road)
 }
