@@ -1,5 +1,6 @@
 // The game's state, and how it moves from one screen to the next. It knows nothing about drawing.
 import ./car { tick }
+import ./ghost { Ghost }
 import ./notes { Notebook }
 import ./race { Race }
 import ./recce { Recce, Tap }
@@ -14,6 +15,7 @@ pub type Phase = title | recce(Recce) | race(Race) | results(Results)
 pub type App {
   pub readonly road: Frozen<Road>,  // frozen because the whole App is copied for each event
   pub book: Notebook = Notebook(),
+  pub readonly ghost: Ghost? = none,
   pub phase: Phase = :title,
   clock: Duration = 0s,  // how far the game has been moved on
 }
@@ -38,7 +40,10 @@ pub fn App.start_recce(edit self) { @phase = :recce(Recce()) }
 pub fn App.start_race(edit self) { @phase = :race(Race(@book)) }
 
 pub fn App.show_results(edit self) {
-  if @phase is :race(race) { @phase = :results(Results(@road, race)) }
+  :race(race) = @phase else return
+  results = Results(@road, race, @ghost?.time())
+  @ghost = ghost.faster(@ghost, race.trail)
+  @phase = :results(results)
 }
 
 pub fn App.tap(edit self, tap: Tap) {

@@ -39,11 +39,15 @@ pub fn chosen_side(race: Race, road: Road) -> Side? {
     else if race.car.offset.abs() > 3.0 { back_to_center } else { none }
 }
 
+pub fn work_controls(edit race: Race, road: Road, daring: Int = 0) {
+  race.car.gear = chosen_gear(race, road, daring)
+  if chosen_side(race, road) is some(side) and race.car.wheel != side { race.car.steer(side) }
+}
+
 pub fn drive(road: Road, take book: Notebook, daring: Int = 0) -> Race {
   var race = Race(book)
   while not race.is_finished(road) {
-    race.car.gear = chosen_gear(race, road, daring)
-    if chosen_side(race, road) is some(side) and race.car.wheel != side { race.car.steer(side) }
+    work_controls(edit race, road, daring)
     race.advance(road)
   }
 

@@ -1,6 +1,7 @@
 // One timed run: the car, the calls that it's given, and a record of what went wrong.
 import ./car { Car, Kmh, Mishap, tick }
 import ./codriver { CoDriver }
+import ./ghost { Ghost }
 import ./notes { Notebook }
 import ./road { Feature, Road }
 
@@ -21,6 +22,7 @@ pub type Race {
   pub readonly countdown: Duration = countdown_time,
   pub readonly time: Duration = 0s,
   pub readonly incidents: List<Incident> = [],
+  pub readonly trail: Ghost = Ghost(),
   pub readonly latest_call: Call = Call {},
   passage: Passage = Passage {},
   is_in_trouble: Bool = false,
@@ -48,6 +50,7 @@ pub fn Race.advance(edit self, road: Road) {
   @time += tick
   @follow_passage(road)
   mishap = @car.advance(road)
+  @trail.record(@car.pose())
   @is_in_trouble =
     mishap is not none or @car.is_skidding or (@is_in_trouble and not @car.is_settled())
   if not @is_in_trouble { @is_trouble_recorded = false }

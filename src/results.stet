@@ -8,15 +8,17 @@ import ./road { Hazard, Road }
 // The findings stay as they were at the finish, so a correction is only judged by racing on it.
 pub type Results {
   pub readonly time: Duration,
+  pub readonly ghost_time: Duration?,
   pub readonly findings: List<Finding>,
   pub selected: Size,
 }
 
 // Starts on the first thing that needs correcting.
-pub fn Results.new(road: Road, race: Race) -> Results {
+pub fn Results.new(road: Road, race: Race, ghost_time: Duration?) -> Results {
   findings = review.findings(road, race)
   Results {
     time: race.time,
+    ghost_time,
     findings,
     selected: findings.find_where(each => each.has_bad_note()) else 0,
   }

@@ -22,7 +22,15 @@ const columns = [
 
 // Returns the line that's selected, which the list's keys may have changed.
 pub fn show(road: Road, results: Results, book: Notebook) -> Size {
-  ui.label(" RESULTS  {words.stopwatch(results.time)}", style: bold)
+  ui.row(gap: 2, () => {
+    ui.label(" RESULTS  Road {road.number}  {words.stopwatch(results.time)}", style: bold)
+    if results.ghost_time is some(best) {
+      screens.gap_label(results.time - best)
+    } else {
+      ui.label("This run is now the ghost to beat.")
+    }
+  })
+
   summary(results)
   ui.separator()
 

@@ -22,6 +22,7 @@ const gravel = [rgb(186, 152, 104), rgb(164, 130, 86)]
 const verge = [rgb(112, 126, 70), rgb(102, 116, 64)]
 const white = rgb(238, 238, 232)
 const red = rgb(208, 48, 44)
+const ghost_tint = rgb(150, 255, 250)
 const smoke = rgb(206, 204, 200)
 const black = rgb(22, 22, 26)
 
@@ -42,7 +43,7 @@ type Scene { picture: Picture, weather: Weather, camera: Point, focal_length: F6
 // Where something in the world appears, and how many pixels a meter takes there.
 data Projected { x: F64, y: F64, depth: F64, scale: F64 }
 
-pub fn draw(edit frame: Frame, road: Road, weather: Weather, car: Pose) {
+pub fn draw(edit frame: Frame, road: Road, weather: Weather, car: Pose, ghost: Pose? = none) {
   var scene = Scene(Picture(frame, weather.haze), road, weather, car)
   scene.draw_sky_and_ground()
 
@@ -54,6 +55,7 @@ pub fn draw(edit frame: Frame, road: Road, weather: Weather, car: Pose) {
   }
 
   scene.draw_gate(road.point_at(F64(road.length())))
+  if ghost is some(pose) { scene.draw_car(road, pose, is_ghost: true) }
   scene.draw_car(road, car)
   scene.picture.show(edit frame)
 }
@@ -207,9 +209,10 @@ fn Scene.draw_gate(edit self, line: Point) {
   }
 }
 
-fn Scene.draw_car(edit self, road: Road, car: Pose) {
+fn Scene.draw_car(edit self, road: Road, car: Pose, is_ghost: Bool = false) {
   foot = @project(road.point_at(car.distance).beside(car.offset)) else return
-  if car.is_skidding { @draw_smoke(foot, car) }
+  if is_ghost and foot.depth < camera_behind - 2.5 { return }  // It would fill the screen.
+  if car.is_skidding and not is_ghost { @draw_smoke(foot, car) }
 
   (columns, rows) = (car_sprite[0].size, car_sprite.size)
   pixel_size = car_width * foot.scale / F64(columns)
@@ -223,7 +226,12 @@ fn Scene.draw_car(edit self, road: Road, car: Pose) {
     for x in 0..width {
       part = car_sprite[(y * 2 + 1) * rows / (height * 2)][(x * 2 + 1) * columns / (width * 2)]
       color = car_color(part, car.is_braking) else continue
-      @picture.plot(left + x, top + y, foot.depth - 3.0, color)
+      if is_ghost {
+        pale = @faded(color.blend(ghost_tint, 0.7), foot.depth)
+        @picture.plot(left + x, top + y, foot.depth - 2.9, pale, opacity: 0.7)
+      } else {
+        @picture.plot(left + x, top + y, foot.depth - 3.0, color)
+      }
     }
   }
 }

@@ -3,6 +3,7 @@ import extra/term_ui as ui
 import extra/tui { Frame, Run, Style }
 import ./car { Car }
 import ./cards
+import ./ghost { Ghost }
 import ./notes { Notebook }
 import ./plan
 import ./race { Race }
@@ -80,20 +81,26 @@ pub fn severity_key() {
   ui.styled_text(runs, wraps: false)
 }
 
-pub fn race(road: Road, run: Race) {
+pub fn race(road: Road, run: Race, ghost: Ghost?) {
   ui.row(gap: 2, () => {
     ui.label(" {words.stopwatch(run.time)}", style: bold)
+    if ghost is some(best) { gap_label(run.time - best.time_at(run.car.distance)) }
     ui.progress_bar(min(run.car.at(), road.length()), road.length())
     ui.label("{words.kilometers(max(road.length() - run.car.at(), 0))} to go ")
   })
 
   ui.canvas((edit frame) => {
-    scene.draw(edit frame, road, :fog, run.car.pose())
+    scene.draw(edit frame, road, :fog, run.car.pose(), ghost?.pose_at(run.time))
     cards.draw(edit frame, run)
     if race_banner(road, run) is some(message) { banner(edit frame, message) }
   })
 
   dashboard(run.car)
+}
+
+pub fn gap_label(gap: Duration) {
+  style = Style { color: if gap > 0s { :red } else { :green }, bold: true }
+  ui.label(words.gap_to_ghost(gap), style: style, width: :fixed(28))
 }
 
 fn race_banner(road: Road, run: Race) -> Text? {

@@ -40,7 +40,7 @@ fn show_recce(edit app: App) {
 
 fn show_race(edit app: App) {
   :race(race) = edit app.phase else return
-  screens.race(app.road, race)
+  screens.race(app.road, race, app.ghost)
   if ui.is_pressed(:left, help: "steer") { race.car.steer(:left) }
   if ui.is_pressed(:right, help: "steer") { race.car.steer(:right) }
   if ui.is_pressed(:up, help: "gear up") { race.car.shift_up() }

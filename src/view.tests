@@ -32,8 +32,10 @@ fn Player.wait(edit self, time: Duration) {
   }
 }
 
-// Drives the race that has started to its finish, by pressing keys.
-fn Player.drive(edit self) {
+// Drives the race that has started by pressing keys, and goes on to the results. It drives on a
+// tiny screen, to save time.
+fn Player.finish_race(edit self) {
+  @session.resize((4, 4))
   while @app.phase is :race(race) and not race.is_finished(@app.road) {
     var keys = "{pilot.chosen_gear(race, @app.road)}"
     if pilot.chosen_side(race, @app.road) is some(side) and race.car.wheel != side {
@@ -44,16 +46,16 @@ fn Player.drive(edit self) {
     @session.advance(80ms)
     _ = @screen()
   }
+
+  @session.resize((80, 24))
+  @press(enter)
 }
 
-// Races on these notes, on a tiny screen to save time, and goes on to the results.
 fn after_race(take book: Notebook) -> Player {
-  var player = Player((4, 4))
+  var player = Player()
   player.app.book = book
   player.app.start_race()
-  player.drive()
-  player.session.resize((80, 24))
-  player.press(enter)
+  player.finish_race()
   player
 }
 
@@ -152,4 +154,17 @@ test "the results let a stray note be erased, and missing ones be added" {
   // The notes are kept for another look by daylight.
   player.press("d")
   expect player.app.phase is :recce(_) and player.app.book == pilot.true_notes(road)
+}
+
+test "a second attempt races the ghost on the same road, and replaces it by being faster" {
+  var player = after_race(Notebook())
+  expect player.screen().contains("now the ghost to beat")
+  first = player.app.ghost?.time() else panic("no ghost")
+
+  player.app.book = pilot.true_notes(player.app.road)
+  player.press(enter)
+  expect player.screen().contains("Level with the ghost") and player.app.road == App(7).road
+  player.finish_race()
+  expect player.screen().contains("s ahead of the ghost")
+  expect player.app.ghost is some(ghost) and ghost.time() < first
 }

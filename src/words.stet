@@ -46,3 +46,11 @@ pub fn stopwatch(time: Duration) -> Text {
 }
 
 expect stopwatch(65040ms) == "1:05.04"
+
+pub fn gap_to_ghost(gap: Duration) -> Text {
+  if gap == 0s { return "Level with the ghost" }
+  "{gap.float_seconds().abs().to_fixed(2)} s {if gap > 0s { "behind" } else { "ahead of" }} the ghost"
+}
+
+expect gap_to_ghost(1500ms) == "1.50 s behind the ghost"
+expect gap_to_ghost(0s - 20ms) == "0.02 s ahead of the ghost"
