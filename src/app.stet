@@ -17,6 +17,7 @@ pub type App {
   pub book: Notebook = Notebook(),
   pub readonly ghost: Ghost? = none,
   pub phase: Phase = :title,
+  pub is_paused: Bool = false,
   clock: Duration = 0s,  // how far the game has been moved on
 }
 
@@ -27,6 +28,7 @@ pub fn App.catch_up(edit self, now: Duration) {
   @clock = max(@clock, now - max_catch_up)
   while @clock + tick <= now {
     @clock += tick
+    if @is_paused { continue }
     match edit @phase {
       :recce(recce) => recce.advance(@road, tick)
       :race(race) => race.advance(@road)
@@ -37,10 +39,22 @@ pub fn App.catch_up(edit self, now: Duration) {
 
 pub fn App.start_recce(edit self) { @phase = :recce(Recce()) }
 
-pub fn App.start_race(edit self) { @phase = :race(Race(@book)) }
+// A race that's abandoned leaves no ghost, but one that had reached the finish counts.
+pub fn App.start_race(edit self) {
+  claim identical(@road, old @road) and @book == old @book
+  claim @phase is :race(race) and race.codriver.book == @book and race.codriver.called == 0
 
+  @show_results()
+  @phase = :race(Race(@book))
+  @is_paused = false
+}
+
+pub fn App.next_road(edit self) { self = App(@road.number.checked_add(1) else 0) }
+
+// Does nothing unless a race has reached the finish.
 pub fn App.show_results(edit self) {
   :race(race) = @phase else return
+  if not race.is_finished(@road) { return }
   results = Results(@road, race, @ghost?.time())
   @ghost = ghost.faster(@ghost, race.trail)
   @phase = :results(results)

@@ -16,9 +16,42 @@ pub const bold = Style { bold: true }
 pub const dim = Style { dim: true }
 
 pub fn title(road: Road) {
-  ui.panel("Trust Your Own Notes", height: :fill, () => {
-    ui.label("Road {road.number}, {words.kilometers(road.length())}")
+  ui.canvas((edit frame) => {
+    scene.draw(edit frame, road, :fog, Pose {})
+    banner(edit frame, "T R U S T   Y O U R   O W N   N O T E S", row: 0)
   })
+
+  ui.column(gap: 1, padding: (1, 0), () => {
+    ui.label("Road {road.number}, {words.kilometers(road.length())}", style: bold, align: :center)
+    step(
+      "By daylight",
+      "Tap 1 to 6 for each bend, from a hairpin to a kink. Tap c for a crest, and g for loose gravel.",
+    )
+    step(
+      "In the fog",
+      "Your notes are called back. LEFT 3 means be in gear 3 by then, and tap ← as you get there. Take gravel one gear lower, and a crest in 4. Braking from 6 to 1 takes about 75 m.",
+    )
+    step(
+      "Afterward",
+      "See whether the notes or the driving let you down. Correct the notes, and race your ghost.",
+    )
+  })
+
+  ui.separator()
+}
+
+fn step(name: Str, text: Str) {
+  ui.row(gap: 1, () => {
+    ui.label(name, style: Style { color: :cyan, bold: true }, width: :fixed(12))
+    ui.text(text, width: :fill)
+  })
+}
+
+pub fn menu() {
+  ui.label(" Esc  Carry on")
+  ui.label(" r    Race from the start line now")
+  ui.label(" n    Drop these notes, for the next road")
+  ui.label(" q    Quit")
 }
 
 pub fn recce(road: Road, drive: Recce, book: Notebook) {
@@ -34,7 +67,7 @@ pub fn recce(road: Road, drive: Recce, book: Notebook) {
     ui.canvas((edit frame) => {
       scene.draw(edit frame, road, :daylight, car)
       if drive.is_at_finish(road) {
-        banner(edit frame, "The fog is coming. Press Enter to race.")
+        banner(edit frame, "The fog is coming. Press Enter to race.", row: 1)
       }
     })
 
@@ -92,7 +125,9 @@ pub fn race(road: Road, run: Race, ghost: Ghost?) {
   ui.canvas((edit frame) => {
     scene.draw(edit frame, road, :fog, run.car.pose(), ghost?.pose_at(run.time))
     cards.draw(edit frame, run)
-    if race_banner(road, run) is some(message) { banner(edit frame, message) }
+    if race_banner(road, run) is some(message) {
+      banner(edit frame, message, row: frame.rows / 2 - 3)
+    }
   })
 
   dashboard(run.car)
@@ -114,10 +149,10 @@ fn race_banner(road: Road, run: Race) -> Text? {
   none
 }
 
-fn banner(edit frame: Frame, message: Str) {
+fn banner(edit frame: Frame, message: Str, row: Int) {
   style = Style { color: :numbered(231), background: :numbered(16), bold: true }
   width = message.char_count() + 6
-  (column, row) = ((frame.columns - width) / 2, frame.rows / 2 - 2)
+  column = (frame.columns - width) / 2
   for offset, line in ["", message, ""] {
     frame.put(column, row + offset, "   {line}".pad_end(width), style)
   }

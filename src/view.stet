@@ -19,8 +19,28 @@ pub fn show(edit app: App) {
     :results(_) => show_results(edit app)
   }
 
-  if is_typed('q', help: "quit") { ui.quit() }
+  // Nothing is saved, so one stray key mustn't end a game that's under way.
+  if app.phase is :title {
+    if is_typed('n', help: "next road") { app.next_road() }
+    if is_typed('q', help: "quit") { ui.quit() }
+  } else {
+    if ui.is_pressed(:escape) { app.is_paused = true }
+    if is_typed('q', help: "menu") { app.is_paused = true }
+  }
+
   ui.key_help()
+  if app.is_paused { show_menu(edit app) }
+}
+
+fn show_menu(edit app: App) {
+  ui.dialog("menu", "Paused", width: :fixed(46), () => {
+    screens.menu()
+    if ui.is_pressed(:escape) { app.is_paused = false }
+    if ui.is_pressed(:enter) { app.is_paused = false }
+    if is_typed('r') { app.start_race() }
+    if is_typed('n') { app.next_road() }
+    if is_typed('q') { ui.quit() }
+  })
 }
 
 fn show_title(edit app: App) {

@@ -168,3 +168,60 @@ test "a second attempt races the ghost on the same road, and replaces it by bein
   expect player.screen().contains("s ahead of the ghost")
   expect player.app.ghost is some(ghost) and ghost.time() < first
 }
+
+test "the menu stops the clock and takes the keys, until it's closed" {
+  var player = Player()
+  player.press("{enter}qr")
+  player.wait(4s)
+  player.press("q")
+  before = player.app.phase
+  player.press("1")
+  player.wait(5s)
+  expect player.screen().contains("Paused") and player.app.phase == before
+
+  player.press("\x1b")
+  player.wait(1s)
+  expect player.screen().contains("0:02.00")
+}
+
+test "it takes two presses of q to leave a game" {
+  var player = Player()
+  player.press("{enter}q")
+  expect not player.session.has_quit()
+  player.press("q")
+  expect player.session.has_quit()
+}
+
+test "the next road starts with no notes and no ghost" {
+  var player = after_race(pilot.true_notes(App(7).road))
+  player.press("qn")
+  expect player.screen().contains("Road 8")
+  expect player.app.book.notes.is_empty() and player.app.ghost is none
+}
+
+test "restarting leaves a ghost only if the race was finished" {
+  var player = Player()
+  player.app.start_race()
+  player.wait(5s)
+  player.press("qr")
+  expect player.app.ghost is none
+
+  player.app.phase = :race(pilot.drive(player.app.road, Notebook()))
+  player.press("qr")
+  expect player.app.ghost is not none and player.screen().contains("Ready")
+}
+
+test "no keys break any screen, at any size" (choices: List<u8>, columns: u8, rows: u8) {
+  var player = Player((Int(columns) / 2, Int(rows) / 8))
+  if each(false, true) {
+    player.app.phase = :race(pilot.drive(player.app.road, Notebook()))
+  }
+
+  for choice in choices {
+    _ = player.screen()
+    events = player.session.active_events()
+    player.session.send_event(events[Int(choice) % events.size])
+    player.wait(200ms)
+    expect player.app.book.notes.map(note => note.at).is_sorted()
+  }
+}
