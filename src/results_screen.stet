@@ -128,6 +128,8 @@ table mishap_name(mishap: Mishap) -> Str {
 fn advice(finding: Finding) -> Str {
   match (finding.verdict(), finding.hazard()) {
     (none, _) => "There was nothing to note here."
+    (some(:good), _) if finding.fault?.blame.is_notes == true =>
+      "This note was right, but the gravel before it had none."
     (some(:good), _) => "This note was right."
     (some(:too_fast), _) => "The bend is tighter than you wrote. Tap a lower number."
     (some(:too_slow), _) =>

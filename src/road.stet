@@ -67,7 +67,7 @@ table shape(severity: Severity) -> Shape {
 }
 
 const crest_length = 30
-pub const crest_height = 1.7
+pub const crest_height = 2.6
 const gravel_before_bend = 10
 
 // The road keeps within this many degrees of north where it can, so that it seldom doubles back.

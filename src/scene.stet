@@ -16,11 +16,12 @@ const nearest_depth = 1.0
 // The road is drawn in strips of this many meters.
 const strip_length = 2
 
-const grass = [rgb(72, 132, 58), rgb(64, 122, 52)]
+const grass = [rgb(74, 146, 40), rgb(66, 134, 34)]
 const tarmac = [rgb(62, 62, 68), rgb(58, 58, 64)]
 const gravel = [rgb(186, 152, 104), rgb(164, 130, 86)]
 const verge = [rgb(112, 126, 70), rgb(102, 116, 64)]
 const white = rgb(238, 238, 232)
+const yellow = rgb(250, 210, 60)
 const red = rgb(208, 48, 44)
 const ghost_tint = rgb(150, 255, 250)
 const smoke = rgb(206, 204, 200)
@@ -52,6 +53,10 @@ pub fn draw(edit frame: Frame, road: Road, weather: Weather, car: Pose, ghost: P
   for strip in here - 20..here + (weather.visibility * 0.6).to_int_clamped() + 20 {
     scene.draw_strip(road, strip)
     scene.draw_roadside(road, strip)
+  }
+
+  for crest in road.features.filter(each => each.hazard is :crest) {
+    scene.draw_crest_signs(road.point_at(F64(crest.at + crest.end) / 2.0))
   }
 
   scene.draw_gate(road.point_at(F64(road.length())))
@@ -180,7 +185,7 @@ fn Scene.draw_roadside(edit self, road: Road, strip: Int) {
   foot = @project(Point { ..point.beside(offset), height: 0.0 }) else return
 
   height = 5.0 + F64(scatter(strip + 3000, 4))
-  leaves = rgb(24, 78, 44).blend(rgb(52, 104, 40), F64(scatter(strip + 4000, 3)) / 2.0)
+  leaves = rgb(4, 84, 30).blend(rgb(24, 104, 16), F64(scatter(strip + 4000, 3)) / 2.0)
   @upright(foot, 0.0, 1.5, 0.3, 0.3, rgb(84, 58, 38))
   @upright(foot, 1.2, height * 0.7, 2.0, 0.6, leaves)
   @upright(foot, height * 0.5, height, 1.4, 0.0, leaves)
@@ -193,6 +198,14 @@ fn Scene.upright(edit self, foot: Projected, low: F64, high: F64, base: F64, tip
   })
 
   @picture.fill(corners, foot.depth - 2.0, @faded(color, foot.depth))
+}
+
+fn Scene.draw_crest_signs(edit self, top: Point) {
+  for side in [-1.0, 1.0] {
+    foot = @project(top.beside(side * 6.0)) else continue
+    @upright(foot, 0.0, 1.5, 0.2, 0.2, black)
+    @upright(foot, 1.5, 4.0, 1.6, 0.0, yellow)
+  }
 }
 
 // A checkered banner over the finish line.
@@ -249,7 +262,7 @@ table car_color(part: u8, is_braking: Bool) -> Rgb? {
   'b' | _     => rgb(28, 84, 208)
   'g' | _     => rgb(18, 28, 48)
   'w' | _     => white
-  'y' | _     => rgb(250, 210, 60)
+  'y' | _     => yellow
   'l' | true  => rgb(255, 70, 50)
   'l' | false => rgb(110, 20, 26)
   'k' | _     => black
