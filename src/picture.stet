@@ -23,6 +23,9 @@ fn Rgb.color(self) -> Color { :rgb(@red, @green, @blue) }
 // A place in the picture, in pixels from the top left.
 pub data Vertex { x: F64, y: F64 }
 
+// A terminal that shows no colors gets characters that are denser where the picture is brighter.
+pub type Ink = color | shading
+
 data Pixel { color: Rgb, depth: F64 }
 
 pub type Picture { pub readonly width: Size, pub readonly height: Size, pixels: List<Pixel> }
@@ -71,15 +74,23 @@ pub fn Picture.fill(edit self, corners: [Vertex], depth: F64, color: Rgb) {
   }
 }
 
-pub fn Picture.show(self, edit frame: Frame) {
+pub fn Picture.show(self, edit frame: Frame, ink: Ink) {
   for row in 0..@height / 2 {
     for x in 0..@width {
       (upper, lower) = (@color_at(x, row * 2), @color_at(x, row * 2 + 1))
-      if upper == lower {
+      if ink is :shading {
+        frame.put(x, row, shade(upper.blend(lower, 0.5)), Style {})
+      } else if upper == lower {
         frame.put(x, row, " ", Style { background: lower.color() })
       } else {
         frame.put(x, row, "▄", Style { color: lower.color(), background: upper.color() })
       }
     }
   }
+}
+
+fn shade(color: Rgb) -> Str {
+  shades = [" ", " ", " ", ".", ":", "-", "=", "+", "#", "@"]
+  brightness = Int(max(color.red, max(color.green, color.blue)))
+  shades[brightness * shades.size / 256]
 }

@@ -1,7 +1,7 @@
 // The view from behind the car, in daylight or in fog.
 import arrays
 import extra/tui { Frame }
-import ./picture { Picture, Rgb, Vertex, rgb }
+import ./picture { Ink, Picture, Rgb, Vertex, rgb }
 import ./road { Point, Pose, Road, half_width }
 
 // Things start to fade at `clear_for` meters from the camera, and are gone at `visibility`.
@@ -44,7 +44,14 @@ type Scene { picture: Picture, weather: Weather, camera: Point, focal_length: F6
 // Where something in the world appears, and how many pixels a meter takes there.
 data Projected { x: F64, y: F64, depth: F64, scale: F64 }
 
-pub fn draw(edit frame: Frame, road: Road, weather: Weather, car: Pose, ghost: Pose? = none) {
+pub fn draw(
+  edit frame: Frame,
+  ink: Ink,
+  road: Road,
+  weather: Weather,
+  car: Pose,
+  ghost: Pose? = none,
+) {
   var scene = Scene(Picture(frame, weather.haze), road, weather, car)
   scene.draw_sky_and_ground()
 
@@ -62,7 +69,7 @@ pub fn draw(edit frame: Frame, road: Road, weather: Weather, car: Pose, ghost: P
   scene.draw_gate(road.point_at(F64(road.length())))
   if ghost is some(pose) { scene.draw_car(road, pose, is_ghost: true) }
   scene.draw_car(road, car)
-  scene.picture.show(edit frame)
+  scene.picture.show(edit frame, ink)
 }
 
 fn Scene.new(take picture: Picture, road: Road, weather: Weather, car: Pose) -> Scene {

@@ -16,14 +16,16 @@ test "a bend 40 m ahead shows in daylight, and not in fog" {
 
 test "any part of the road can be drawn at any size" (columns: u8, rows: u8, tenths: u16) {
   var frame = Frame.new((Int(columns), Int(rows) / 4))
-  draw(edit frame, Road(7), each(Weather.all), Pose { distance: F64(tenths % 22000) / 10.0 })
+  draw(edit frame, :color, Road(7), each(Weather.all), Pose {
+    distance: F64(tenths % 22000) / 10.0,
+  })
 }
 
 test "the ghost shows when it's just ahead, and is lost in the fog further on" {
   var views = List<List<List<tui.Run>>>()
   for ghost in [none, some(Pose { distance: 30.0 }), some(Pose { distance: 70.0 })] {
     var frame = Frame.new((80, 20))
-    draw(edit frame, Road(7), :fog, Pose { distance: 20.0 }, ghost)
+    draw(edit frame, :color, Road(7), :fog, Pose { distance: 20.0 }, ghost)
     views.push(frame.runs())
   }
 

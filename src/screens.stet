@@ -5,6 +5,7 @@ import ./car { Car }
 import ./cards
 import ./ghost { Ghost }
 import ./notes { Notebook }
+import ./picture { Ink }
 import ./plan
 import ./race { Race }
 import ./recce { Recce }
@@ -15,9 +16,9 @@ import ./words
 pub const bold = Style { bold: true }
 pub const dim = Style { dim: true }
 
-pub fn title(road: Road) {
+pub fn title(ink: Ink, road: Road) {
   ui.canvas((edit frame) => {
-    scene.draw(edit frame, road, :fog, Pose {})
+    scene.draw(edit frame, ink, road, :fog, Pose {})
     banner(edit frame, "T R U S T   Y O U R   O W N   N O T E S", row: 0)
   })
 
@@ -54,7 +55,7 @@ pub fn menu() {
   ui.label(" q    Quit")
 }
 
-pub fn recce(road: Road, drive: Recce, book: Notebook) {
+pub fn recce(ink: Ink, road: Road, drive: Recce, book: Notebook) {
   ui.row(gap: 2, () => {
     ui.label(" DAYLIGHT DRIVE", style: bold)
     ui.label("{drive.pace.title}, {drive.pace.kmh.abs()} km/h")
@@ -65,7 +66,7 @@ pub fn recce(road: Road, drive: Recce, book: Notebook) {
   ui.row(height: :fill, () => {
     car = Pose { distance: drive.distance }
     ui.canvas((edit frame) => {
-      scene.draw(edit frame, road, :daylight, car)
+      scene.draw(edit frame, ink, road, :daylight, car)
       if drive.is_at_finish(road) {
         banner(edit frame, "The fog is coming. Press Enter to race.", row: 1)
       }
@@ -114,7 +115,7 @@ pub fn severity_key() {
   ui.styled_text(runs, wraps: false)
 }
 
-pub fn race(road: Road, run: Race, ghost: Ghost?) {
+pub fn race(ink: Ink, road: Road, run: Race, ghost: Ghost?) {
   ui.row(gap: 2, () => {
     ui.label(" {words.stopwatch(run.time)}", style: bold)
     if ghost is some(best) { gap_label(run.time - best.time_at(run.car.distance)) }
@@ -123,7 +124,7 @@ pub fn race(road: Road, run: Race, ghost: Ghost?) {
   })
 
   ui.canvas((edit frame) => {
-    scene.draw(edit frame, road, :fog, run.car.pose(), ghost?.pose_at(run.time))
+    scene.draw(edit frame, ink, road, :fog, run.car.pose(), ghost?.pose_at(run.time))
     cards.draw(edit frame, run)
     if race_banner(road, run) is some(message) {
       banner(edit frame, message, row: frame.rows / 2 - 3)

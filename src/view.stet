@@ -1,6 +1,7 @@
 // What each key does, and which screen is shown.
 import extra/term_ui as ui
 import ./app { App }
+import ./picture { Ink }
 import ./results_screen
 import ./road { Severity }
 import ./screens
@@ -9,13 +10,13 @@ const frame_time = 40ms
 
 // This runs again after every key or timer, so change the state only inside a handler, such as
 // `if ui.is_pressed(…)` or `if ui.every(…)`.
-pub fn show(edit app: App) {
+pub fn show(edit app: App, ink: Ink) {
   if ui.every("frame", frame_time) { app.catch_up(ui.elapsed()) }
 
   match app.phase {
-    :title => show_title(edit app)
-    :recce(_) => show_recce(edit app)
-    :race(_) => show_race(edit app)
+    :title => show_title(edit app, ink)
+    :recce(_) => show_recce(edit app, ink)
+    :race(_) => show_race(edit app, ink)
     :results(_) => show_results(edit app)
   }
 
@@ -43,14 +44,14 @@ fn show_menu(edit app: App) {
   })
 }
 
-fn show_title(edit app: App) {
-  screens.title(app.road)
+fn show_title(edit app: App, ink: Ink) {
+  screens.title(ink, app.road)
   if ui.is_pressed(:enter, help: "start the daylight drive") { app.start_recce() }
 }
 
-fn show_recce(edit app: App) {
+fn show_recce(edit app: App, ink: Ink) {
   :recce(recce) = edit app.phase else return
-  screens.recce(app.road, recce, app.book)
+  screens.recce(ink, app.road, recce, app.book)
   if ui.is_pressed(:up, help: "faster") { recce.speed_up() }
   if ui.is_pressed(:down, help: "slower") { recce.slow_down() }
   is_at_finish = recce.is_at_finish(app.road)
@@ -58,9 +59,9 @@ fn show_recce(edit app: App) {
   if is_at_finish and ui.is_pressed(:enter, help: "race") { app.start_race() }
 }
 
-fn show_race(edit app: App) {
+fn show_race(edit app: App, ink: Ink) {
   :race(race) = edit app.phase else return
-  screens.race(app.road, race, app.ghost)
+  screens.race(ink, app.road, race, app.ghost)
   if ui.is_pressed(:left, help: "steer") { race.car.steer(:left) }
   if ui.is_pressed(:right, help: "steer") { race.car.steer(:right) }
   if ui.is_pressed(:up, help: "gear up") { race.car.shift_up() }
