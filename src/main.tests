@@ -35,3 +35,8 @@ test "it says so if there's no terminal" {
   Terminal.attached = false
   expect main() == 1 and Log.lines.any(line => line.contains("can't use the terminal"))
 }
+
+test "a road number can't be negative" {
+  Env.arguments = ["--road", "-1"]
+  expect main() == 2
+}

@@ -227,3 +227,23 @@ test "no keys break any screen, at any size" (choices: List<u8>, columns: u8, ro
     expect player.app.book.notes.map(note => note.at).is_sorted()
   }
 }
+
+test "a notebook with every line filled is called in full, and reviewed" {
+  var player = Player(), book = Notebook()
+  road = App(7).road
+  for at in 0..=road.length() {
+    book.write(Note { at, hazard: :gravel })
+    book.write(Note { at, hazard: :crest })
+    book.write(Note { at, hazard: :bend(:left, 1) })
+  }
+
+  player.app.book = book
+  player.app.start_race()
+  player.wait(4s)
+  expect player.screen().contains("LEFT 1")
+  player.press("6")
+  while edit player.app.phase is :race(race) and not race.is_finished(road) { race.advance(road) }
+  expect player.app.phase is :race(race) and race.codriver.called == book.notes.size
+  player.press(enter)
+  expect player.screen().contains("nothing there")
+}

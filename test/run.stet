@@ -1,6 +1,6 @@
 // Types into the built program, PROGRAM, on a terminal of its own, and checks what it draws.
 //
-// Keep this to starting, a key or two and quitting. Test whole screens with a ui.Session.
+// Whole games are played in src/view.tests, where time is simulated.
 import exec
 import net
 import settings
@@ -29,6 +29,15 @@ fn main() {
   terminal = Exec.stream(child, :input) else panic("it has no terminal")
   var screen = tui.Pane.new(80, 24, 0)
   wait_for(terminal, edit screen, "Road ")
+  terminal.add("\r".bytes)
+  wait_for(terminal, edit screen, "DAYLIGHT DRIVE")
+
+  // Flag a crest that isn't there, skip to the race, and see it called all the same.
+  terminal.add("cqr".bytes)
+  wait_for(terminal, edit screen, "GO!")
+  wait_for(terminal, edit screen, "CREST")
+  terminal.add("q".bytes)
+  wait_for(terminal, edit screen, "Paused")
   terminal.add("q".bytes)
 
   // Read to the end, since it can't end while the terminal's buffer is full.
