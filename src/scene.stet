@@ -1,5 +1,4 @@
 // The view from behind the car, in daylight or in fog.
-import arrays
 import extra/tui { Frame }
 import ./picture { Ink, Picture, Rgb, Vertex, rgb }
 import ./road { Point, Pose, Road, half_width }
@@ -200,7 +199,7 @@ fn Scene.draw_roadside(edit self, road: Road, strip: Int) {
 
 // Fills a shape that faces the camera, given its heights and its half widths in meters.
 fn Scene.upright(edit self, foot: Projected, low: F64, high: F64, base: F64, tip: F64, color: Rgb) {
-  corners = arrays.map([(-base, low), (base, low), (tip, high), (-tip, high)], ((right, up)) => {
+  corners = [(-base, low), (base, low), (tip, high), (-tip, high)].map(((right, up)) => {
     Vertex { x: foot.x + right * foot.scale, y: foot.y - up * foot.scale }
   })
 
