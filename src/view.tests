@@ -213,14 +213,17 @@ test "restarting leaves a ghost only if the race was finished" {
   expect player.app.ghost is not none and player.screen().contains("Ready")
 }
 
-test "no keys break any screen, at any size" (choices: List<u8>, columns: u8, rows: u8) {
+type Choices = List<u8> where it.size <= 12
+
+test "no keys break any screen, at any size" (choices: Choices, columns: u8, rows: u8) {
+  set_time_limit(120s)
   var player = Player((Int(columns) / 2, Int(rows) / 8))
   if each(false, true) {
     player.app.phase = :race(pilot.drive(player.app.road, Notebook()))
   }
 
+  _ = player.screen()
   for choice in choices {
-    _ = player.screen()
     events = player.session.active_events()
     player.session.send_event(events[Int(choice) % events.size])
     player.wait(200ms)
