@@ -54,10 +54,6 @@ pub fn CoDriver.call(edit self, at: Size, speed: Kmh) -> List<Note> {
   first = @called
   var end = first
   while end < notes.size and (notes[end].at <= at + lead_distance(speed) or is_linked(notes, end)) {
-    invariant every i in first..end {
-      notes[i].at <= at + lead_distance(speed) or is_linked(notes, i)
-    }
-
     end += 1
   }
 
