@@ -18,7 +18,8 @@
 - A road has ten bends, with at least one of each severity, two crests and two patches of gravel. Gravel covers a bend of severity 2 to 5, and the 10 m before it.
 - A tap from 70 m before a feature to 20 m after it is noted at that feature's start. Of two in reach, it goes to the one that starts nearer. A second tap replaces the first.
 - A tap with nothing in reach is noted where the car is, and is called like any other. A stray bend takes the direction of the nearest real one.
-- Crests and gravel join a call just as bends do. Cards that don't fit on the screen appear as earlier ones are passed.
+- Crests and gravel join a call just as bends do. Calls that don't fit in the row of large cards get small ones underneath, and move up as earlier ones are passed.
+- After three rows of cards (12 at 80 columns), notes that say the same thing share one, which has the nearest one's distance and a +.
 - The verge slows the car to 36 km/h. The ditch stops it for 2 s, and then it's back on the center line. A crest taken above 107 km/h ends in a spin.
 - A slide is blamed on the bend where it began, even if it ends in the next. Each bend or crest lists only its worst mishap, and a skid that stays on the road isn't one.
 - A mishap counts against both the notes and the driving if the note was too fast and the car was faster still. Leaving a straight is always a driving mistake.

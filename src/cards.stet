@@ -1,12 +1,18 @@
-// The co-driver's calls, as a row of cards that can be read at a glance.
+// The co-driver's calls, as a row of large cards that can be read at a glance. Any that don't fit
+// there get a small card underneath, since a call that's out of sight leaves no room to brake.
 import extra/tui { Frame, Style }
-import ./codriver { is_linked }
+import ./codriver { CoDriver, is_linked }
+import ./notes { Note }
 import ./race { Race }
 import ./road { Hazard }
 import ./words
 
 const card_width = 15
 const gap_width = 3
+const large_card_height = 5
+
+// After this many rows, notes that say the same thing share a card.
+const unshared_rows = 3
 
 // A card stays up until the car is this many meters past its note.
 const linger = 30
@@ -15,6 +21,12 @@ const linger = 30
 const flash_time = 300ms
 
 const ink = Style { color: :numbered(16), bold: true }
+const white = Style { ..ink, background: :numbered(231) }
+
+// Which note in the notebook a card shows, and whether it also stands for later ones like it.
+data Card { index: Size, is_shared: Bool = false }
+
+type CardsPerRow = Size where it >= 1
 
 table large_digit(digit: Int) -> [Str; 3] {
   1    => ["▄█ ", " █ ", "▄█▄"]
@@ -39,42 +51,62 @@ fn sign(hazard: Hazard, row: Size) -> Text {
   }
 }
 
-pub fn draw(edit frame: Frame, race: Race) {
-  (notes, called, at) = (race.codriver.book.notes, race.codriver.called, race.car.at())
-  room = max((frame.columns - gap_width) / (card_width + gap_width), 1)
+// The cards to show when the car is `at` meters along the road.
+fn deal(codriver: CoDriver, at: Size, per_row: CardsPerRow) -> List<Card> {
+  (notes, called) = (codriver.book.notes, codriver.called)
 
-  // If there's no room for them all, those that the car has passed go first.
+  // If there's no room for them all in the top row, those that the car has passed go first.
   var first = notes[..called].partition_point(note => note.at + linger < at)
-  while called - first > room and notes[first].at < at { first += 1 }
-  end = min(called, first + room)
+  while called - first > per_row and notes[first].at < at { first += 1 }
+  unshared = min(called - first, per_row * unshared_rows)
 
-  var column = (frame.columns - (end - first) * (card_width + gap_width) + gap_width) / 2
-  for index in first..end {
-    note = notes[index]
-    is_new = index >= race.latest_call.first and race.time < race.latest_call.time + flash_time
-    style = Style {
-      ..ink,
-      background: if is_new { :numbered(231) } else { words.hazard_color(note.hazard) },
+  // A held key writes a note at every meter, but there are only 14 things that a note can say.
+  var shared = List<Card>()
+  for index in first + unshared..called {
+    if shared.find_where(card => notes[card.index].hazard == notes[index].hazard) is some(found) {
+      shared[found].is_shared = true
+    } else {
+      shared.push(Card { index })
     }
-
-    for row in 0..3 {
-      frame.put(column, row + 1, "   {sign(note.hazard, row)}   ", style)
-    }
-
-    distance = if note.at > at { "{note.at - at}m" } else { "now" }
-    frame.put(column, 0, " ".repeat(card_width), style)
-    frame.put(
-      column,
-      4,
-      " {words.hazard_name(note.hazard).pad_end(7)}{distance.pad_start(6)} ",
-      style,
-    )
-    column += card_width
-
-    if index + 1 < called and (index + 1 == end or is_linked(notes, index + 1)) {
-      frame.put(column, 2, " » ", Style { ..ink, background: :numbered(231) })
-    }
-
-    column += gap_width
   }
+
+  List.filled_by(unshared, i => Card { index: first + i }) + shared
+}
+
+pub fn draw(edit frame: Frame, race: Race) {
+  (notes, at) = (race.codriver.book.notes, race.car.at())
+  pitch = card_width + gap_width
+  per_row = max((frame.columns - gap_width) / pitch, 1)
+  cards = deal(race.codriver, at, per_row)
+  margin = (frame.columns - min(cards.size, per_row) * pitch + gap_width) / 2
+
+  for place, card in cards {
+    note = notes[card.index]
+    is_new = card.index >= race.latest_call.first and race.time < race.latest_call.time + flash_time
+    style = if is_new {
+      white
+    } else {
+      Style { ..ink, background: words.hazard_color(note.hazard) }
+    }
+
+    (column, row) = (margin + place % per_row * pitch, large_card_height - 1 + place / per_row)
+    frame.put(column, row, caption(note, at), style)
+    if card.is_shared { frame.put(column + card_width, row, "+", white) }
+    if place >= per_row { continue }
+
+    frame.put(column, 0, " ".repeat(card_width), style)
+    for line in 0..3 {
+      frame.put(column, line + 1, "   {sign(note.hazard, line)}   ", style)
+    }
+
+    if place + 1 < cards.size and (place + 1 == per_row or is_linked(notes, card.index + 1)) {
+      frame.put(column + card_width, 2, " » ", white)
+    }
+  }
+}
+
+// The bottom line of a large card, and all of a small one.
+fn caption(note: Note, at: Size) -> Text {
+  distance = if note.at > at { "{note.at - at}m" } else { "now" }
+  " {words.hazard_name(note.hazard).pad_end(7)}{distance.pad_start(6)} "
 }

@@ -1,6 +1,8 @@
 // These play the game through its keys, in a Session, which runs the view with no terminal.
+import ./cards
 import ./notes { Note, Notebook }
 import ./pilot
+import ./road { RoadNumber }
 
 const up = "\x1b[A"
 const down = "\x1b[B"
@@ -10,8 +12,8 @@ const enter = "\r"
 
 type Player { app: App, session: ui.Session }
 
-fn Player.new(size: (Int, Int) = (80, 24)) -> Player {
-  var player = Player { app: App(7), session: ui.Session.new(size) }
+fn Player.new(size: (Int, Int) = (80, 24), road: RoadNumber = 7) -> Player {
+  var player = Player { app: App(road), session: ui.Session.new(size) }
   _ = player.screen()
   player
 }
@@ -32,6 +34,11 @@ fn Player.wait(edit self, time: Duration) {
     @session.advance(200ms)
     _ = @screen()
   }
+}
+
+// Goes on with the daylight drive until the car has come this far.
+fn Player.drive_to(edit self, at: Int) {
+  while edit @app.phase is :recce(recce) and recce.at() < at { recce.advance(@app.road, 20ms) }
 }
 
 // Drives the race that has started by pressing keys, and goes on to the results. It drives on a
@@ -112,6 +119,22 @@ test "the race starts from the end of the daylight drive, and calls what was tap
   expect player.screen().contains("Ready… 3")
   player.wait(7s)
   expect player.screen().contains("LEFT 1")
+}
+
+test "four stray crests don't keep a hairpin's card off the screen" {
+  var player = Player(road: 42)
+  hairpin = player.app.road.features[0]
+  player.press(enter)
+  for meters in [24, 20, 16, 12] {
+    player.drive_to(hairpin.at - meters)
+    player.press("c")
+  }
+
+  player.press("1qr")
+  while cards.read_cards(player.screen()).is_empty() { player.wait(200ms) }
+  seen = cards.read_cards(player.screen())
+  expect seen.map(card => card.hazard) == [:crest, :crest, :crest, :crest, :bend(:left, 1)]
+  expect seen[4].at > 90
 }
 
 test "digits and arrows choose the gear, and arrows steer" {
