@@ -53,24 +53,74 @@ fn sign(hazard: Hazard, row: Size) -> Text {
 
 // The cards to show when the car is `at` meters along the road.
 fn deal(codriver: CoDriver, at: Size, per_row: CardsPerRow) -> List<Card> {
-  (notes, called) = (codriver.book.notes, codriver.called)
+  spec book = codriver.book.notes
 
-  // If there's no room for them all in the top row, those that the car has passed go first.
-  var first = notes[..called].partition_point(note => note.at + linger < at)
-  while called - first > per_row and notes[first].at < at { first += 1 }
-  unshared = min(called - first, per_row * unshared_rows)
+  // The cards are for notes that have been called, in road order, and none has two.
+  claim every card in result { card.index < codriver.called }
+  claim every i in 1..result.size { result[i - 1].index < result[i].index }
 
-  // A held key writes a note at every meter, but there are only 14 things that a note can say.
-  var shared = List<Card>()
-  for index in first + unshared..called {
-    if shared.find_where(card => notes[card.index].hazard == notes[index].hazard) is some(found) {
-      shared[found].is_shared = true
-    } else {
-      shared.push(Card { index })
+  // Each call that's still ahead is on a card, which doesn't put it further off than it is.
+  claim every i in 0..codriver.called {
+    if book[i].at >= at {
+      any card in result {
+        book[card.index].hazard == book[i].hazard and at <= book[card.index].at <= book[i].at
+      }
     }
   }
 
-  List.filled_by(unshared, i => Card { index: first + i }) + shared
+  // That card is its own, unless three rows' worth of notes come before it.
+  claim every i in 0..codriver.called {
+    if book[i].at >= at and (i < 3 * per_row or book[i - 3 * per_row].at < at) {
+      any card in result { card.index == i }
+    }
+  }
+
+  heard = codriver.book.notes[..codriver.called]
+  first = first_to_show(heard, at, per_row)
+  unshared = min(heard.size - first, per_row * unshared_rows)
+  List.filled_by(unshared, i => Card { index: first + i }) + share_cards(heard, first + unshared)
+}
+
+// If there's no room for them all in the top row, those that the car has passed go first.
+fn first_to_show(heard: [Note], at: Size, per_row: CardsPerRow) -> Size {
+  claim result <= heard.size and every note in heard[..result] { note.at < at }
+  claim heard.size - result <= per_row or heard[result].at >= at
+
+  var first = heard.find_where(note => note.at + linger >= at) else heard.size
+  while heard.size - first > per_row and heard[first].at < at { first += 1 }
+  first
+}
+
+// A held key writes a note at every meter, but there are only 14 things that a note can say. This
+// makes one card for each that's said from `first` on.
+fn share_cards(heard: [Note], first: Size) -> List<Card> {
+  require first <= heard.size
+
+  claim every card in result { first <= card.index < heard.size }
+  claim every i in 1..result.size { result[i - 1].index < result[i].index }
+  claim every i in first..heard.size { is_on_card(heard, i, result) }
+
+  var cards = List<Card>()
+  for index in first..heard.size {
+    invariant every card in cards { first <= card.index < index }
+    invariant every i in 1..cards.size { cards[i - 1].index < cards[i].index }
+    invariant every i in first..index { is_on_card(heard, i, cards) }
+
+    if cards.find_where(card => heard[card.index].hazard == heard[index].hazard) is some(found) {
+      cards[found].is_shared = true
+    } else {
+      cards.push(Card { index })
+    }
+  }
+
+  cards
+}
+
+// Whether there's a card for this note, or for an earlier one that says the same.
+spec fn is_on_card(heard: [Note], index: Int, cards: [Card]) -> Bool {
+  any card in cards {
+    card.index <= index < heard.size and heard[card.index].hazard == heard[index].hazard
+  }
 }
 
 pub fn draw(edit frame: Frame, race: Race) {

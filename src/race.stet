@@ -41,6 +41,14 @@ pub fn Race.is_finished(self, road: Road) -> Bool { @car.at() >= road.length() }
 pub fn Race.advance(edit self, road: Road) {
   claim @codriver.book == old @codriver.book and @codriver.called >= old @codriver.called
 
+  // Whenever the car moves, each note that's still to be called is further off than it takes to go
+  // on for a second and a half, and then to stop at 9 m/s².
+  claim if not identical(@car, old @car) {
+    every note in @codriver.book.notes[@codriver.called..] {
+      (note.at - @car.at()) * 23328 > @car.kmh() * 9720 + @car.kmh() * @car.kmh() * 100
+    }
+  }
+
   if @is_finished(road) { return }
   if @countdown > 0s {
     @countdown -= tick
