@@ -82,9 +82,17 @@ pub fn Car.kmh(self) -> Kmh {
 
 pub fn Car.is_on_verge(self) -> Bool { @offset.abs() > half_width }
 
+fn Car.is_gripping_road(self) -> Bool {
+  @footing is :rolling and not (@is_skidding or @is_on_verge())
+}
+
 // Whether the car is on the road and gripping, and no longer sliding across it.
-pub fn Car.is_settled(self) -> Bool {
-  @footing is :rolling and not (@is_skidding or @is_on_verge()) and @drift.abs() < 0.5
+pub fn Car.is_settled(self) -> Bool { @is_gripping_road() and @drift.abs() < 0.5 }
+
+// Whether the car is turned into a bend to this side, and will get round if it's left alone.
+pub fn Car.is_holding_bend(self, side: Side) -> Bool {
+  is_running_wide = @offset * side.sign < 0.0 and @drift * side.sign < 0.0
+  @wheel == side and @is_gripping_road() and not is_running_wide
 }
 
 pub fn Car.pose(self) -> Pose {

@@ -12,7 +12,10 @@ pub fn true_notes(road: Road) -> Notebook {
 
 // The highest gear that the calls so far allow. `daring` is how many gears to add to each.
 pub fn chosen_gear(race: Race, road: Road, daring: Int = 0) -> Gear {
-  heard = race.codriver.book.notes[..race.codriver.called]
+  gear_for(race.codriver.book.notes[..race.codriver.called], race, road, daring)
+}
+
+pub fn gear_for(heard: [Note], race: Race, road: Road, daring: Int = 0) -> Gear {
   var gear = 6
   for note in heard {
     has_gravel = heard.any(other => other.hazard is :gravel and 0 <= note.at - other.at <= 10)

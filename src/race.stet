@@ -7,8 +7,11 @@ import ./road { Feature, Road }
 
 const countdown_time = 3s
 
+// A driver who was holding a bend, and turned the wheel the other way, has steered out of it.
+pub type Hold = not_holding | holding | steered_out
+
 // A bend or a crest, or none for a straight, and the car's highest speed there.
-pub data Passage { feature: Feature? = none, speed: Kmh = 0 }
+pub data Passage { feature: Feature? = none, speed: Kmh = 0, hold: Hold = :not_holding }
 
 // The worst that came of trouble which started in one passage.
 pub data Incident { at: Size, mishap: Mishap, cause: Passage }
@@ -58,6 +61,7 @@ pub fn Race.advance(edit self, road: Road) {
   @time += tick
   @follow_passage(road)
   mishap = @car.advance(road)
+  @follow_hold()
   @trail.record(@car.pose())
   @is_in_trouble =
     mishap is not none or @car.is_skidding or (@is_in_trouble and not @car.is_settled())
@@ -82,13 +86,27 @@ fn Race.follow_passage(edit self, road: Road) {
   }
 }
 
+fn Race.follow_hold(edit self) {
+  some(Feature { end, hazard: :bend(side, _), .. }) = @passage.feature else return
+  if @car.at() >= end { return }  // The wheel may rightly be turning for the next bend.
+  is_turned_away = @car.wheel is not none and @car.wheel != side
+  @passage.hold = match @passage.hold {
+    _ if @car.is_holding_bend(side) => :holding
+    :holding if is_turned_away => :steered_out
+    :steered_out => :steered_out
+    :holding | :not_holding => :not_holding
+  }
+}
+
 // There's at most one incident for each bend or crest, and for each excursion from a straight.
 fn Race.record(edit self, mishap: Mishap) {
   is_same_feature =
     @passage.feature is not none and @incidents.last()?.cause.feature == @passage.feature
   if @is_trouble_recorded or is_same_feature {
     edit incident = @incidents[@incidents.size - 1]
-    if Int(mishap) > Int(incident.mishap) { incident.mishap = mishap }
+    if Int(mishap) > Int(incident.mishap) {
+      incident = Incident { ..incident, mishap, cause: @passage }
+    }
   } else {
     @incidents.push(Incident { at: @car.at(), mishap, cause: @passage })
   }

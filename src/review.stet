@@ -62,12 +62,24 @@ fn note_on(book: Notebook, feature: Feature) -> Note? {
 }
 
 fn judge(road: Road, book: Notebook, feature: Feature, incident: Incident) -> Fault {
+  if is_steered_off(incident) { return Fault { mishap: incident.mishap, blame: :steering } }
+
   gravel =
     road.features.first_where(each => each.hazard is :gravel and each.at <= feature.at < each.end)
   is_gravel_noted = gravel is some(patch) and note_on(book, patch) is not none
   safe = highest_gear(feature.hazard, is_loose: gravel is not none)
   told = note_on(book, feature).map(note => highest_gear(note.hazard, is_loose: is_gravel_noted))
   Fault { mishap: incident.mishap, blame: blame(safe, told, incident.cause.speed) }
+}
+
+// Whether the driver took the car off the road, which no warning could have prevented. A crest can
+// only spin a car, since the road over it is straight.
+fn is_steered_off(incident: Incident) -> Bool {
+  match incident.cause.feature?.hazard {
+    some(:bend(_, _)) => incident.cause.hold is :steered_out
+    some(:crest) => incident.mishap is not :spun
+    some(:gravel) | none => true
+  }
 }
 
 fn highest_gear(hazard: Hazard, is_loose: Bool) -> Gear {
