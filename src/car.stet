@@ -38,6 +38,7 @@ table Surface | grip: F64 | braking: F64 {
 }
 
 const ditch_offset = half_width + 2.5
+const edge_width = 1.5
 const verge_speed = 10.0
 const speed_after_spin = 4.0
 const skid_drag = 1.0
@@ -81,6 +82,9 @@ pub fn Car.kmh(self) -> Kmh {
 }
 
 pub fn Car.is_on_verge(self) -> Bool { @offset.abs() > half_width }
+
+// Whether the car is where a turn that's slightly early or late could take it off the road.
+pub fn Car.is_near_edge(self) -> Bool { @offset.abs() > half_width - edge_width }
 
 fn Car.is_gripping_road(self) -> Bool {
   @footing is :rolling and not (@is_skidding or @is_on_verge())

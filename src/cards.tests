@@ -20,6 +20,11 @@ fn cards_at(notes: [Note], at: Int, columns: Int = 80) -> Text {
   rows.map(row => row.words().list().join(" ")).join(" / ")
 }
 
+// The notes that have a card at 80 columns, without the cost of drawing them.
+pub fn on_show(race: Race) -> List<Note> {
+  deal(race.codriver, race.car.at(), 4).map(card => race.codriver.book.notes[card.index])
+}
+
 // Reads the captions off a screen, as notes whose `at` is how far ahead they are.
 pub fn read_cards(screen: Str) -> List<Note> {
   found = screen.replace("\n", " ").words().list()

@@ -1,5 +1,5 @@
 // One timed run: the car, the calls that it's given, and a record of what went wrong.
-import ./car { Car, Kmh, Mishap, tick }
+import ./car { Car, Gear, Kmh, Mishap, tick }
 import ./codriver { CoDriver }
 import ./ghost { Ghost }
 import ./notes { Notebook }
@@ -7,14 +7,26 @@ import ./road { Feature, Road }
 
 const countdown_time = 3s
 
+// How long a driver needs to get over a bend that has upset the car.
+const recovery_time = 2s
+
 // A driver who was holding a bend, and turned the wheel the other way, has steered out of it.
 pub type Hold = not_holding | holding | steered_out
 
-// A bend or a crest, or none for a straight, and the car's highest speed there.
-pub data Passage { feature: Feature? = none, speed: Kmh = 0, hold: Hold = :not_holding }
+// A bend or a crest, or none for a straight, and the car's highest speed and gear there.
+pub data Passage {
+  feature: Feature? = none,
+  speed: Kmh = 0,
+  gear: Gear = 1,
+  hold: Hold = :not_holding,
+  has_skidded: Bool = false,
+}
+
+// A bend that's only just over, and whether the car has been at the edge of the road ever since.
+pub data LeadUp { bend: Passage, ended: Duration, is_at_edge: Bool = true }
 
 // The worst that came of trouble which started in one passage.
-pub data Incident { at: Size, mishap: Mishap, cause: Passage }
+pub data Incident { at: Size, mishap: Mishap, cause: Passage, lead_up: LeadUp? }
 
 // Where in the notebook a call started, and when it was made.
 pub data Call { first: Size = 0, time: Duration = 0s }
@@ -28,6 +40,7 @@ pub type Race {
   pub readonly trail: Ghost = Ghost(),
   pub readonly latest_call: Call = Call {},
   passage: Passage = Passage {},
+  lead_up: LeadUp? = none,
   is_in_trouble: Bool = false,
   is_trouble_recorded: Bool = false,
 }
@@ -60,8 +73,10 @@ pub fn Race.advance(edit self, road: Road) {
 
   @time += tick
   @follow_passage(road)
+  @follow_lead_up()
   mishap = @car.advance(road)
   @follow_hold()
+  if @car.is_skidding { @passage.has_skidded = true }
   @trail.record(@car.pose())
   @is_in_trouble =
     mishap is not none or @car.is_skidding or (@is_in_trouble and not @car.is_settled())
@@ -81,9 +96,22 @@ fn Race.follow_passage(edit self, road: Road) {
   is_carried_over = @is_in_trouble or @car.footing is not :rolling
   if feature == @passage.feature {
     @passage.speed = max(@passage.speed, @car.kmh())
+    @passage.gear = max(@passage.gear, @car.gear)
   } else if not is_carried_over {
-    @passage = Passage { feature, speed: @car.kmh() }
+    if @passage.feature?.hazard is some(:bend(_, _)) {
+      @lead_up = LeadUp { bend: @passage, ended: @time }
+    }
+
+    @passage = Passage { feature, speed: @car.kmh(), gear: @car.gear }
   }
+}
+
+// Once there's new trouble, the lead-up stays as it was when that began.
+fn Race.follow_lead_up(edit self) {
+  if @is_in_trouble { return }
+  edit lead_up = @lead_up else return
+  if not @car.is_near_edge() { lead_up.is_at_edge = false }
+  if @time > lead_up.ended + recovery_time { @lead_up = none }
 }
 
 fn Race.follow_hold(edit self) {
@@ -102,13 +130,12 @@ fn Race.follow_hold(edit self) {
 fn Race.record(edit self, mishap: Mishap) {
   is_same_feature =
     @passage.feature is not none and @incidents.last()?.cause.feature == @passage.feature
+  latest = Incident { at: @car.at(), mishap, cause: @passage, lead_up: @lead_up }
   if @is_trouble_recorded or is_same_feature {
     edit incident = @incidents[@incidents.size - 1]
-    if Int(mishap) > Int(incident.mishap) {
-      incident = Incident { ..incident, mishap, cause: @passage }
-    }
+    if Int(mishap) > Int(incident.mishap) { incident = Incident { ..latest, at: incident.at } }
   } else {
-    @incidents.push(Incident { at: @car.at(), mishap, cause: @passage })
+    @incidents.push(latest)
   }
 
   @is_trouble_recorded = true

@@ -1,6 +1,7 @@
 import ./car { Gear }
 import ./codriver { lead_distance }
 import ./notes { Note }
+import ./novice { Habits }
 import ./pilot
 import ./road { RoadNumber, Side }
 
@@ -8,6 +9,14 @@ test "with true notes, every road can be driven cleanly" (number: RoadNumber) {
   road = Road(number)
   race = pilot.drive(road, pilot.true_notes(road))
   expect race.incidents.is_empty() and 60s < race.time < 100s
+}
+
+test "with true notes, a novice gets down every road cleanly by the cards alone" (
+  number: RoadNumber,
+  habits: Habits,
+) {
+  road = Road(number)
+  expect novice.drive(road, pilot.true_notes(road), habits).incidents == []
 }
 
 test "a race with no notes is slower, and has crashes" (number: RoadNumber) {
@@ -42,6 +51,21 @@ test "a crash is one incident, at the bend that caused it" {
   book.erase(hairpin.at, :bend)
   expect pilot.drive(road, book).incidents.map(each => (each.mishap, each.cause.feature))
     == [(:crashed, hairpin)]
+}
+
+test "a bend is the lead-up to whatever follows it for two seconds, and no longer" {
+  road = Road(31)
+  bend = road.features[0]
+  var race = Race(pilot.true_notes(road)), ticks = 0
+  while race.car.at() < road.features[1].at {
+    pilot.work_controls(edit race, road)
+    race.advance(road)
+    lead_up = race.lead_up else continue
+    expect lead_up.bend.feature == bend and not (lead_up.is_at_edge or lead_up.bend.has_skidded)
+    ticks += 1
+  }
+
+  expect ticks == 101
 }
 
 type Control = shift(Gear) | steer(Side) | nothing

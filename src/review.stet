@@ -2,7 +2,7 @@
 import ./blame { Blame, blame }
 import ./car { Gear, Mishap, crest_gear }
 import ./notes { Note, Notebook, line_for }
-import ./race { Incident, Race }
+import ./race { Incident, LeadUp, Passage, Race }
 import ./road { Feature, Hazard, Road }
 
 pub type Verdict = good | too_fast | too_slow | missing | nothing_there
@@ -32,12 +32,7 @@ pub fn Finding.has_bad_note(self) -> Bool { @verdict() is some(verdict) and verd
 // Returns the findings in road order. The notes are judged as they were when the race started.
 pub fn findings(road: Road, race: Race) -> List<Finding> {
   book = race.codriver.book
-  var found = road.features.map(feature => {
-    incident = race.incidents.first_where(each => each.cause.feature == feature)
-    fault = incident.map(each => judge(road, book, feature, each))
-    Finding { at: feature.at, feature, note: note_on(book, feature), fault }
-  })
-
+  var found = road.features.map(feature => line_about(book, feature))
   for note in book.notes {
     if not road.features.any(
       feature => line_for(feature.at, feature.hazard.kind()) == note.line()
@@ -46,38 +41,91 @@ pub fn findings(road: Road, race: Race) -> List<Finding> {
     }
   }
 
-  for incident in race.incidents.filter(each => each.cause.feature is none) {
-    found.push(Finding {
-      at: incident.at,
-      fault: Fault { mishap: incident.mishap, blame: :steering },
-    })
-  }
-
+  for incident in race.incidents { add_fault(edit found, judge(road, book, incident)) }
   found.sort_by(finding => finding.at)
   found
+}
+
+// A line lists only its worst mishap, and one on a straight gets a line of its own.
+fn add_fault(edit found: List<Finding>, judged: Finding) {
+  index = found.find_where(each => Finding { ..each, fault: judged.fault } == judged)
+    else return found.push(judged)
+  if found[index].harm() < judged.harm() { found[index] = judged }
+}
+
+fn Finding.harm(self) -> Int {
+  if @fault is some(fault) { 1 + Int(fault.mishap) } else { 0 }
+}
+
+fn line_about(book: Notebook, feature: Feature) -> Finding {
+  Finding { at: feature.at, feature, note: note_on(book, feature) }
 }
 
 fn note_on(book: Notebook, feature: Feature) -> Note? {
   book.find(feature.at, feature.hazard.kind())
 }
 
-fn judge(road: Road, book: Notebook, feature: Feature, incident: Incident) -> Fault {
-  if is_steered_off(incident) { return Fault { mishap: incident.mishap, blame: :steering } }
+// Returns the line that an incident is listed on, with its fault.
+fn judge(road: Road, book: Notebook, incident: Incident) -> Finding {
+  here = blame_at(road, book, incident.cause, incident.mishap)
+  if incident.lead_up is some(lead_up) and is_knock_on(road, book, incident.cause, here, lead_up) {
+    earlier = blame_at(road, book, lead_up.bend, incident.mishap)
+    if earlier.is_notes {
+      return line_with_fault(book, incident, lead_up.bend, earlier)
+    }
+  }
 
-  gravel =
-    road.features.first_where(each => each.hazard is :gravel and each.at <= feature.at < each.end)
-  is_gravel_noted = gravel is some(patch) and note_on(book, patch) is not none
-  safe = highest_gear(feature.hazard, is_loose: gravel is not none)
-  told = note_on(book, feature).map(note => highest_gear(note.hazard, is_loose: is_gravel_noted))
-  Fault { mishap: incident.mishap, blame: blame(safe, told, incident.cause.speed) }
+  line_with_fault(book, incident, incident.cause, here)
+}
+
+fn line_with_fault(book: Notebook, incident: Incident, passage: Passage, blamed: Blame) -> Finding {
+  line = passage.feature.map(feature => line_about(book, feature)) else Finding { at: incident.at }
+  Finding { ..line, fault: Fault { mishap: incident.mishap, blame: blamed } }
+}
+
+fn blame_at(road: Road, book: Notebook, passage: Passage, mishap: Mishap) -> Blame {
+  feature = passage.feature else return :steering
+  if is_steered_off(passage, mishap) { return :steering }
+  safe = highest_gear(feature.hazard, is_loose: gravel_on(road, feature) is not none)
+  blame(safe, told_gear(road, book, feature), passage.speed)
+}
+
+// Whether what looks like a driving mistake came from the bend before. That can leave the car at
+// the edge of the road, or too fast in spite of its gear, as it can't brake well in a skid.
+fn is_knock_on(
+  road: Road,
+  book: Notebook,
+  passage: Passage,
+  blamed: Blame,
+  lead_up: LeadUp,
+) -> Bool {
+  if passage.hold is :steered_out { return false }
+  match blamed {
+    :steering => lead_up.is_at_edge
+    :too_fast | :both => {
+      told = told_gear(road, book, passage.feature else return false)
+      lead_up.bend.has_skidded and told is some(gear) and passage.gear <= gear
+    }
+    :no_warning | :misled => false
+  }
+}
+
+fn gravel_on(road: Road, feature: Feature) -> Feature? {
+  road.features.first_where(each => each.hazard is :gravel and each.at <= feature.at < each.end)
+}
+
+// The highest gear that the notes allowed, or none if they didn't mention the feature.
+fn told_gear(road: Road, book: Notebook, feature: Feature) -> Gear? {
+  is_gravel_noted = gravel_on(road, feature) is some(patch) and note_on(book, patch) is not none
+  note_on(book, feature).map(note => highest_gear(note.hazard, is_loose: is_gravel_noted))
 }
 
 // Whether the driver took the car off the road, which no warning could have prevented. A crest can
 // only spin a car, since the road over it is straight.
-fn is_steered_off(incident: Incident) -> Bool {
-  match incident.cause.feature?.hazard {
-    some(:bend(_, _)) => incident.cause.hold is :steered_out
-    some(:crest) => incident.mishap is not :spun
+fn is_steered_off(passage: Passage, mishap: Mishap) -> Bool {
+  match passage.feature?.hazard {
+    some(:bend(_, _)) => passage.hold is :steered_out
+    some(:crest) => mishap is not :spun
     some(:gravel) | none => true
   }
 }

@@ -1,4 +1,7 @@
+import ./car { Kmh }
+import ./novice { Habits }
 import ./pilot
+import ./race { Hold }
 import ./road { RoadNumber, Severity, Side }
 
 fn faults(road: Road, race: Race) -> List<Fault> {
@@ -33,6 +36,17 @@ test "a driver who does what the notes say is never blamed" (
   road = Road(number)
   race = pilot.drive(road, notes_with(road, slips))
   expect faults(road, race).size == race.incidents.size
+  expect faults(road, race).filter(fault => fault.blame.is_driving) == []
+}
+
+test "nor is a novice, whose timing isn't perfect" (
+  number: RoadNumber,
+  slips: List<Slip>,
+  habits: Habits,
+) {
+  road = Road(number)
+  race = novice.drive(road, notes_with(road, slips), habits)
+  expect faults(road, race).is_empty() == race.incidents.is_empty()
   expect faults(road, race).filter(fault => fault.blame.is_driving) == []
 }
 
@@ -162,5 +176,68 @@ test "of two mishaps in one bend, the worse is listed, with its own cause" {
   drive_by_heart(edit race, road, until: bend.end - 25, top_gear: 1)
   expect faults(road, race) == [Fault { mishap: :ran_wide, blame: :no_warning }]
   steer_into_ditch(edit race, road, away_from(bend))
+  expect faults(road, race) == [Fault { mishap: :crashed, blame: :steering }]
+}
+
+// Where each fault is listed, and what it's blamed on.
+fn blames(road: Road, race: Race) -> List<(Int, Blame)> {
+  findings(road, race).filter_map(each => each.fault.map(fault => (each.at, fault.blame)))
+}
+
+const early_and_slow = Habits { lateness: [-200], reaction: 800 }
+
+test "a car that only reaches the verge after a misjudged bend was still sent there by its note" {
+  road = Road(8)
+  race = novice.drive(road, notes_with(road, [:misjudge(9, 3)]), early_and_slow)
+  expect race.incidents.map(each => each.cause.feature) == [none]
+  expect blames(road, race) == [(road.features[9].at, :misled)]
+}
+
+test "a bad note that leaves the car at the edge is blamed for running wide in the next bend" {
+  road = Road(109)
+  race = novice.drive(road, notes_with(road, [:misjudge(10, 3)]), early_and_slow)
+  expect race.incidents.map(each => each.cause.feature) == [road.features[11]]
+  expect blames(road, race) == [(road.features[10].at, :misled)]
+}
+
+test "a bad note whose skid spoils the braking is blamed for overshooting the next bend" {
+  road = Road(22078)
+  habits = Habits { lateness: [-200, 200, 193, -200], reaction: 98 }
+  slips: List<Slip> = [:leave_out(1), :leave_out(2), :leave_out(8), :leave_out(10)]
+  race = novice.drive(road, notes_with(road, slips), habits)
+  expect race.incidents[1].cause.feature == road.features[11] and race.incidents[1].cause.speed > 67
+  expect blames(road, race)[1..] == [(road.features[9].at, :misled)]
+}
+
+// The blame for a crash in a well noted third-gear bend, just after a bend that had no note.
+fn blame_after(at_edge: Bool, skid: Bool, gear: Gear, speed: Kmh, hold: Hold) -> Blame? {
+  road = Road(7)
+  (first, second) = (road.features[4], road.features[5])
+  bend = Passage { feature: first, speed: 65, has_skidded: skid }
+  incident = Incident {
+    at: second.at,
+    mishap: :crashed,
+    cause: Passage { feature: second, speed, gear, hold },
+    lead_up: LeadUp { bend, ended: 0s, is_at_edge: at_edge },
+  }
+
+  judge(road, notes_with(road, [:leave_out(4)]), incident).fault?.blame
+}
+
+// The bend before excuses only what it could have caused.
+test blame_after {
+  true, false, 3, 85, :not_holding => some(:no_warning)
+  false, true, 3, 85, :not_holding => some(:steering)
+  true, true, 3, 85, :steered_out  => some(:steering)
+  false, true, 3, 95, :not_holding => some(:no_warning)
+  true, false, 3, 95, :not_holding => some(:too_fast)
+  true, true, 4, 95, :not_holding  => some(:too_fast)
+}
+
+test "steering off the straight after a bend that had no note is still a driving mistake" {
+  road = Road(31)
+  var race = Race(Notebook())
+  drive_by_heart(edit race, road, until: road.features[0].end, top_gear: 1)
+  steer_into_ditch(edit race, road, each(Side.all))
   expect faults(road, race) == [Fault { mishap: :crashed, blame: :steering }]
 }
