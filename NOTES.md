@@ -23,6 +23,7 @@
 - The verge slows the car to 36 km/h. The ditch stops it for 2 s, and then it's back on the center line. A crest taken above 107 km/h ends in a spin.
 - A slide is blamed on the bend where it began, even if it ends in the next. Each bend or crest lists only its worst mishap, and a skid that stays on the road isn't one.
 - A bad note is also blamed for a mishap that starts within 2 s of its bend, if it left the car within 1.5 m of the verge and the speed was safe, or if the car skidded there and was then too fast in spite of being in the right gear.
+- A note of a bend that isn't there is blamed if the car was turned its way, from 15 m before it to 30 m after, and that took the car off the road, or left it at the edge for a mishap within 3 s.
 - A mishap counts against both the notes and the driving if the note was too fast and the car was faster still. Leaving a straight is otherwise a driving mistake.
 - A missing note is blamed only for what a warning could have prevented: a spin after a crest, or going off at a bend, at any speed, since the note also says when and which way to turn. Steering off the side of a crest, or out of a bend that the car was taking, is a driving mistake.
 - Every bad note is listed, even if it caused no mishap. The results say whether a bend is tighter or easier than its note, but not by how much, and a correction is only judged by the next race.

@@ -1,14 +1,16 @@
-// Decides whether a mishap at a bend or a crest was the fault of the notes or of the driving.
+// Decides whether a mishap was the fault of the notes or of the driving.
 import ./car { Gear, Kmh, gear_speed, speed_margin }
 
 pub table Blame | is_notes: Bool | is_driving: Bool {
   no_warning    | true           | false
   misled        | true           | false
+  false_bend    | true           | false
   both          | true           | true
   too_fast      | false          | true
   steering      | false          | true
 }
 
+// The blame for a mishap that a bend or a crest caused.
 // `safe` is the highest gear that the road allows, and `told` is the highest that the notes did,
 // or none if they didn't mention the place.
 pub fn blame(safe: Gear, told: Gear?, speed: Kmh) -> Blame {

@@ -67,6 +67,7 @@ pub type Car {
   pub readonly drift: F64 = 0.0,  // the speed across the road
   pub gear: Gear = 6,
   pub readonly wheel: Side? = none,
+  pub readonly turned_at: Size = 0,  // where the last steering key was pressed
   pub readonly footing: Footing = :rolling,
   pub readonly is_skidding: Bool = false,
   press_left: Duration = 0s,  // how long the last steering key still counts for
@@ -127,7 +128,7 @@ pub fn Car.steer(edit self, side: Side) {
     first_press
   }
 
-  @wheel = side
+  (@wheel, @turned_at) = (side, @at())
 }
 
 // Moves the car on by one tick, and returns what's going wrong for it.

@@ -1,7 +1,7 @@
 // The co-driver's calls, as a row of large cards that can be read at a glance. Any that don't fit
 // there get a small card underneath, since a call that's out of sight leaves no room to brake.
 import extra/tui { Frame, Style }
-import ./codriver { CoDriver, is_linked }
+import ./codriver { CoDriver, is_linked, linger }
 import ./notes { Note }
 import ./race { Race }
 import ./road { Hazard }
@@ -13,9 +13,6 @@ const large_card_height = 5
 
 // After this many rows, notes that say the same thing share a card.
 const unshared_rows = 3
-
-// A card stays up until the car is this many meters past its note.
-const linger = 30
 
 // A new call flashes white for this long.
 const flash_time = 300ms

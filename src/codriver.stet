@@ -6,6 +6,9 @@ import ./notes { Note, Notebook }
 // A note that's within this many meters of the one before it is called together with that one.
 pub const link_distance = 135
 
+// A call stands until the car is this many meters past its note.
+pub const linger = 30
+
 // How many meters ahead of the car a note is called.
 pub fn lead_distance(speed: Kmh) -> Size {
   // There's room to go on for a second and a half, and then to stop at 9 m/s², which the brakes

@@ -3,12 +3,15 @@ import ./car { Car, Gear, Kmh, Mishap, tick }
 import ./codriver { CoDriver }
 import ./ghost { Ghost }
 import ./notes { Notebook }
-import ./road { Feature, Road }
+import ./road { Feature, Road, Side }
 
 const countdown_time = 3s
 
 // How long a driver needs to get over a bend that has upset the car.
 const recovery_time = 2s
+
+// A turn on a straight moves the car for about a second, and the recovery starts after that.
+const turn_recovery_time = recovery_time + 1s
 
 // A driver who was holding a bend, and turned the wheel the other way, has steered out of it.
 pub type Hold = not_holding | holding | steered_out
@@ -25,8 +28,17 @@ pub data Passage {
 // A bend that's only just over, and whether the car has been at the edge of the road ever since.
 pub data LeadUp { bend: Passage, ended: Duration, is_at_edge: Bool = true }
 
+// A press of a steering key.
+pub data Turn { at: Size, side: Side, time: Duration }
+
 // The worst that came of trouble which started in one passage.
-pub data Incident { at: Size, mishap: Mishap, cause: Passage, lead_up: LeadUp? }
+pub data Incident {
+  at: Size,
+  mishap: Mishap,
+  cause: Passage,
+  lead_up: LeadUp? = none,
+  outward_turns: List<Turn> = [],  // those that had just taken the car to the edge of the road
+}
 
 // Where in the notebook a call started, and when it was made.
 pub data Call { first: Size = 0, time: Duration = 0s }
@@ -41,6 +53,7 @@ pub type Race {
   pub readonly latest_call: Call = Call {},
   passage: Passage = Passage {},
   lead_up: LeadUp? = none,
+  outward_turns: List<Turn> = [],
   is_in_trouble: Bool = false,
   is_trouble_recorded: Bool = false,
 }
@@ -73,7 +86,13 @@ pub fn Race.advance(edit self, road: Road) {
 
   @time += tick
   @follow_passage(road)
-  @follow_lead_up()
+
+  // Once there's trouble, what led up to it stays as it was.
+  if not @is_in_trouble {
+    @follow_turns()
+    @follow_lead_up()
+  }
+
   mishap = @car.advance(road)
   @follow_hold()
   if @car.is_skidding { @passage.has_skidded = true }
@@ -106,9 +125,16 @@ fn Race.follow_passage(edit self, road: Road) {
   }
 }
 
-// Once there's new trouble, the lead-up stays as it was when that began.
+fn Race.follow_turns(edit self) {
+  if @car.is_settled() and not @car.is_near_edge() { @outward_turns.clear() }
+  @outward_turns.retain(turn => @time <= turn.time + turn_recovery_time)
+  side = @car.wheel else return
+  if side.sign * @car.offset > 0.0 and @outward_turns.last()?.at != @car.turned_at {
+    @outward_turns.push(Turn { at: @car.turned_at, side, time: @time })
+  }
+}
+
 fn Race.follow_lead_up(edit self) {
-  if @is_in_trouble { return }
   edit lead_up = @lead_up else return
   if not @car.is_near_edge() { lead_up.is_at_edge = false }
   if @time > lead_up.ended + recovery_time { @lead_up = none }
@@ -130,7 +156,14 @@ fn Race.follow_hold(edit self) {
 fn Race.record(edit self, mishap: Mishap) {
   is_same_feature =
     @passage.feature is not none and @incidents.last()?.cause.feature == @passage.feature
-  latest = Incident { at: @car.at(), mishap, cause: @passage, lead_up: @lead_up }
+  latest = Incident {
+    at: @car.at(),
+    mishap,
+    cause: @passage,
+    lead_up: @lead_up,
+    outward_turns: @outward_turns,
+  }
+
   if @is_trouble_recorded or is_same_feature {
     edit incident = @incidents[@incidents.size - 1]
     if Int(mishap) > Int(incident.mishap) { incident = Incident { ..latest, at: incident.at } }

@@ -1,6 +1,6 @@
 import ./road { RoadNumber }
 
-fn parked_at(at: Int) -> Recce { Recce { distance: F64(at) } }
+pub fn parked_at(at: Int) -> Recce { Recce { distance: F64(at) } }
 
 fn true_tap(hazard: Hazard) -> Tap {
   match hazard {

@@ -105,8 +105,12 @@ fn bad_note_text(finding: Finding) -> Text {
   fault = finding.fault else return verdict_name(verdict)
   if not fault.blame.is_notes { return verdict_name(verdict) }
 
-  // If the bend's own note wasn't too fast, it was the gravel that had none.
-  cause = if verdict is :good | :too_slow { "on gravel" } else { verdict_name(verdict) }
+  cause = match verdict {
+    :good | :too_slow => "on gravel"  // The bend's note was safe, so it's the gravel that had none.
+    :nothing_there => "no bend"
+    :too_fast | :missing => verdict_name(verdict)
+  }
+
   "{cause}, {mishap_name(fault.mishap)}"
 }
 
@@ -144,6 +148,7 @@ fn advice(finding: Finding) -> Str {
 table explanation(blame: Blame) -> Str {
   :no_warning => "The notes' fault: you had no warning."
   :misled     => "The notes' fault: you did as they said, and it was too fast for the road."
+  :false_bend => "The notes' fault: you turned for a bend that isn't there."
   :both       => "The notes allowed too much speed, and you went faster still."
   :too_fast   => "Your mistake: the notes were safe, but you were too fast. Change down sooner."
   :steering   => "Your mistake: your speed was fine, but you didn't steer along the road."

@@ -1,9 +1,13 @@
 // Sets a race beside the real road, to judge each note and each mishap.
 import ./blame { Blame, blame }
 import ./car { Gear, Mishap, crest_gear }
+import ./codriver { linger }
 import ./notes { Note, Notebook, line_for }
-import ./race { Incident, LeadUp, Passage, Race }
+import ./race { Incident, LeadUp, Passage, Race, Turn }
 import ./road { Feature, Hazard, Road }
+
+// A turn is for a note if it's made from this many meters before it until its call has lapsed.
+const early_turn = 15
 
 pub type Verdict = good | too_fast | too_slow | missing | nothing_there
 
@@ -34,11 +38,7 @@ pub fn findings(road: Road, race: Race) -> List<Finding> {
   book = race.codriver.book
   var found = road.features.map(feature => line_about(book, feature))
   for note in book.notes {
-    if not road.features.any(
-      feature => line_for(feature.at, feature.hazard.kind()) == note.line()
-    ) {
-      found.push(Finding { at: note.at, note })
-    }
+    if is_stray(road, note) { found.push(Finding { at: note.at, note }) }
   }
 
   for incident in race.incidents { add_fault(edit found, judge(road, book, incident)) }
@@ -61,6 +61,10 @@ fn line_about(book: Notebook, feature: Feature) -> Finding {
   Finding { at: feature.at, feature, note: note_on(book, feature) }
 }
 
+fn is_stray(road: Road, note: Note) -> Bool {
+  not road.features.any(feature => line_for(feature.at, feature.hazard.kind()) == note.line())
+}
+
 fn note_on(book: Notebook, feature: Feature) -> Note? {
   book.find(feature.at, feature.hazard.kind())
 }
@@ -68,6 +72,14 @@ fn note_on(book: Notebook, feature: Feature) -> Note? {
 // Returns the line that an incident is listed on, with its fault.
 fn judge(road: Road, book: Notebook, incident: Incident) -> Finding {
   here = blame_at(road, book, incident.cause, incident.mishap)
+  if here is :steering and false_bend(road, book, incident) is some(note) {
+    return Finding {
+      at: note.at,
+      note,
+      fault: Fault { mishap: incident.mishap, blame: :false_bend },
+    }
+  }
+
   if incident.lead_up is some(lead_up) and is_knock_on(road, book, incident.cause, here, lead_up) {
     earlier = blame_at(road, book, lead_up.bend, incident.mishap)
     if earlier.is_notes {
@@ -90,6 +102,19 @@ fn blame_at(road: Road, book: Notebook, passage: Passage, mishap: Mishap) -> Bla
   blame(safe, told_gear(road, book, feature), passage.speed)
 }
 
+// The last note of a bend that isn't there which the driver turned toward the edge for.
+fn false_bend(road: Road, book: Notebook, incident: Incident) -> Note? {
+  if incident.cause.hold is :steered_out { return none }
+  incident.outward_turns.filter_map(turn => stray_behind(road, book, turn)).last()
+}
+
+fn stray_behind(road: Road, book: Notebook, turn: Turn) -> Note? {
+  book.notes
+    .filter(note => note.at - early_turn <= turn.at <= note.at + linger)
+    .filter(note => note.hazard is :bend(side, _) and side == turn.side and is_stray(road, note))
+    .min_by(note => (note.at - turn.at).abs())
+}
+
 // Whether what looks like a driving mistake came from the bend before. That can leave the car at
 // the edge of the road, or too fast in spite of its gear, as it can't brake well in a skid.
 fn is_knock_on(
@@ -106,7 +131,7 @@ fn is_knock_on(
       told = told_gear(road, book, passage.feature else return false)
       lead_up.bend.has_skidded and told is some(gear) and passage.gear <= gear
     }
-    :no_warning | :misled => false
+    :no_warning | :misled | :false_bend => false
   }
 }
 

@@ -2,13 +2,17 @@ import ./car { Kmh }
 import ./novice { Habits }
 import ./pilot
 import ./race { Hold }
+import ./recce { Tap }
 import ./road { RoadNumber, Severity, Side }
 
 fn faults(road: Road, race: Race) -> List<Fault> {
   findings(road, race).filter_map(each => each.fault)
 }
 
-type Slip = leave_out(u8) | misjudge(u8, Severity)
+// Taps in a row, a few meters apart, of which those that have nothing in reach are kept.
+data Strays { at: u16, count: u8, gap: u8, tap: Tap }
+
+type Slip = leave_out(u8) | misjudge(u8, Severity) | stray(Strays)
 
 fn notes_with(road: Road, slips: [Slip]) -> Notebook {
   var book = pilot.true_notes(road)
@@ -22,6 +26,12 @@ fn notes_with(road: Road, slips: [Slip]) -> Notebook {
         feature = road.features[Int(pick) % road.features.size]
         :bend(side, _) = feature.hazard else continue
         book.write(Note { at: feature.at, hazard: :bend(side, severity) })
+      }
+      :stray(strays) => for i in 0..=Int(strays.count) % 8 {
+        at = (Int(strays.at) + i * (1 + Int(strays.gap) % 15)) % road.length()
+        car = recce.parked_at(at)
+        note = car.note_for(road, strays.tap)
+        if car.target(road, note.hazard.kind()) is none { book.write(note) }
       }
     }
   }
@@ -240,4 +250,63 @@ test "steering off the straight after a bend that had no note is still a driving
   drive_by_heart(edit race, road, until: road.features[0].end, top_gear: 1)
   steer_into_ditch(edit race, road, each(Side.all))
   expect faults(road, race) == [Fault { mishap: :crashed, blame: :steering }]
+}
+
+// Bends to the left that aren't there, every 10 m from this far down the first straight.
+fn with_false_bends(road: Road, from: Int, count: Int) -> Notebook {
+  var book = pilot.true_notes(road)
+  for i in 0..count {
+    book.write(Note { at: from + i * 10, hazard: :bend(:left, 1) })
+  }
+
+  book
+}
+
+test "turning off the road for bends that aren't there is the fault of their notes" {
+  road = Road(31)
+  race = novice.drive(road, with_false_bends(road, from: 30, count: 4), Habits { reaction: 1000 })
+  expect blames(road, race) == [(60, :false_bend)]
+}
+
+// In first gear, three taps put the car near the edge of a straight, and a fourth takes it over.
+fn tap_at(edit race: Race, road: Road, places: [Int], side: Side) {
+  race.car.gear = 1
+  for at in places {
+    while race.car.at() < at { race.advance(road) }
+    race.car.steer(side)
+  }
+
+  for _ in 0..50 { race.advance(road) }
+}
+
+test "a bend that isn't there excuses only a turn that was made its way, and at its place" {
+  road = Road(31)
+  (turns_at, side): (Int, Side) =
+    each((34, :left), (35, :left), (80, :left), (81, :left), (50, :right))
+  var race = Race(with_false_bends(road, from: 50, count: 1))
+  tap_at(edit race, road, [5, 14, 23, turns_at], side)
+  is_as_noted = side is :left and 35 <= turns_at <= 80
+  expect faults(road, race).map(fault => fault.blame)
+    == [if is_as_noted { :false_bend } else { :steering }]
+}
+
+test "bends that aren't there are also blamed for leaving the car at the edge for a real one" {
+  road = Road(82996)
+  var book = pilot.true_notes(road)
+  for (at, severity) in [(1833, 2), (1844, 2), (1869, 6), (1892, 6)] {
+    book.write(Note { at, hazard: :bend(:right, severity) })
+  }
+
+  book.write(Note { at: 1872, hazard: :crest })
+  race = novice.drive(road, book, Habits { lateness: [200, -200, -70, 200], reaction: 916 })
+  expect race.incidents.map(each => each.cause.feature?.at) == [none, 1968]
+  expect blames(road, race) == [(1892, :false_bend)]
+}
+
+test "a bend that isn't there is no excuse once there's been time to get back from the edge" {
+  road = Road(31)
+  (last_turn, expected): (Int, Blame) = each((55, :false_bend), (62, :steering))
+  var race = Race(with_false_bends(road, from: 23, count: 1))
+  tap_at(edit race, road, [5, 14, 23, last_turn], :left)
+  expect faults(road, race).map(fault => fault.blame) == [expected]
 }

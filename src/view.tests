@@ -181,6 +181,31 @@ test "the results let a stray note be erased, and missing ones be added" {
   expect player.app.phase is :recce(_) and player.app.book == pilot.true_notes(road)
 }
 
+test "the results put a turn for a false bend under the notes, and any other under the driving" {
+  is_noted = each(false, true)
+  var player = Player()
+  if is_noted {
+    player.app.book.write(Note { at: 20, hazard: :bend(:left, 6) })
+  }
+
+  player.app.start_race()
+  while edit player.app.phase is :race(race) and race.car.footing is :rolling {
+    race.car.gear = 1
+    if race.car.at() >= 15 { race.car.steer(:left) }
+    race.advance(player.app.road)
+  }
+
+  player.finish_race()
+  screen = player.screen()
+  if is_noted {
+    expect screen.contains("0.02 LEFT 6            no bend, crashed                │")
+    expect screen.contains("0 driving mistakes") and screen.contains("a bend that isn't there")
+  } else {
+    expect screen.contains("0.04 (straight)                            crashed     │")
+    expect screen.contains("1 driving mistake")
+  }
+}
+
 test "a second attempt races the ghost on the same road, and replaces it by being faster" {
   var player = after_race(Notebook())
   expect player.screen().contains("now the ghost to beat")
