@@ -2,6 +2,7 @@
 import ./blame { Blame, blame }
 import ./car { Gear, Mishap, crest_gear }
 import ./codriver { linger }
+import ./fairness { covers, has_its_note, is_fair_to_notes, was_led_off, was_let_down }
 import ./notes { Note, Notebook, line_for }
 import ./race { Incident, LeadUp, Passage, Race, Turn }
 import ./road { Feature, Hazard, Road }
@@ -21,6 +22,9 @@ pub data Finding { at: Size, feature: Feature? = none, note: Note? = none, fault
 pub fn Finding.hazard(self) -> Hazard? { @feature?.hazard else @note?.hazard }
 
 pub fn Finding.verdict(self) -> Verdict? {
+  // A note that says just what's there is never called bad.
+  claim if @feature is some(feature) and @note?.hazard == feature.hazard { result == :good }
+
   match (@feature?.hazard, @note?.hazard) {
     (none, none) => none
     (none, some(_)) => :nothing_there
@@ -35,14 +39,53 @@ pub fn Finding.has_bad_note(self) -> Bool { @verdict() is some(verdict) and verd
 
 // Returns the findings in road order. The notes are judged as they were when the race started.
 pub fn findings(road: Road, race: Race) -> List<Finding> {
+  // Each feature and each note is listed, and a feature's line has the note that was made for it.
+  claim every feature in road.features {
+    any finding in result { finding.feature == feature }
+  }
+
+  claim every note in race.codriver.book.notes {
+    any finding in result { finding.note == note }
+  }
+
+  claim every finding in result { has_its_note(race.codriver.book, finding) }
+
+  claim every finding in result { is_fair_to_notes(road, race.codriver.book, finding) }
+
+  // No fault is made up, and one is only left out for another on its line that's at least as bad.
+  claim every incident in race.incidents {
+    any finding in result { covers(finding, judge(road, race.codriver.book, incident)) }
+  }
+
+  claim every finding in result {
+    finding.fault is none
+      or any incident in race.incidents { finding == judge(road, race.codriver.book, incident) }
+  }
+
   book = race.codriver.book
+  var found = list_notes(road, book)
+  for incident in race.incidents { add_fault(edit found, judge(road, book, incident)) }
+  found.sort_by(finding => finding.at)
+  found
+}
+
+// A line for each feature, and one for each note of something that isn't there.
+fn list_notes(road: Road, book: Notebook) -> List<Finding> {
+  claim every feature in road.features {
+    any finding in result { finding.feature == feature }
+  }
+
+  claim every note in book.notes {
+    any finding in result { finding.note == note }
+  }
+
+  claim every finding in result { has_its_note(book, finding) and finding.fault is none }
+
   var found = road.features.map(feature => line_about(book, feature))
   for note in book.notes {
     if is_stray(road, note) { found.push(Finding { at: note.at, note }) }
   }
 
-  for incident in race.incidents { add_fault(edit found, judge(road, book, incident)) }
-  found.sort_by(finding => finding.at)
   found
 }
 
@@ -58,6 +101,8 @@ fn Finding.harm(self) -> Int {
 }
 
 fn line_about(book: Notebook, feature: Feature) -> Finding {
+  claim has_its_note(book, result)
+
   Finding { at: feature.at, feature, note: note_on(book, feature) }
 }
 
@@ -71,6 +116,18 @@ fn note_on(book: Notebook, feature: Feature) -> Note? {
 
 // Returns the line that an incident is listed on, with its fault.
 fn judge(road: Road, book: Notebook, incident: Incident) -> Finding {
+  claim has_its_note(book, result) and is_fair_to_notes(road, book, result)
+  claim result.fault is some(fault) and fault.mishap == incident.mishap
+  claim if was_let_down(road, book, incident) or was_led_off(road, book, incident) {
+    result.fault?.blame.is_driving == false
+  }
+
+  // Steering out of a bend is a driving mistake, whatever the notes say.
+  claim if incident.cause.hold is :steered_out
+      and incident.cause.feature?.hazard is some(:bend(_, _)) {
+    result.fault?.blame == :steering
+  }
+
   here = blame_at(road, book, incident.cause, incident.mishap)
   if here is :steering and false_bend(road, book, incident) is some(note) {
     return Finding {
