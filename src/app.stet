@@ -20,11 +20,29 @@ pub type App {
   pub is_paused: Bool = false,
   clock: Duration = 0s,  // how far the game has been moved on
 }
+  // Until the player asks for the next road, it stays the same, and the ghost only gets faster.
+  claim every method except [next_road] {
+    identical(@road, old @road) and (identical(@ghost, old @ghost) or is_faster(@ghost, old @ghost))
+  }
+
+spec fn is_faster(ghost: Ghost?, other: Ghost?) -> Bool {
+  ghost is some(run) and if other is some(earlier) { run.time() < earlier.time() } else { true }
+}
+
+// The ghost to keep on leaving this phase. It's the car's trail if that's a race which has reached
+// the finish, and its clock has beaten any ghost. Otherwise, even for a tie, it's the old one.
+spec fn best_run(app: App) -> Ghost? {
+  :race(race) = app.phase else return app.ghost
+  if race.car.at() < app.road.length() { return app.ghost }
+  if app.ghost is some(best) and best.time() <= race.time { best } else { race.trail }
+}
 
 pub fn App.new(number: RoadNumber) -> App { App { road: Frozen.of(Road(number)) } }
 
 // `now` is the time since the program started.
 pub fn App.catch_up(edit self, now: Duration) {
+  claim identical(@ghost, old @ghost) and @book == old @book
+
   @clock = max(@clock, now - max_catch_up)
   while @clock + tick <= now {
     @clock += tick
@@ -43,6 +61,7 @@ pub fn App.start_recce(edit self) { @phase = :recce(Recce()) }
 pub fn App.start_race(edit self) {
   claim identical(@road, old @road) and @book == old @book
   claim @phase is :race(race) and race.codriver.book == @book and race.codriver.called == 0
+  claim identical(@ghost, best_run(old self))
 
   @show_results()
   @phase = :race(Race(@book))
@@ -53,6 +72,8 @@ pub fn App.next_road(edit self) { self = App(@road.number.checked_add(1) else 0)
 
 // Does nothing unless a race has reached the finish.
 pub fn App.show_results(edit self) {
+  claim identical(@ghost, best_run(old self))
+
   :race(race) = @phase else return
   if not race.is_finished(@road) { return }
   results = Results(@road, race, @ghost?.time())

@@ -2,7 +2,7 @@
 import ./car { tick }
 import ./road { Pose }
 
-pub type Ghost { poses: List<Pose> }
+pub type Ghost { pub readonly poses: List<Pose> }
   claim @poses.size >= 1
 
 // Starts on the line.
@@ -14,6 +14,11 @@ pub fn Ghost.time(self) -> Duration { tick * (@poses.size - 1) }
 
 // The ghost waits at the finish once it's there.
 pub fn Ghost.pose_at(self, time: Duration) -> Pose {
+  // Each pose is shown at the tick that it was recorded at.
+  claim every ticks in 0..@poses.size {
+    if time.ms() == ticks * 20 { identical(result, @poses[ticks]) }
+  }
+
   @poses[(time.ms() / tick.ms()).clamp(0, @poses.size - 1)]
 }
 
@@ -27,6 +32,7 @@ pub fn faster(take best: Ghost?, take latest: Ghost) -> Ghost {
   claim result.time() <= latest.time()
   claim if best is some(earlier) { result.time() <= earlier.time() }
   claim identical(result, latest) or (best is some(earlier) and identical(result, earlier))
+  claim if best is some(earlier) and earlier.time() == latest.time() { identical(result, earlier) }
 
   if best is some(earlier) and earlier.time() <= latest.time() { earlier } else { latest }
 }

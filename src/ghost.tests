@@ -25,3 +25,10 @@ test "only a faster run replaces the ghost" {
   expect faster(none, slow) == slow
   expect faster(slow, quick) == quick and faster(quick, slow) == quick
 }
+
+test "a tie keeps the old ghost" {
+  var earlier = Ghost(), latest = Ghost()
+  earlier.record(Pose { offset: -1.0 })
+  latest.record(Pose { offset: 1.0 })
+  expect faster(earlier, latest) == earlier
+}

@@ -57,6 +57,8 @@ pub type Race {
   is_in_trouble: Bool = false,
   is_trouble_recorded: Bool = false,
 }
+  // The ghost that a race leaves takes exactly the time that was on the clock.
+  claim @trail.time() == @time
 
 pub fn Race.new(take book: Notebook) -> Race {
   claim result.codriver.book == book and result.codriver.called == 0
@@ -78,13 +80,19 @@ pub fn Race.advance(edit self, road: Road) {
     }
   }
 
+  // Each move adds the car's new pose to the trail, and nothing else changes it.
+  claim if identical(@trail, old @trail) {
+    identical(@car, old @car)
+  } else {
+    identical(@trail.poses, old @trail.poses + [@car.pose()])
+  }
+
   if @is_finished(road) { return }
   if @countdown > 0s {
     @countdown -= tick
     return
   }
 
-  @time += tick
   @follow_passage(road)
 
   // Once there's trouble, what led up to it stays as it was.
@@ -94,9 +102,10 @@ pub fn Race.advance(edit self, road: Road) {
   }
 
   mishap = @car.advance(road)
+  @time += tick
+  @trail.record(@car.pose())
   @follow_hold()
   if @car.is_skidding { @passage.has_skidded = true }
-  @trail.record(@car.pose())
   @is_in_trouble =
     mishap is not none or @car.is_skidding or (@is_in_trouble and not @car.is_settled())
   if not @is_in_trouble { @is_trouble_recorded = false }

@@ -1,8 +1,11 @@
 // These play the game through its keys, in a Session, which runs the view with no terminal.
+import extra/tui { Frame }
 import ./cards
 import ./notes { Note, Notebook }
 import ./pilot
+import ./race { Race }
 import ./road { RoadNumber }
+import ./scene
 
 const up = "\x1b[A"
 const down = "\x1b[B"
@@ -18,11 +21,11 @@ fn Player.new(size: (Int, Int) = (80, 24), road: RoadNumber = 7) -> Player {
   player
 }
 
-fn Player.screen(edit self) -> Text {
-  @session
-    .render((edit provider) => with ui.View = edit provider { show(edit @app, :color) })
-    .text()
+fn Player.frame(edit self) -> Frame {
+  @session.render((edit provider) => with ui.View = edit provider { show(edit @app, :color) })
 }
+
+fn Player.screen(edit self) -> Text { @frame().text() }
 
 fn Player.press(edit self, keys: Str) {
   @session.send_keys(keys)
@@ -217,6 +220,57 @@ test "a second attempt races the ghost on the same road, and replaces it by bein
   player.finish_race()
   expect player.screen().contains("s ahead of the ghost")
   expect player.app.ghost is some(ghost) and ghost.time() < first
+}
+
+// Lets the pilot drive a whole race, and returns it. A swerve at the line costs no time.
+fn Player.race_as_pilot(edit self, daring: Int, swerves: Bool) -> Race {
+  @press("qr")
+  :race(race) = edit @app.phase else panic("no race")
+  while not race.is_finished(@app.road) {
+    pilot.work_controls(edit race, @app.road, daring)
+    if swerves and race.car.at() + 5 > @app.road.length() { race.car.steer(:left) }
+    race.advance(@app.road)
+  }
+
+  copy race
+}
+
+test "the ghost is the best run so far, and a slower or a tied one leaves it" {
+  var player = Player()
+  player.app.book = pilot.true_notes(player.app.road)
+  player.press(enter)
+  leave = each(enter, "qr")  // A finished race counts whether or not its results are looked at.
+
+  slow = player.race_as_pilot(daring: -1, swerves: false)
+  player.press(leave)
+  expect player.app.ghost == slow.trail
+
+  best = player.race_as_pilot(daring: 0, swerves: false)
+  player.press(leave)
+  expect best.time < slow.time and player.app.ghost == best.trail
+
+  tied = player.race_as_pilot(daring: 0, swerves: true)
+  player.press(leave)
+  expect tied.time == best.time and tied.trail != best.trail and player.app.ghost == best.trail
+
+  _ = player.race_as_pilot(daring: -1, swerves: false)
+  player.press(leave)
+  expect player.app.ghost == best.trail
+}
+
+test "the race screen shows the ghost where it was at this time on the clock" {
+  var player = after_race(Notebook())
+  ghost = player.app.ghost else panic("no ghost")
+  player.press("{enter}3")
+  player.wait(7s)
+  seen = player.frame().runs()
+  :race(race) = player.app.phase else panic("no race")
+
+  for (ticks, is_shown) in [(race.time.ms() / 20, true), (race.time.ms() / 20 - 10, false)] {
+    var frame = Frame.new((80, 21))
+    scene.draw(edit frame, :color, player.app.road, :fog, race.car.pose(), ghost.poses[ticks])
+    expect (frame.runs()[..20] == seen[1..21]) == is_shown
+  }
 }
 
 test "the menu stops the clock and takes the keys, until it's closed" {
