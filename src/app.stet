@@ -1,10 +1,11 @@
 // The game's state, and how it moves from one screen to the next. It knows nothing about drawing.
 import ./car { tick }
 import ./ghost { Ghost }
-import ./notes { Notebook }
+import ./notes { Note, Notebook, differ_in_one_note, is_erased, is_written }
 import ./race { Race }
-import ./recce { Recce, Tap }
+import ./recce { Recce, Tap, is_as_tapped }
 import ./results { Results }
+import ./review { Finding }
 import ./road { Road, RoadNumber }
 
 // After a stall, or Ctrl-Z, the game skips the lost time so that the car doesn't drive on unseen.
@@ -14,7 +15,7 @@ pub type Phase = title | recce(Recce) | race(Race) | results(Results)
 
 pub type App {
   pub readonly road: Frozen<Road>,  // frozen because the whole App is copied for each event
-  pub book: Notebook = Notebook(),
+  pub readonly book: Notebook = Notebook(),
   pub readonly ghost: Ghost? = none,
   pub phase: Phase = :title,
   pub is_paused: Bool = false,
@@ -24,6 +25,9 @@ pub type App {
   claim every method except [next_road] {
     identical(@road, old @road) and (identical(@ghost, old @ghost) or is_faster(@ghost, old @ghost))
   }
+
+  // Nor does anything else change more than one note.
+  claim every method except [next_road] { differ_in_one_note(old @book, @book) }
 
 spec fn is_faster(ghost: Ghost?, other: Ghost?) -> Bool {
   ghost is some(run) and if other is some(earlier) { run.time() < earlier.time() } else { true }
@@ -82,6 +86,12 @@ pub fn App.show_results(edit self) {
 }
 
 pub fn App.tap(edit self, tap: Tap) {
+  claim match old @phase {
+    :recce(recce) => is_written(old @book, @book, recce.note_for(@road, tap))
+    :results(results) => is_written(old @book, @book, correction(results.current(), tap))
+    :title | :race(_) => @book == old @book
+  }
+
   match @phase {
     :recce(recce) => @book.write(recce.note_for(@road, tap))
     :results(results) => results.correct(edit @book, tap)
@@ -90,6 +100,12 @@ pub fn App.tap(edit self, tap: Tap) {
 }
 
 pub fn App.erase(edit self) {
+  claim match old @phase {
+    :recce(recce) => is_erased(old @book, @book, recce.nearest_note(@road, (old @book).notes))
+    :results(results) => is_erased(old @book, @book, subject(results.current()))
+    :title | :race(_) => @book == old @book
+  }
+
   match @phase {
     :recce(recce) => if recce.nearest_note(@road, @book.notes) is some(note) {
       @book.erase(note.at, note.hazard.kind())
@@ -97,4 +113,20 @@ pub fn App.erase(edit self) {
     :results(results) => results.erase(edit @book)
     :title | :race(_) => {}
   }
+}
+
+// The note that a line of the results is about, whether or not it has been written.
+spec fn subject(line: Finding) -> Note? {
+  if line.feature is some(feature) { return Note { at: line.at, hazard: feature.hazard } }
+  if line.note is some(note) { Note { at: line.at, hazard: note.hazard } } else { none }
+}
+
+// The note that a tap writes on that line, which is none if the tap is of the wrong kind.
+spec fn correction(line: Finding, tap: Tap) -> Note? {
+  note = try subject(line)
+  if note.hazard is :bend(side, _) and tap is :severity(severity) {
+    return Note { at: note.at, hazard: :bend(side, severity) }
+  }
+
+  if is_as_tapped(note.hazard, tap) { note } else { none }
 }

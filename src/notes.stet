@@ -28,6 +28,7 @@ pub fn Notebook.find(self, at: Size, kind: Kind) -> Note? {
 
 // Replaces any note that's on the same line.
 pub fn Notebook.write(edit self, note: Note) {
+  claim is_written(old self, self, note)
   claim @notes.has(note)
   claim every other in old @notes { other.line() == note.line() or @notes.has(other) }
   claim every other in @notes { other == note or (old @notes).has(other) }
@@ -44,4 +45,33 @@ pub fn Notebook.erase(edit self, at: Size, kind: Kind) {
   claim @notes == (old @notes).filter(note => note.at != at or note.hazard.kind() != kind)
 
   @notes.retain(note => note.at != at or note.hazard.kind() != kind)
+}
+
+// Whether `after` is `before` with this note, if any, in place of what was on its line.
+pub spec fn is_written(before: Notebook, after: Notebook, note: Note?) -> Bool {
+  every other: Note {
+    after.notes.has(other)
+      == (other == note or (before.notes.has(other) and not is_alike(other, note)))
+  }
+}
+
+// Whether `after` is `before` without what was on the line of this note, if any.
+pub spec fn is_erased(before: Notebook, after: Notebook, note: Note?) -> Bool {
+  every other: Note {
+    after.notes.has(other) == (before.notes.has(other) and not is_alike(other, note))
+  }
+}
+
+// Whether two notebooks are the same on every line but one at most.
+pub spec fn differ_in_one_note(before: Notebook, after: Notebook) -> Bool {
+  every a: Note, b: Note {
+    if before.notes.has(a) != after.notes.has(a) and before.notes.has(b) != after.notes.has(b) {
+      is_alike(a, b)
+    }
+  }
+}
+
+// Whether two notes are of one kind and in one place.
+spec fn is_alike(note: Note, wanted: Note?) -> Bool {
+  wanted is some(other) and note.at == other.at and note.hazard.kind() == other.hazard.kind()
 }

@@ -1,10 +1,12 @@
 // These play the game through its keys, in a Session, which runs the view with no terminal.
 import extra/tui { Frame }
+import ./app { with_book }
 import ./cards
 import ./notes { Note, Notebook }
 import ./pilot
 import ./race { Race }
-import ./road { RoadNumber }
+import ./recce { Tap }
+import ./road { Hazard, Kind, Road, RoadNumber }
 import ./scene
 
 const up = "\x1b[A"
@@ -26,6 +28,8 @@ fn Player.frame(edit self) -> Frame {
 }
 
 fn Player.screen(edit self) -> Text { @frame().text() }
+
+fn Player.use_book(edit self, take book: Notebook) { @app = with_book(@app, book) }
 
 fn Player.press(edit self, keys: Str) {
   @session.send_keys(keys)
@@ -65,7 +69,7 @@ fn Player.finish_race(edit self) {
 
 fn after_race(take book: Notebook) -> Player {
   var player = Player()
-  player.app.book = book
+  player.use_book(book)
   player.app.start_race()
   player.finish_race()
   player
@@ -86,6 +90,112 @@ test "a bend is noted, changed and erased on the daylight drive" {
   expect player.app.book.notes.size == 1 and player.screen().contains("T 5.")
   player.press("x")
   expect player.app.book.notes.is_empty()
+}
+
+type NoteKey = tap(Tap) | erase
+
+table key_text(key: NoteKey) -> Text {
+  :tap(:severity(severity)) => "{severity}"
+  :tap(:crest)              => "c"
+  :tap(:gravel)             => "g"
+  :erase                    => "x"
+}
+
+// A plain notebook, which has what's written for each kind of hazard at each place.
+type Model = Map<(Int, Int), Hazard>
+
+fn model_of(book: Notebook) -> Model {
+  Map.of(book.notes, note => ((note.at, Int(note.hazard.kind())), note.hazard))
+}
+
+// What NOTES.md says that a key does by daylight. Of two things that are as near, it's the first.
+fn press_in_model(edit model: Model, road: Road, at: Int, key: NoteKey) {
+  nearest_first = road.features.sorted_by(feature => (feature.at - at).abs())
+  in_reach = nearest_first.filter(feature => feature.at - 70 <= at <= feature.end + 20)
+  var starts = Map<Int, Int>()
+  for feature in reverse in_reach { starts[Int(feature.hazard.kind())] = feature.at }
+
+  :tap(tap) = key else {
+    lines =
+      model.keys().filter(((place, kind)) => (place - at).abs() <= 70 or starts.get(kind) == place)
+    if lines.min_by(((place, kind)) => ((place - at).abs(), place, kind)) is some(line) {
+      _ = model.swap_remove(line)
+    }
+
+    return
+  }
+
+  bend = (in_reach + nearest_first).first_where(feature => feature.hazard is :bend(_, _))
+  some(:bend(side, _)) = bend?.hazard else panic("no bend")
+  hazard: Hazard = match tap {
+    :severity(severity) => :bend(side, severity)
+    :crest => :crest
+    :gravel => :gravel
+  }
+
+  kind = Int(hazard.kind())
+  model[(starts.get(kind) else at, kind)] = hazard
+}
+
+data Press { meters_on: u8, key: NoteKey }
+type Presses = List<Press> where it.size <= 30
+
+test "each key on the daylight drive writes or erases the note that a plain model does" (
+  number: RoadNumber,
+  presses: Presses,
+) {
+  var player = Player((4, 4), number), model = Model(), at = 0
+  player.press(enter)
+  for press in presses {
+    at = min(at + Int(press.meters_on) % 100, player.app.road.length())
+    player.drive_to(at)
+    player.press(key_text(press.key))
+    press_in_model(edit model, player.app.road, at, press.key)
+    expect model_of(player.app.book) == model
+  }
+}
+
+test "a key in the results changes only the selected line's note, and only if it's of its kind" {
+  road = App(7).road
+  var book = pilot.true_notes(road)
+  book.erase(734, :crest)
+  book.write(Note { at: 120, hazard: :crest })  // in the same place as a bend
+  var player = Player()
+  player.use_book(book)
+  player.app.phase = :race(pilot.drive(road, book))
+  player.press(enter)
+
+  // The list starts on the first bad note, which is that crest.
+  (moves, key, line, written): (Text, Str, (Int, Kind), Hazard?) = each(
+    ("", "x", (120, :crest), none),
+    ("", "xc", (120, :crest), :crest),
+    ("", "g3", (120, :crest), :crest),
+    (up, "x", (120, :bend), none),
+    (up, "2", (120, :bend), :bend(:left, 2)),
+    (up, "cg", (120, :bend), :bend(:left, 4)),
+    ("{up}{up}", "x", (110, :gravel), none),
+    ("{up}{up}", "xc1", (110, :gravel), none),
+    ("{down}{down}", "x6", (238, :bend), :bend(:right, 6)),
+    (down.repeat(5), "c", (734, :crest), :crest),
+  )
+
+  player.press("{moves}{key}")
+  var expected = model_of(book)
+  _ = expected.swap_remove((line.0, Int(line.1)))
+  if written is some(hazard) { expected[(line.0, Int(line.1))] = hazard }
+  expect model_of(player.app.book) == expected
+}
+
+test "no key writes or erases a note on the title screen, in the menu or in a race" {
+  var player = Player()
+  book = pilot.true_notes(player.app.road)
+  player.use_book(book)
+  player.press(each("", "{enter}q", "{enter}qr"))
+  if player.app.phase is :recce(_) { player.drive_to(100) }
+  for key in ["1", "6", "c", "g", "x"] {
+    player.press(key)
+    expect player.app.book == book
+  }
 }
 
 test "crests and gravel are flagged" {
@@ -187,9 +297,9 @@ test "the results let a stray note be erased, and missing ones be added" {
 test "the results put a turn for a false bend under the notes, and any other under the driving" {
   is_noted = each(false, true)
   var player = Player()
-  if is_noted {
-    player.app.book.write(Note { at: 20, hazard: :bend(:left, 6) })
-  }
+  var book = Notebook()
+  if is_noted { book.write(Note { at: 20, hazard: :bend(:left, 6) }) }
+  player.use_book(book)
 
   player.app.start_race()
   while edit player.app.phase is :race(race) and race.car.footing is :rolling {
@@ -214,7 +324,7 @@ test "a second attempt races the ghost on the same road, and replaces it by bein
   expect player.screen().contains("now the ghost to beat")
   first = player.app.ghost?.time() else panic("no ghost")
 
-  player.app.book = pilot.true_notes(player.app.road)
+  player.use_book(pilot.true_notes(player.app.road))
   player.press(enter)
   expect player.screen().contains("Level with the ghost") and player.app.road == App(7).road
   player.finish_race()
@@ -237,7 +347,7 @@ fn Player.race_as_pilot(edit self, daring: Int, swerves: Bool) -> Race {
 
 test "the ghost is the best run so far, and a slower or a tied one leaves it" {
   var player = Player()
-  player.app.book = pilot.true_notes(player.app.road)
+  player.use_book(pilot.true_notes(player.app.road))
   player.press(enter)
   leave = each(enter, "qr")  // A finished race counts whether or not its results are looked at.
 
@@ -342,7 +452,7 @@ test "a notebook with every line filled is called in full, and reviewed" {
     book.write(Note { at, hazard: :bend(:left, 1) })
   }
 
-  player.app.book = book
+  player.use_book(book)
   player.app.start_race()
   player.wait(4s)
   expect player.screen().contains("LEFT 1")
