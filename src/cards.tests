@@ -87,6 +87,11 @@ test "a large card's picture says the same as its words, and a small card has on
   ]
 }
 
+test "each severity has its own large digit" {
+  expect List.filled_by(3, row => List.filled_by(6, i => large_digit(i + 1)[row]).join(" "))
+    == ["▄█  ▀▀█ ▀▀█ █ █ █▀▀ █▀▀", " █  █▀▀  ▀█ █▄█ ▀▀█ █▀█", "▄█▄ █▄▄ ▄▄█   █ ▄▄█ █▄█"]
+}
+
 test "after three rows, notes that say the same thing share the nearest one's card" {
   var notes = List.filled_by(40, i => Note { at: 30 + i, hazard: :crest })
   notes.push(Note { at: 120, hazard: :bend(:left, 1) })

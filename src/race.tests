@@ -68,6 +68,21 @@ test "a bend is the lead-up to whatever follows it for two seconds, and no longe
   expect ticks == 101
 }
 
+test "turning the other way is only steering out of a bend until its end" {
+  road = Road(31)
+  bend = road.features[0]
+  (at, expected): (Int, Hold) = each((bend.end - 1, :steered_out), (bend.end, :holding))
+  var race = Race(pilot.true_notes(road))
+  while race.car.at() < at {
+    pilot.work_controls(edit race, road)
+    race.advance(road)
+  }
+
+  race.car.steer(:right)
+  race.follow_hold()
+  expect race.passage.feature == bend and race.passage.hold == expected
+}
+
 type Control = shift(Gear) | steer(Side) | nothing
 
 test "however it's driven, the car finishes, and each note is called before it's reached" (

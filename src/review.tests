@@ -310,3 +310,34 @@ test "a bend that isn't there is no excuse once there's been time to get back fr
   tap_at(edit race, road, [5, 14, 23, last_turn], :left)
   expect faults(road, race).map(fault => fault.blame) == [expected]
 }
+
+test "speeding up on a crest is judged by the highest speed and gear there" {
+  road = Road(31)
+  crest = road.features[1]
+  var race = Race(pilot.true_notes(road))
+  drive_by_heart(edit race, road, until: crest.at + 2)
+  race.car.gear = 5
+  while race.incidents.is_empty() { race.advance(road) }
+  expect race.incidents[0].cause.gear == 5 and blames(road, race) == [(crest.at, :too_fast)]
+}
+
+test "a wrong turn of the wheel isn't steering out, if a bend with no note was already being missed" {
+  road = Road(31)
+  bend = road.features[0]
+  var race = Race(Notebook())
+  drive_by_heart(edit race, road, until: bend.at - 1)
+  while race.car.at() < bend.at + 14 { race.advance(road) }
+  race.car.steer(:left)
+  race.advance(road)
+  expect not race.car.is_skidding and race.incidents.is_empty()
+  steer_into_ditch(edit race, road, :right)
+  expect faults(road, race) == [Fault { mishap: :crashed, blame: :no_warning }]
+}
+
+test "a turn for a false bend is no excuse once the car has settled, clear of the edge" {
+  road = Road(31)
+  var race = Race(with_false_bends(road, from: 0, count: 1))
+  tap_at(edit race, road, [28], :left)
+  steer_into_ditch(edit race, road, :left)
+  expect faults(road, race) == [Fault { mishap: :crashed, blame: :steering }]
+}
