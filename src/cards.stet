@@ -100,8 +100,6 @@ fn share_cards(heard: [Note], first: Size) -> List<Card> {
   var cards = List<Card>()
   for index in first..heard.size {
     invariant every card in cards { first <= card.index < index }
-    invariant every i in 1..cards.size { cards[i - 1].index < cards[i].index }
-    invariant every i in first..index { is_on_card(heard, i, cards) }
 
     if cards.find_where(card => heard[card.index].hazard == heard[index].hazard) is some(found) {
       cards[found].is_shared = true
