@@ -4,6 +4,8 @@
 - **Who steers on the daylight drive?** The spec has the player drive and tap notes at once. Here the player sets the pace, and can stop or reverse, while the car keeps to the road by itself.
 - **Does the player note a bend's direction and place?** The spec only has them tap a severity, so both are filled in as the note is written. A note can still be too fast, too slow, missing, or about something that isn't there.
 - **Should notes and ghosts outlast the program?** The spec doesn't say so, and nothing is saved.
+- **Is a shared card enough of a call?** A held key can write more notes than any screen has room for. Past three rows of cards, a note is shown by a nearer one that says the same, so it's never shown as further off than it is, but its own distance only appears once it moves up.
+- **Whose fault is it when a bad note and a loose turn add up?** Rule 5 gives the driver the benefit of the doubt, for the few seconds that are set out below.
 
 ## Rules that must always hold
 1. My notes are called in road order, each one once, exactly as I recorded them, even when they're wrong.
@@ -21,10 +23,10 @@
 - Crests and gravel join a call just as bends do. Calls that don't fit in the row of large cards get small ones underneath, and move up as earlier ones are passed.
 - After three rows of cards (12 at 80 columns), notes that say the same thing share one, which has the nearest one's distance and a +.
 - The verge slows the car to 36 km/h. The ditch stops it for 2 s, and then it's back on the center line. A crest taken above 107 km/h ends in a spin.
-- A slide is blamed on the bend where it began, even if it ends in the next. Each bend or crest lists only its worst mishap, and a skid that stays on the road isn't one.
+- A slide is blamed on the bend where it began, even if it ends in the next, and lasts until the car is back on the road and gripping. Each bend, crest or false bend lists only its worst mishap, and a skid that stays on the road isn't one.
 - A bad note is also blamed for a mishap that starts within 2 s of its bend, if it left the car within 1.5 m of the verge and the speed was safe, or if the car skidded there and was then too fast in spite of being in the right gear.
-- A note of a bend that isn't there is blamed if the car was turned its way, from 15 m before it to 30 m after, and that took the car off the road, or left it at the edge for a mishap within 3 s.
-- A mishap counts against both the notes and the driving if the note was too fast and the car was faster still. Leaving a straight is otherwise a driving mistake.
+- A note of a bend that isn't there is blamed if the car was turned its way, from 15 m before it to 30 m after, and that took the car off the road, or left it at the edge for a mishap within 3 s. Apart from that and the line above, leaving a straight is a driving mistake.
+- A mishap counts against both the notes and the driving if the note was too fast and the car was faster still.
 - A missing note is blamed only for what a warning could have prevented: a spin after a crest, or going off at a bend, at any speed, since the note also says when and which way to turn. Steering off the side of a crest, or out of a bend that the car was taking, is a driving mistake.
 - Every bad note is listed, even if it caused no mishap. The results say whether a bend is tighter or easier than its note, but not by how much, and a correction is only judged by the next race.
 - An abandoned race leaves no ghost, and a tie keeps the old one. The ghost can't be hit, and is lost in the fog like anything else.
