@@ -341,3 +341,22 @@ test "a turn for a false bend is no excuse once the car has settled, clear of th
   steer_into_ditch(edit race, road, :left)
   expect faults(road, race) == [Fault { mishap: :crashed, blame: :steering }]
 }
+
+test "a crash long after a bad note left the car on the verge is judged where it happened" {
+  road = Road(0)
+  (unnoted, noted) = (road.features[0], road.features[1])
+  var race = Race(notes_with(road, [:leave_out(0)]))
+  while race.car.at() < unnoted.at + 30 { race.advance(road) }
+  drive_by_heart(edit race, road, until: unnoted.end - 1)
+  while race.car.footing is :rolling { race.advance(road) }
+  expect noted.at < race.car.at() < noted.end
+  expect blames(road, race) == [(unnoted.at, :no_warning), (noted.at, :steering)]
+}
+
+test "a driver who strayed onto the verge long before isn't blamed for a bend that had no note" {
+  road = Road(31)
+  var race = Race(Notebook())
+  tap_at(edit race, road, [5, 14, 23, 34], :left)
+  while race.car.footing is :rolling { race.advance(road) }
+  expect blames(road, race) == [(36, :steering), (road.features[0].at, :no_warning)]
+}
