@@ -1,4 +1,5 @@
 import ./car { Kmh }
+import ./erratic { Spells }
 import ./novice { Habits }
 import ./pilot
 import ./race { Hold }
@@ -359,4 +360,34 @@ test "a driver who strayed onto the verge long before isn't blamed for a bend th
   tap_at(edit race, road, [5, 14, 23, 34], :left)
   while race.car.footing is :rolling { race.advance(road) }
   expect blames(road, race) == [(36, :steering), (road.features[0].at, :no_warning)]
+}
+
+// The last place on the road that a line of the results is about.
+fn reach_of(finding: Finding) -> Int {
+  finding.feature?.end else if finding.note is none { finding.at } else { finding.at + 30 }
+}
+
+test "however it's driven, nothing from before five quiet seconds is blamed for a mishap" (
+  number: RoadNumber,
+  slips: List<Slip>,
+  spells: Spells,
+) {
+  road = Road(number)
+  book = notes_with(road, slips)
+  var race = Race(book), quiet_ticks = 0, quiet_from = 0, cutoff = 0
+  while not race.is_finished(road) {
+    _ = erratic.work_controls(edit race, road, spells)
+    before = race.incidents.last().map(each => (each.at, each.mishap))
+    race.advance(road)
+    if race.car.footing is :rolling and not race.car.is_skidding and race.car.drift.abs() < 0.4 {
+      quiet_ticks += 1
+      if quiet_ticks >= 250 { cutoff = quiet_from }
+    } else {
+      (quiet_ticks, quiet_from) = (0, race.car.at())
+    }
+
+    latest = race.incidents.last() else continue
+    if race.car.footing is :in_ditch(_) { expect latest.mishap is :crashed }
+    if before != (latest.at, latest.mishap) { expect reach_of(judge(road, book, latest)) >= cutoff }
+  }
 }
