@@ -87,17 +87,18 @@ pub fn Car.is_on_verge(self) -> Bool { @offset.abs() > half_width }
 // Whether the car is where a turn that's slightly early or late could take it off the road.
 pub fn Car.is_near_edge(self) -> Bool { @offset.abs() > half_width - edge_width }
 
-fn Car.is_gripping_road(self) -> Bool {
-  @footing is :rolling and not (@is_skidding or @is_on_verge())
-}
+fn Car.is_gripping(self) -> Bool { @footing is :rolling and not @is_skidding }
 
-// Whether the car is on the road and gripping, and no longer sliding across it.
-pub fn Car.is_settled(self) -> Bool { @is_gripping_road() and @drift.abs() < 0.5 }
+// Whether the car is gripping and no longer sliding sideways. On the verge, it must also have
+// slowed to the speed that the verge allows.
+pub fn Car.is_settled(self) -> Bool {
+  @is_gripping() and @drift.abs() < 0.5 and not (@is_on_verge() and @speed.round() > verge_speed)
+}
 
 // Whether the car is turned into a bend to this side, and will get round if it's left alone.
 pub fn Car.is_holding_bend(self, side: Side) -> Bool {
   is_running_wide = @offset * side.sign < 0.0 and @drift * side.sign < 0.0
-  @wheel == side and @is_gripping_road() and not is_running_wide
+  @wheel == side and @is_gripping() and not (@is_on_verge() or is_running_wide)
 }
 
 pub fn Car.pose(self) -> Pose {
@@ -131,7 +132,7 @@ pub fn Car.steer(edit self, side: Side) {
   (@wheel, @turned_at) = (side, @at())
 }
 
-// Moves the car on by one tick, and returns what's going wrong for it.
+// Moves the car on by one tick, and returns what has just gone wrong for it.
 pub fn Car.advance(edit self, road: Road) -> Mishap? {
   point = road.point_at(@distance)
   @press_left = max(@press_left - tick, 0s)
@@ -179,7 +180,7 @@ fn Car.roll(edit self, point: Point) -> Mishap? {
     @footing = :airborne(time_in_air)
   }
 
-  if @is_on_verge() { :ran_wide } else { none }
+  if @is_on_verge() and surface is not :verge { :ran_wide } else { none }
 }
 
 // Whatever the bend demands and the tires don't give becomes drift toward its outside.

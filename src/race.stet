@@ -161,7 +161,7 @@ fn Race.follow_hold(edit self) {
   }
 }
 
-// There's at most one incident for each bend or crest, and for each excursion from a straight.
+// There's at most one incident for each bend or crest, and for each slide on a straight.
 fn Race.record(edit self, mishap: Mishap) {
   is_same_feature =
     @passage.feature is not none and @incidents.last()?.cause.feature == @passage.feature
