@@ -391,3 +391,13 @@ test "however it's driven, nothing from before five quiet seconds is blamed for 
     if before != (latest.at, latest.mishap) { expect reach_of(judge(road, book, latest)) >= cutoff }
   }
 }
+
+test "the driver isn't blamed for the last few centimeters of a bad note's slide" {
+  road = Road(34462)
+  var book = pilot.true_notes(road)
+  book.erase(150, :gravel)
+  book.erase(272, :bend)
+  book.write(Note { at: 392, hazard: :bend(:right, 6) })
+  race = novice.drive(road, book, Habits { lateness: [-200, 200, 200], reaction: 668 })
+  expect blames(road, race) == [(160, :misled), (392, :false_bend)]
+}
