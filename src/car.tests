@@ -75,3 +75,17 @@ test "a crash holds the car for two seconds, and then it's back on the road" {
 test "the brakes stop the car at 9 m/s² or better, as the co-driver's timing assumes" {
   expect Surface.all.all(surface => surface.braking >= 9.0)
 }
+
+// A slide is over once the car is settled, so whatever follows is taken for a new mishap.
+test "a settled car that's left alone on a straight has no mishap" {
+  road = Road(7)
+  edge = each(-ditch_offset, -half_width, half_width, ditch_offset)
+  speed = each(verge_speed, 40.0)
+  for centimeters in -30..=30 {
+    for drift in -20..=20 {
+      var car = Car { offset: edge + F64(centimeters) / 100.0, drift: F64(drift) / 20.0, speed }
+      if not car.is_settled() or car.offset.abs() > ditch_offset { continue }
+      for _ in 0..50 { expect car.advance(road) is none }
+    }
+  }
+}
