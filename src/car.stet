@@ -48,6 +48,9 @@ const skid_drag = 1.0
 const nudge_speed = 2.5
 const inside_line = 0.8
 
+// How quickly the tires bring the car to the drift that's wanted, per second.
+const pull_rate = 5.0
+
 // The first press lasts until a held key would start to repeat.
 const first_press = 600ms
 const repeated_press = 300ms
@@ -89,10 +92,12 @@ pub fn Car.is_near_edge(self) -> Bool { @offset.abs() > half_width - edge_width 
 
 fn Car.is_gripping(self) -> Bool { @footing is :rolling and not @is_skidding }
 
-// Whether the car is gripping and no longer sliding sideways. On the verge, it must also have
-// slowed to the speed that the verge allows.
+// Whether the car is gripping, and what's left of its drift won't take it off the road. On the
+// verge, it must have slowed to the speed there, and be going to keep out of the ditch.
 pub fn Car.is_settled(self) -> Bool {
-  @is_gripping() and @drift.abs() < 0.5 and not (@is_on_verge() and @speed.round() > verge_speed)
+  is_slowed = @is_on_verge() and @speed.round() <= verge_speed
+  room = if is_slowed { ditch_offset } else { half_width }
+  @is_gripping() and @drift.abs() < 0.5 and (@offset + @drift / pull_rate).abs() <= room
 }
 
 // Whether the car is turned into a bend to this side, and will get round if it's left alone.
@@ -201,7 +206,7 @@ fn Car.corner(edit self, point: Point, surface: Surface) {
   @is_skidding = (is_turned_in and demand.abs() > surface.grip) or @drift.abs() > nudge_speed + 1.0
 }
 
-fn Car.pull_toward(self, drift: F64) -> F64 { (drift - @drift) * 5.0 }
+fn Car.pull_toward(self, drift: F64) -> F64 { (drift - @drift) * pull_rate }
 
 // A skidding car can't accelerate, and brakes half as well.
 fn Car.change_speed(edit self, surface: Surface) {

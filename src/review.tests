@@ -198,10 +198,13 @@ fn blames(road: Road, race: Race) -> List<(Int, Blame)> {
 const early_and_slow = Habits { lateness: [-200], reaction: 800 }
 
 test "a car that only reaches the verge after a misjudged bend was still sent there by its note" {
-  road = Road(8)
-  race = novice.drive(road, notes_with(road, [:misjudge(9, 3)]), early_and_slow)
-  expect race.incidents.map(each => each.cause.feature) == [none]
-  expect blames(road, race) == [(road.features[9].at, :misled)]
+  (number, index, is_still_sliding): (RoadNumber, u8, Bool) = each((8, 9, true), (113, 1, false))
+  road = Road(number)
+  bend = road.features[Int(index)]
+  race = novice.drive(road, notes_with(road, [:misjudge(index, 3)]), early_and_slow)
+  expect race.incidents.map(each => each.cause.feature)
+    == [if is_still_sliding { bend } else { none }]
+  expect race.incidents[0].at > bend.end and blames(road, race) == [(bend.at, :misled)]
 }
 
 test "a bad note that leaves the car at the edge is blamed for running wide in the next bend" {
