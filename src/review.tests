@@ -404,3 +404,18 @@ test "the driver isn't blamed for the last few centimeters of a bad note's slide
   race = novice.drive(road, book, Habits { lateness: [-200, 200, 200], reaction: 668 })
   expect blames(road, race) == [(160, :misled), (392, :false_bend)]
 }
+
+test "a spin at a crest with no note is the notes' fault, though the car had just run wide" {
+  road = Road(31)
+  crest = road.features[1]
+  var race = Race(Notebook())
+  drive_by_heart(edit race, road, until: crest.at - 110)
+  race.car.gear = 6
+  while race.car.at() < crest.at + 60 {
+    if race.car.at() >= crest.at - 80 and race.car.offset > -3.5 { race.car.steer(:left) }
+    race.advance(road)
+  }
+
+  expect faults(road, race)
+    == [Fault { mishap: :ran_wide, blame: :steering }, Fault { mishap: :spun, blame: :no_warning }]
+}
