@@ -419,3 +419,28 @@ test "a spin at a crest with no note is the notes' fault, though the car had jus
   expect faults(road, race)
     == [Fault { mishap: :ran_wide, blame: :steering }, Fault { mishap: :spun, blame: :no_warning }]
 }
+
+test "however it's driven, each spin is listed at its crest, and is the notes' if that had none" (
+  number: RoadNumber,
+  spells: Spells,
+) {
+  road = Road(number)
+  is_noted = each(false, true)
+  var race = Race(if is_noted { pilot.true_notes(road) } else { Notebook() })
+  var jumped = List<Feature>()
+  for crest in road.features.filter(each => each.hazard is :crest) {
+    drive_by_heart(edit race, road, until: crest.at - 90)
+    while race.car.at() < crest.at + 48 {
+      _ = erratic.work_controls(edit race, road, spells)
+      race.advance(road)
+      if race.car.footing is :airborne(_) { jumped.push_unique(crest) }
+    }
+  }
+
+  // A crash can take a spin's place on its line.
+  for finding in findings(road, race) {
+    if finding.fault?.mishap == :crashed { continue }
+    expect (finding.fault?.mishap == :spun) == jumped.any(crest => finding.feature == crest)
+    if finding.fault?.mishap == :spun { expect finding.fault?.blame.is_driving == is_noted }
+  }
+}
