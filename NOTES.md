@@ -22,7 +22,7 @@
 - A tap with nothing in reach is noted where the car is, and is called like any other. A stray bend takes the direction of the nearest real one.
 - Crests and gravel join a call just as bends do. Calls that don't fit in the row of large cards get small ones underneath, and move up as earlier ones are passed.
 - After three rows of cards (12 at 80 columns), notes that say the same thing share one, which has the nearest one's distance and a +.
-- The verge slows the car to 36 km/h. The ditch stops it for 2 s, and then it's back on the center line. A crest taken above 107 km/h ends in a spin.
+- The verge slows the car to 36 km/h. The ditch stops it for 2 s, and then it's back on the center line. A crest taken above 107 km/h ends in a spin, which is always listed at the crest.
 - A slide is blamed on the bend where it began, even if it ends in the next, and lasts until the car grips and stops moving sideways, either on the road or at 36 km/h on the verge. Staying on the verge isn't a new mishap, but a later crash from there is. Each bend, crest or false bend lists only its worst mishap, and a skid that stays on the road isn't one.
 - A bad note is also blamed for a mishap that starts within 2 s of its bend, or of the end of a slide that began there, if it left the car within 1.5 m of the verge and the speed was safe, or if the car skidded there and was then too fast in spite of being in the right gear.
 - A note of a bend that isn't there is blamed if the car was turned its way, from 15 m before it to 30 m after, and that took the car off the road, or left it at the edge for a mishap within 3 s. Apart from that and the line above, leaving a straight is a driving mistake.

@@ -116,12 +116,17 @@ pub fn Race.advance(edit self, road: Road) {
   if not notes.is_empty() { @latest_call = Call { first, time: @time } }
 }
 
-// A slide or a jump belongs to the place where it began, even if it ends in the next bend.
+// A slide belongs to the place where it began, even if it ends in the next bend. A jump belongs to
+// its crest, even if the car was sliding when it got there.
 fn Race.follow_passage(edit self, road: Road) {
   at = @car.at()
   feature =
     road.features.first_where(each => each.at <= at < each.end and each.hazard is not :gravel)
-  is_carried_over = @is_in_trouble or @car.footing is not :rolling
+  is_carried_over = match @car.footing {
+    :airborne(_) => feature is none
+    :rolling | :in_ditch(_) => @is_in_trouble
+  }
+
   if feature == @passage.feature {
     @passage.speed = max(@passage.speed, @car.kmh())
     @passage.gear = max(@passage.gear, @car.gear)
@@ -131,6 +136,7 @@ fn Race.follow_passage(edit self, road: Road) {
     }
 
     @passage = Passage { feature, speed: @car.kmh(), gear: @car.gear }
+    @is_trouble_recorded = false
   }
 }
 
