@@ -444,3 +444,15 @@ test "however it's driven, each spin is listed at its crest, and is the notes' i
     if finding.fault?.mishap == :spun { expect finding.fault?.blame.is_driving == is_noted }
   }
 }
+
+test "a false bend that was left behind long ago is no excuse for steering off after a crash" {
+  road = Road(26)
+  bend = road.features.first_where(each => each.hazard is :bend(_, _)) else panic("no bend")
+  var book = Notebook()
+  book.write(Note { at: 20, hazard: :bend(:right, 6) })
+  var race = Race(book)
+  tap_at(edit race, road, [20], :right)
+  while race.car.at() < bend.end { race.advance(road) }
+  steer_into_ditch(edit race, road, :right)
+  expect faults(road, race).map(fault => fault.blame) == [:no_warning, :steering]
+}
