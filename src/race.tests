@@ -1,5 +1,6 @@
 import ./car { Gear }
 import ./codriver { lead_distance }
+import ./erratic { Spells }
 import ./notes { Note }
 import ./novice { Habits }
 import ./pilot
@@ -107,6 +108,26 @@ test "however it's driven, the car finishes, and each note is called before it's
     expect race.time < 30m
     if race.codriver.book.notes.get(race.codriver.called) is some(next) {
       expect next.at > race.car.at() + lead_distance(race.car.kmh())
+    }
+  }
+}
+
+test "however it's driven, each turn on record is a key that was just pressed, toward the edge" (
+  number: RoadNumber,
+  spells: Spells,
+) {
+  road = Road(number)
+  var race = Race(Notebook()), pressed = Map<(Int, Side), Duration>()
+  while not race.is_finished(road) {
+    if erratic.work_controls(edit race, road, spells) is some(side) {
+      pressed[(race.car.at(), side)] = race.time
+    }
+
+    (time, offset) = (race.time, race.car.offset)
+    race.advance(road)
+    for turn in race.outward_turns.filter(each => each.time == time) {
+      expect pressed.get((turn.at, turn.side)) is some(then) and time <= then + 600ms
+      expect turn.side.sign * offset > 0.0
     }
   }
 }
