@@ -70,7 +70,7 @@ pub type Car {
   pub readonly drift: F64 = 0.0,  // the speed across the road
   pub gear: Gear = 6,
   pub readonly wheel: Side? = none,
-  pub readonly turned_at: Size = 0,  // where the last steering key was pressed
+  pub readonly turned_at: Size? = none,  // where a steering key was pressed, while it counts
   pub readonly footing: Footing = :rolling,
   pub readonly is_skidding: Bool = false,
   press_left: Duration = 0s,  // how long the last steering key still counts for
@@ -141,11 +141,14 @@ pub fn Car.steer(edit self, side: Side) {
 pub fn Car.advance(edit self, road: Road) -> Mishap? {
   point = road.point_at(@distance)
   @press_left = max(@press_left - tick, 0s)
-  if @press_left == 0s and @wheel != point.turn() { @wheel = none }
+  if @press_left == 0s {
+    @turned_at = none
+    if @wheel != point.turn() { @wheel = none }
+  }
 
   match @footing {
     :in_ditch(time) if time > tick => @footing = :in_ditch(time - tick)
-    :in_ditch(_) => (@footing, @offset, @wheel) = (:rolling, 0.0, point.turn())
+    :in_ditch(_) => (@footing, @offset, @wheel, @turned_at) = (:rolling, 0.0, point.turn(), none)
     :airborne(time) if time > tick => {
       @footing = :airborne(time - tick)
       @distance += @speed * tick_seconds

@@ -143,9 +143,9 @@ fn Race.follow_passage(edit self, road: Road) {
 fn Race.follow_turns(edit self) {
   if @car.is_settled() and not @car.is_near_edge() { @outward_turns.clear() }
   @outward_turns.retain(turn => @time <= turn.time + turn_recovery_time)
-  side = @car.wheel else return
-  if side.sign * @car.offset > 0.0 and @outward_turns.last()?.at != @car.turned_at {
-    @outward_turns.push(Turn { at: @car.turned_at, side, time: @time })
+  (some(side), some(at)) = (@car.wheel, @car.turned_at) else return
+  if side.sign * @car.offset > 0.0 and @outward_turns.last()?.at != at {
+    @outward_turns.push(Turn { at, side, time: @time })
   }
 }
 
