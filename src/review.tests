@@ -456,3 +456,17 @@ test "a false bend that was left behind long ago is no excuse for steering off a
   steer_into_ditch(edit race, road, :right)
   expect faults(road, race).map(fault => fault.blame) == [:no_warning, :steering]
 }
+
+test "turning left when the card said right is a driving mistake, though the note was too fast" {
+  road = Road(7)
+  bend = road.features[5]
+  var race = Race(notes_with(road, [:misjudge(5, 4)]))
+  while race.car.at() < bend.at - 1 {
+    pilot.work_controls(edit race, road)
+    race.advance(road)
+  }
+
+  steer_into_ditch(edit race, road, :left)
+  expect bend.hazard == :bend(:right, 3)
+  expect faults(road, race).map(fault => fault.blame.is_driving) == [true]
+}

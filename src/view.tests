@@ -462,3 +462,18 @@ test "a notebook with every line filled is called in full, and reviewed" {
   player.press(enter)
   expect player.screen().contains("nothing there")
 }
+
+test "a driver who never touched the wheel isn't told that they did as the notes said" {
+  var player = Player()
+  road = App(7).road
+  var book = pilot.true_notes(road)
+  book.write(Note { at: 120, hazard: :bend(:left, 6) })
+  player.use_book(book)
+
+  player.app.start_race()
+  player.press("5")  // as the cards say, for a 6 on gravel
+  while edit player.app.phase is :race(race) and race.car.footing is :rolling { race.advance(road) }
+  player.finish_race()
+  expect player.screen().contains("1 bad note, causing 1 mishap    1 driving mistake")
+  expect player.screen().contains("you didn't turn for the bend")
+}
