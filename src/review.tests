@@ -470,3 +470,29 @@ test "turning left when the card said right is a driving mistake, though the not
   expect bend.hazard == :bend(:right, 3)
   expect faults(road, race).map(fault => fault.blame.is_driving) == [true]
 }
+
+test "not turning for a bend that was called is a driving mistake, whatever its note said" (
+  number: RoadNumber,
+  pick: u8,
+  noted: Severity,
+) {
+  road = Road(number)
+  bend = road.features.filter(each => each.hazard is :bend(_, _))[Int(pick) % 10]
+  :bend(side, actual) = bend.hazard else panic("not a bend")
+  var book = pilot.true_notes(road)
+  book.write(Note { at: bend.at, hazard: :bend(side, noted) })
+  var race = Race(book)
+  while race.car.at() < bend.at {
+    pilot.work_controls(edit race, road)
+    race.advance(road)
+  }
+
+  is_wrong_way = each(false, true)
+  while race.car.footing is :rolling and race.car.at() < bend.end {
+    if is_wrong_way { race.car.steer(away_from(bend)) }
+    race.advance(road)
+  }
+
+  expect blames(road, race).map(((at, blamed)) => (at, blamed.is_driving)) == [(bend.at, true)]
+  if noted <= actual { expect not faults(road, race)[0].blame.is_notes }
+}
