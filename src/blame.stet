@@ -6,6 +6,7 @@ pub table Blame | is_notes: Bool | is_driving: Bool {
   misled        | true           | false
   false_bend    | true           | false
   both          | true           | true
+  no_turn       | true           | true
   too_fast      | false          | true
   steering      | false          | true
 }

@@ -45,8 +45,8 @@ spec fn is_false_bend(road: Road, book: Notebook, note: Note) -> Bool {
   }
 }
 
-// Whether the driver had no note for a bend or a jump, or kept to a bend's note when that was too
-// fast for it.
+// Whether the driver had no note for a bend or a jump, or kept to a bend's note, and didn't miss
+// the turn, when that was too fast for it.
 pub spec fn was_let_down(road: Road, book: Notebook, incident: Incident) -> Bool {
   passage = incident.cause
   feature = passage.feature else return false
@@ -62,8 +62,20 @@ pub spec fn was_let_down(road: Road, book: Notebook, incident: Incident) -> Bool
 
   passage.hold is not :steered_out and every note in book.notes {
     if note.at == feature.at and note.hazard is :bend(_, noted) {
-      top_speed(actual, is_loose) + 2 < passage.speed <= top_speed(noted, is_flagged)
+      passage.hold is not :missed_turn
+        and top_speed(actual, is_loose) + 2 < passage.speed <= top_speed(noted, is_flagged)
     }
+  }
+}
+
+// Whether the driver had a note for a bend, and missed the turn or went faster than the note said.
+pub spec fn ignored_note(book: Notebook, incident: Incident) -> Bool {
+  passage = incident.cause
+  feature = passage.feature else return false
+  any note in book.notes {
+    is_about(note, feature)
+      and note.hazard is :bend(_, noted)
+      and (passage.hold is :missed_turn or passage.speed > gear_speed(noted) + 2)
   }
 }
 

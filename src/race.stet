@@ -13,15 +13,19 @@ const recovery_time = 2s
 // A turn on a straight moves the car for about a second, and the recovery starts after that.
 const turn_recovery_time = recovery_time + 1s
 
-// A driver who was holding a bend, and turned the wheel the other way, has steered out of it.
-pub type Hold = not_holding | holding | steered_out
+// How late a turn into a bend can be, in seconds, before it has been missed.
+const latest_turn = 0.3
+
+// How the driver has steered in a bend. The first two last until the wheel is turned its way. One
+// who was holding it, and turned the wheel the other way, has steered out of it.
+pub type Hold = yet_to_turn | missed_turn | not_holding | holding | steered_out
 
 // A bend or a crest, or none for a straight, and the car's highest speed and gear there.
 pub data Passage {
   feature: Feature? = none,
   speed: Kmh = 0,
   gear: Gear = 1,
-  hold: Hold = :not_holding,
+  hold: Hold = :yet_to_turn,
   has_skidded: Bool = false,
 }
 
@@ -156,11 +160,14 @@ fn Race.follow_lead_up(edit self) {
 }
 
 fn Race.follow_hold(edit self) {
-  some(Feature { end, hazard: :bend(side, _), .. }) = @passage.feature else return
+  some(Feature { at, end, hazard: :bend(side, _) }) = @passage.feature else return
   if @car.at() >= end { return }  // The wheel may rightly be turning for the next bend.
   is_turned_away = @car.wheel is not none and @car.wheel != side
+  is_late = @car.distance - F64(at) > F64(@passage.speed) / 3.6 * latest_turn
   @passage.hold = match @passage.hold {
     _ if @car.is_holding_bend(side) => :holding
+    :yet_to_turn | :missed_turn if @car.wheel == side => :not_holding
+    :yet_to_turn | :missed_turn => if is_late { :missed_turn } else { :yet_to_turn }
     :holding if is_turned_away => :steered_out
     :steered_out => :steered_out
     :holding | :not_holding => :not_holding

@@ -150,6 +150,7 @@ table explanation(blame: Blame) -> Str {
   :misled     => "The notes' fault: you did as they said, and it was too fast for the road."
   :false_bend => "The notes' fault: you turned for a bend that isn't there."
   :both       => "The notes allowed too much speed, and you went faster still."
+  :no_turn    => "The notes allowed too much speed, and you didn't turn for the bend either."
   :too_fast   => "Your mistake: the notes were safe, but you were too fast. Change down sooner."
   :steering   => "Your mistake: your speed was fine, but you didn't steer along the road."
 }

@@ -2,7 +2,9 @@
 import ./blame { Blame, blame }
 import ./car { Gear, Mishap, crest_gear }
 import ./codriver { linger }
-import ./fairness { covers, has_its_note, is_fair_to_notes, was_led_off, was_let_down }
+import ./fairness {
+  covers, has_its_note, ignored_note, is_fair_to_notes, was_led_off, was_let_down,
+}
 import ./notes { Note, Notebook, line_for }
 import ./race { Incident, LeadUp, Passage, Race, Turn }
 import ./road { Feature, Hazard, Road }
@@ -128,6 +130,13 @@ fn judge(road: Road, book: Notebook, incident: Incident) -> Finding {
     result.fault?.blame == :steering
   }
 
+  // So is ignoring a bend's note, unless the mishap is traced back to another line.
+  claim if ignored_note(book, incident)
+      and result.feature == incident.cause.feature
+      and incident.lead_up?.bend.feature != result.feature {
+    result.fault?.blame.is_driving == true
+  }
+
   here = blame_at(road, book, incident.cause, incident.mishap)
   if here is :steering and false_bend(road, book, incident) is some(note) {
     return Finding {
@@ -156,7 +165,8 @@ fn blame_at(road: Road, book: Notebook, passage: Passage, mishap: Mishap) -> Bla
   feature = passage.feature else return :steering
   if is_steered_off(passage, mishap) { return :steering }
   safe = highest_gear(feature.hazard, is_loose: gravel_on(road, feature) is not none)
-  blame(safe, told_gear(road, book, feature), passage.speed)
+  blamed = blame(safe, told_gear(road, book, feature), passage.speed)
+  if blamed is :misled and passage.hold is :missed_turn { :no_turn } else { blamed }
 }
 
 // The last note of a bend that isn't there which the driver turned toward the edge for.
@@ -188,7 +198,7 @@ fn is_knock_on(
       told = told_gear(road, book, passage.feature else return false)
       lead_up.bend.has_skidded and told is some(gear) and passage.gear <= gear
     }
-    :no_warning | :misled | :false_bend => false
+    :no_warning | :misled | :false_bend | :no_turn => false
   }
 }
 
