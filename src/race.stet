@@ -1,6 +1,6 @@
 // One timed run: the car, the calls that it's given, and a record of what went wrong.
 import ./car { Car, Gear, Kmh, Mishap, tick }
-import ./codriver { CoDriver }
+import ./codriver { CoDriver, lead_distance }
 import ./ghost { Ghost }
 import ./notes { Notebook }
 import ./road { Feature, Road, Side }
@@ -82,6 +82,18 @@ pub fn Race.advance(edit self, road: Road) {
     every note in @codriver.book.notes[@codriver.called..] {
       (note.at - @car.at()) * 23328 > @car.kmh() * 9720 + @car.kmh() * @car.kmh() * 100
     }
+  }
+
+  // Calls go by the car's own place and speed. None that's due is left, and one that isn't due is
+  // only made with the one before it.
+  spec book = (old @codriver).book.notes
+  claim if not identical(@car, old @car) {
+    every i in @codriver.called..book.size { book[i].at > @car.at() + lead_distance(@car.kmh()) }
+  }
+
+  claim every i in old @codriver.called..@codriver.called {
+    book[i].at <= @car.at() + lead_distance(@car.kmh())
+      or (i > 0 and book[i].at - book[i - 1].at <= 135)
   }
 
   // Each move adds the car's new pose to the trail, and nothing else changes it.
