@@ -105,9 +105,11 @@ pub spec fn covers(listed: Finding, judged: Finding) -> Bool {
     and Int(kept.mishap) >= Int(fault.mishap)
 }
 
-// Whether a line about a feature shows the note that was made for it, if any was, and no other.
+// Whether a line about a feature shows the note that was made for it, if any was, and no other. It
+// must also be at the place where that note goes, since that's where a correction is written.
 pub spec fn has_its_note(book: Notebook, finding: Finding) -> Bool {
-  feature = finding.feature else return true
+  feature = finding.feature else return finding.note is none or finding.note?.at == finding.at
+  if finding.at != feature.at { return false }
   if finding.note is some(note) { return book.notes.has(note) and is_about(note, feature) }
   every note in book.notes { not is_about(note, feature) }
 }
