@@ -84,6 +84,28 @@ test "turning the other way is only steering out of a bend until its end" {
   expect race.passage.feature == bend and race.passage.hold == expected
 }
 
+test "a turn is missed 0.3 s into its bend, until the wheel is turned that way" {
+  road = Road(31)
+  bend = road.features[0]
+  (meters, expected): (Int, Hold) = each((8, :yet_to_turn), (9, :missed_turn))
+  var race = Race(Notebook())
+  race.car.gear = 4  // which goes 8.75 m in that time
+  while race.car.at() < bend.at + meters { race.advance(road) }
+  expect race.passage.hold == expected
+  race.car.steer(:left)
+  race.advance(road)
+  expect race.passage.hold is :not_holding | :holding
+}
+
+test "the gear that a bend is entered in counts, even if it's changed at once" {
+  road = Road(31)
+  var race = Race(Notebook())
+  while race.passage.feature is none { race.advance(road) }
+  race.car.gear = 1
+  race.advance(road)
+  expect race.passage.gear == 6
+}
+
 type Control = shift(Gear) | steer(Side) | nothing
 
 test "however it's driven, the car finishes, and each note is called before it's reached" (
