@@ -5,7 +5,9 @@
 - **Does the player note a bend's direction and place?** The spec only has them tap a severity, so both are filled in as the note is written. A note can still be too fast, too slow, missing, or about something that isn't there.
 - **Should notes and ghosts outlast the program?** The spec doesn't say so, and nothing is saved.
 - **Is a shared card enough of a call?** A held key can write more notes than any screen has room for. Past three rows of cards, a note is shown by a nearer one that says the same, so it's never shown as further off than it is, but its own distance only appears once it moves up.
-- **Whose fault is it when a bad note and a loose turn add up?** Rule 5 gives the driver the benefit of the doubt, for the few seconds that are set out below.
+- **Whose fault is it when a bad note and a loose turn add up?** Rule 5 gives the driver the benefit of the doubt, for the few seconds that are set out below. After that it's the driver's: one who's left off center by false bends, stays there, and then turns 0.2 s late into a fast gravel bend can be blamed for running wide.
+- **Is a very late turn a driving mistake, if the note was too fast as well?** Here it's only the notes' fault, so long as the wheel was turned before the mishap that's listed.
+- **Should a small terminal be refused?** Below 80 by 24 the game runs with no warning. At 60 by 16 the results lose their Driving column, and at 30 by 10 only one call has a card.
 
 ## Rules that must always hold
 1. My notes are called in road order, each one once, exactly as I recorded them, even when they're wrong.
@@ -26,7 +28,7 @@
 - A slide is blamed on the bend where it began, even if it ends in the next, and lasts until the car grips and stops moving sideways, either on the road or at 36 km/h on the verge. Staying on the verge isn't a new mishap, but a later crash from there is. Each bend, crest or false bend lists only its worst mishap, and a skid that stays on the road isn't one.
 - A bad note is also blamed for a mishap that starts within 2 s of its bend, or of the end of a slide that began there, if it left the car within 1.5 m of the verge and the speed was safe, or if the car skidded there and was then too fast in spite of being in the right gear.
 - A note of a bend that isn't there is blamed if the car was turned its way, from 15 m before it to 30 m after, and that took the car off the road, or left it at the edge for a mishap within 3 s. Apart from that and the line above, leaving a straight is a driving mistake.
-- A mishap counts against both the notes and the driving if the note was too fast and the car was faster still, or if the wheel hadn't been turned the bend's way 0.3 s into it and still wasn't when the car went off.
+- A mishap counts against both the notes and the driving if the note was too fast and the car was faster still, or the driver missed the turn. A turn is missed if the mishap comes over 0.3 s into the bend, and the wheel has never been turned its way.
 - A missing note is blamed only for what a warning could have prevented: a spin after a crest, or going off at a bend, at any speed, since the note also says when and which way to turn. Steering off the side of a crest, or out of a bend that the car was taking, is a driving mistake.
 - Every bad note is listed, even if it caused no mishap. The results say whether a bend is tighter or easier than its note, but not by how much, and a correction is only judged by the next race.
 - An abandoned race leaves no ghost, and a tie keeps the old one. The ghost can't be hit, and is lost in the fog like anything else.
