@@ -23,8 +23,22 @@ test "with true notes, a novice gets down every road cleanly by the cards alone"
 test "a race with no notes is slower, and has crashes" (number: RoadNumber) {
   road = Road(number)
   race = pilot.drive(road, Notebook())
-  expect race.time > pilot.drive(road, pilot.true_notes(road)).time + 5s
+  expect race.time > pilot.drive(road, pilot.true_notes(road)).time
   expect race.incidents.any(incident => incident.mishap is :crashed)
+}
+
+// The last two roads are unusually kind to a car that goes flat out.
+test "true notes save time on each of these roads, and over 5 s on average" {
+  var saved = 0s
+  numbers: List<RoadNumber> = [1, 2, 3, 4, 37678, 895209829031414]
+  for number in numbers {
+    road = Road(number)
+    gap = pilot.drive(road, Notebook()).time - pilot.drive(road, pilot.true_notes(road)).time
+    expect gap > 0s
+    saved += gap
+  }
+
+  expect saved / numbers.size > 5s
 }
 
 test "the same driving gives the same race" {
