@@ -36,6 +36,11 @@ fn Player.press(edit self, keys: Str) {
   _ = @screen()
 }
 
+fn Player.resize(edit self, size: (Int, Int)) {
+  @session.resize(size)
+  _ = @screen()
+}
+
 fn Player.wait(edit self, time: Duration) {
   for _ in 0..time.ms() / 200 {
     @session.advance(200ms)
@@ -476,4 +481,35 @@ test "a driver who never touched the wheel isn't told that they did as the notes
   player.finish_race()
   expect player.screen().contains("1 bad note, causing 1 mishap    1 driving mistake")
   expect player.screen().contains("you didn't turn for the bend")
+}
+
+// Starts a race with true notes, and waits for its first call.
+fn at_first_call() -> Player {
+  var player = Player()
+  player.use_book(pilot.true_notes(player.app.road))
+  player.app.start_race()
+  while cards.read_cards(player.screen()).is_empty() { player.wait(200ms) }
+  player
+}
+
+// The results of a race with true notes, in which every bend was taken too fast.
+fn after_wild_race() -> Player {
+  var player = Player()
+  book = pilot.true_notes(player.app.road)
+  player.use_book(book)
+  player.app.phase = :race(pilot.drive(player.app.road, book, daring: 2))
+  player.press(enter)
+  player
+}
+
+test "a terminal with no room for the Driving column says so" {
+  var player = after_wild_race()
+  player.resize((60, 16))
+  expect player.screen().trim() == "Needs 80 by 20. This is 60 by 16."
+}
+
+test "a terminal with no room for a call's second card says so" {
+  var player = at_first_call()
+  player.resize((30, 10))
+  expect player.screen().trim() == "Needs 80 by 20. This is 30 by\n10."
 }
