@@ -99,9 +99,15 @@ test "after three rows, notes that say the same thing share the nearest one's ca
     == "CREST 10m CREST 11m / CREST 12m CREST 13m / CREST 14m CREST 15m / CREST 16m + LEFT 1 100m"
 }
 
-test "the most cards that there can be fit on an 80 by 24 screen" {
+// One call, near the start line, which takes the most cards that there can be at 80 columns.
+pub fn longest_call() -> List<Note> {
   var notes = List.filled_by(12, i => Note { at: 30 + i, hazard: :crest })
   for i, hazard in every_hazard() { notes.push(Note { at: 50 + i, hazard }) }
+  notes
+}
+
+test "the most cards that there can be fit on an 80 by 24 screen" {
+  notes = longest_call()
   expect read_cards(drawn_at(notes, 20).text())
     == notes.map(note => Note { at: note.at - 20, hazard: note.hazard })
 }

@@ -8,6 +8,7 @@ import ./race { Race }
 import ./recce { Tap }
 import ./road { Hazard, Kind, Road, RoadNumber }
 import ./scene
+import ./words
 
 const up = "\x1b[A"
 const down = "\x1b[B"
@@ -71,6 +72,26 @@ fn Player.finish_race(edit self) {
   @session.resize((80, 24))
   @press(enter)
 }
+
+data Line { km: Text, bad_note: Text, driving: Text }
+
+// Reads the highlighted line of the results, by what's under each heading.
+fn Player.selected_line(edit self) -> Line {
+  frame = @frame()
+  headings = frame.text().lines()[3]
+  cells = " {ui.highlighted_text(frame)}".pad_end(frame.columns).char_list()
+  starts = ["km", "Your note", "Bad notes", "Driving"].map(title => {
+    headings.find_bytes(title) else panic("{title} isn't in {headings}")
+  })
+
+  Line {
+    km: trimmed(cells[starts[0]..starts[1]]),
+    bad_note: trimmed(cells[starts[2]..starts[3]]),
+    driving: trimmed(cells[starts[3]..]),
+  }
+}
+
+fn trimmed(chars: [Char]) -> Text { chars.map(char => "{char}").join("").trim() }
 
 fn after_race(take book: Notebook) -> Player {
   var player = Player()
@@ -512,4 +533,63 @@ test "a terminal with no room for a call's second card says so" {
   var player = at_first_call()
   player.resize((30, 10))
   expect player.screen().trim() == "Needs 80 by 20. This is 30 by\n10."
+}
+
+type Columns = Int where 1 <= it <= 160
+type Rows = Int where 1 <= it <= 40
+
+fn is_too_small(size: (Int, Int)) -> Bool { size.0 < 80 or size.1 < 20 }
+
+// Whether the screen has the notice and nothing else. A tiny one may have only the start of it.
+fn is_notice(screen: Str, size: (Int, Int)) -> Bool {
+  whole = "Needs80by20.Thisis{size.0}by{size.1}."
+  shown = screen.replace("\n", "").replace(" ", "")
+  has_room = size.0 >= 40 or (size.0 >= 5 and size.1 >= 9)
+  shown == whole or (not has_room and whole.starts_with(shown.trim_suffix("…")))
+}
+
+test "at any size, a race shows every call that's ahead, or else only the notice" (
+  number: RoadNumber,
+  meters: u8,
+  columns: Columns,
+  rows: Rows,
+) {
+  size = each((columns, rows), (79, 24), (80, 19), (80, 20))
+  var player = Player(size, number)
+  var book = pilot.true_notes(player.app.road)
+  for note in cards.longest_call() { book.write(note) }
+  var race = Race(book)
+  while race.car.at() < 20 + Int(meters) { race.advance(player.app.road) }
+  player.app.phase = :race(race)
+
+  if is_too_small(size) {
+    expect is_notice(player.screen(), size)
+    return
+  }
+
+  seen = cards.read_cards(player.screen())
+  for note in book.notes[..race.codriver.called].filter(each => each.at >= race.car.at()) {
+    expect seen.any(card => card.hazard == note.hazard and card.at <= note.at - race.car.at())
+  }
+}
+
+test "at any size, the results show where each mishap was in its column, or else only the notice" (
+  columns: Columns,
+  rows: Rows,
+) {
+  size = each((columns, rows), (79, 24), (80, 19), (80, 20))
+  var player = after_wild_race()
+  player.resize(size)
+  if is_too_small(size) {
+    expect is_notice(player.screen(), size)
+    return
+  }
+
+  :results(results) = copy player.app.phase else panic("no results")
+  for finding in results.findings {
+    line = player.selected_line()
+    expect line.km == words.kilometers(finding.at).trim_suffix(" km") and line.bad_note == ""
+    expect line.driving == (finding.fault?.mishap.name else "").replace("_", " ")
+    player.press(down)
+  }
 }
