@@ -7,7 +7,6 @@
 - **Is a shared card enough of a call?** A held key can write more notes than any screen has room for. Past three rows of cards, a note is shown by a nearer one that says the same, so it's never shown as further off than it is, but its own distance only appears once it moves up.
 - **Whose fault is it when a bad note and a loose turn add up?** Rule 5 gives the driver the benefit of the doubt, for the few seconds that are set out below. After that it's the driver's: one who's left off center by false bends, stays there, and then turns 0.2 s late into a fast gravel bend can be blamed for running wide.
 - **Is a very late turn a driving mistake, if the note was too fast as well?** Here it's only the notes' fault, so long as the wheel was turned before the mishap that's listed.
-- **Should a small terminal be refused?** Below 80 by 24 the game runs with no warning. At 60 by 16 the results lose their Driving column, and at 30 by 10 only one call has a card.
 
 ## Rules that must always hold
 1. My notes are called in road order, each one once, exactly as I recorded them, even when they're wrong.
@@ -17,6 +16,8 @@
 5. I'm never told that a good note put me off the road, or that I drove badly when I did what a bad note said.
 6. Writing or erasing one note changes no other.
 7. With true notes, every road can be driven cleanly.
+8. The car never moves, and no note changes, while the terminal is too small.
+9. On any terminal that the game plays on, every call that's ahead is on a card that I can see, and the results have both columns.
 
 ## Other rules
 - A road has ten bends, with at least one of each severity, two crests and two patches of gravel. Gravel covers a bend of severity 2 to 5, and the 10 m before it.

@@ -46,6 +46,7 @@ pub fn App.new(number: RoadNumber) -> App { App { road: Frozen.of(Road(number)) 
 // `now` is the time since the program started.
 pub fn App.catch_up(edit self, now: Duration) {
   claim identical(@ghost, old @ghost) and @book == old @book
+  claim if @is_paused or old @phase is :title | :results(_) { identical(@phase, old @phase) }
 
   @clock = max(@clock, now - max_catch_up)
   while @clock + tick <= now {

@@ -26,7 +26,8 @@ fn run_on_screen(edit app: App) -> ui.Ending {
   (ending, received) = terminal.full_screen(time_to_stop, screen => with ScreenIo = screen.io() {
     ink: Ink = if ScreenIo.palette() is :plain | :no_color { :shading } else { :color }
     ui.run(edit app, (edit draft, edit provider) => with ui.View = edit provider {
-      view.show(edit draft, ink)
+      // `ui.with_size` would still give the old size to a frame that's due just after a resize.
+      view.show(edit draft, ink, ScreenIo.size())
     })
   })
 

@@ -2,6 +2,7 @@
 import sockets { FakeSignals }
 import system { FakeEnv, FakeLog, FakeStdin, FakeStdout }
 import unix { FakeTerminal }
+import extra/tui
 
 with Env = FakeEnv { vars: Map(), arguments: ["--road", "7"] },
   Log = FakeLog.new(),
@@ -9,6 +10,8 @@ with Env = FakeEnv { vars: Map(), arguments: ["--road", "7"] },
   Stdin = FakeStdin { input: [], stays_open: true },
   Stdout, Console = FakeStdout.new(),
   Terminal = FakeTerminal.new()
+
+const leave_screen = "\x1b[?1049l"
 
 test "q quits, and the terminal is put back" {
   // If the q were lost, the program would rightly keep running.
@@ -39,4 +42,25 @@ test "it says so if there's no terminal" {
 test "a road number can't be negative" {
   Env.arguments = ["--road", "-1"]
   expect main() == 2
+}
+
+test "on a terminal of 1 by 1, only Ctrl-C ends the game, and the terminal is put back" {
+  run_as_written()
+  (Terminal.columns, Terminal.rows) = (1, 1)
+  Stdin.after(1s, "q")
+  Stdin.after(2s, "\x1a")
+  Stdin.after(3s, "\x03")
+  expect main() == 130 and Terminal.mode is :normal and Log.lines.is_empty()
+  expect Stdout.out.utf8_lossy().count(leave_screen) == 1  // Ctrl-Z would have left it too.
+}
+
+test "the notice has the terminal's size, and follows a resize" {
+  run_as_written()
+  Terminal.after(1s, 60, 16)
+  Signals.after(1s, :winch)
+  Stdin.after(2s, "\x03")
+  expect main() == 130
+  var screen = tui.Pane.new(60, 16, 0)
+  _ = screen.push(Stdout.out.cut_bytes(leave_screen).0)
+  expect screen.frame(0).text().trim() == "Needs 80 by 20. This is 60 by 16."
 }

@@ -8,11 +8,40 @@ import ./screens
 
 const frame_time = 40ms
 
+// The least that has room for every card, and for both columns of the results.
+const min_columns = 80
+const min_rows = 20
+
 // This runs again after every key or timer, so change the state only inside a handler, such as
 // `if ui.is_pressed(…)` or `if ui.every(…)`.
-pub fn show(edit app: App, ink: Ink) {
-  if ui.every("frame", frame_time) { app.catch_up(ui.elapsed()) }
+pub fn show(edit app: App, ink: Ink, size: (Int, Int)) {
+  // On a small terminal, the cars, the clocks, the notes and the selected line stay as they were.
+  // A drive or a race is left paused, and any other screen as it was.
+  claim if size.0 < 80 or size.1 < 20 {
+    identical(app.phase, old app.phase)
+      and app.book == old app.book
+      and identical(app.road, old app.road)
+      and identical(app.ghost, old app.ghost)
+      and app.is_paused == (old app.is_paused or app.phase is :recce(_) | :race(_))
+  }
 
+  (columns, rows) = size
+  is_too_small = columns < min_columns or rows < min_rows
+
+  // A resize has no handler, but pausing again does no harm. It must come before the frame's move.
+  if is_too_small and app.phase is :recce(_) | :race(_) { app.is_paused = true }
+  if ui.every("frame", frame_time) { app.catch_up(ui.elapsed()) }
+  if is_too_small { show_notice(columns, rows) } else { show_game(edit app, ink) }
+}
+
+fn show_notice(columns: Int, rows: Int) {
+  ui.text("Needs {min_columns} by {min_rows}. This is {columns} by {rows}.")
+
+  // Even with no shortcuts, Ctrl-Z would suspend the game.
+  ui.intercept_keys(event => event is not :key(:char('c'), :ctrl))
+}
+
+fn show_game(edit app: App, ink: Ink) {
   match app.phase {
     :title => show_title(edit app, ink)
     :recce(_) => show_recce(edit app, ink)

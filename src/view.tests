@@ -16,16 +16,18 @@ const right = "\x1b[C"
 const left = "\x1b[D"
 const enter = "\r"
 
-type Player { app: App, session: ui.Session }
+type Player { app: App, session: ui.Session, size: (Int, Int) }
 
 fn Player.new(size: (Int, Int) = (80, 24), road: RoadNumber = 7) -> Player {
-  var player = Player { app: App(road), session: ui.Session.new(size) }
+  var player = Player { app: App(road), session: ui.Session.new(size), size }
   _ = player.screen()
   player
 }
 
 fn Player.frame(edit self) -> Frame {
-  @session.render((edit provider) => with ui.View = edit provider { show(edit @app, :color) })
+  @session.render((edit provider) => with ui.View = edit provider {
+    show(edit @app, :color, @size)
+  })
 }
 
 fn Player.screen(edit self) -> Text { @frame().text() }
@@ -38,6 +40,7 @@ fn Player.press(edit self, keys: Str) {
 }
 
 fn Player.resize(edit self, size: (Int, Int)) {
+  @size = size
   @session.resize(size)
   _ = @screen()
 }
@@ -54,8 +57,8 @@ fn Player.drive_to(edit self, at: Int) {
   while edit @app.phase is :recce(recce) and recce.at() < at { recce.advance(@app.road, 20ms) }
 }
 
-// Drives the race that has started by pressing keys, and goes on to the results. It drives on a
-// tiny screen, to save time.
+// Drives the race that has started by pressing keys, and goes on to the results. To save time, it
+// tells the view that there's room, and draws on a tiny screen.
 fn Player.finish_race(edit self) {
   @session.resize((4, 4))
   while @app.phase is :race(race) and not race.is_finished(@app.road) {
@@ -69,7 +72,7 @@ fn Player.finish_race(edit self) {
     _ = @screen()
   }
 
-  @session.resize((80, 24))
+  @session.resize(@size)
   @press(enter)
 }
 
@@ -170,7 +173,8 @@ test "each key on the daylight drive writes or erases the note that a plain mode
   number: RoadNumber,
   presses: Presses,
 ) {
-  var player = Player((4, 4), number), model = Model(), at = 0
+  var player = Player(road: number), model = Model(), at = 0
+  player.session.resize((4, 4))  // as in `finish_race`
   player.press(enter)
   for press in presses {
     at = min(at + Int(press.meters_on) % 100, player.app.road.length())
@@ -455,7 +459,8 @@ type Choices = List<u8> where it.size <= 12
 
 test "no keys break any screen, at any size" (choices: Choices, columns: u8, rows: u8) {
   set_time_limit(120s)
-  var player = Player((Int(columns) / 2, Int(rows) / 8))
+  small = (Int(columns) / 2, Int(rows) / 8)
+  var player = Player(each(small, (80 + small.0 / 2, 20 + small.1 / 2)))
   if each(false, true) {
     player.app.phase = :race(pilot.drive(player.app.road, Notebook()))
   }
@@ -592,4 +597,74 @@ test "at any size, the results show where each mishap was in its column, or else
     expect line.driving == (finding.fault?.mishap.name else "").replace("_", " ")
     player.press(down)
   }
+}
+
+test "on a small terminal the title ignores its keys, and then comes back with the same road" {
+  size = each((79, 24), (80, 19), (1, 1))
+  var player = Player(size)
+  player.press("{enter}nq")
+  expect is_notice(player.screen(), size) and not player.session.has_quit()
+  player.resize((80, 20))
+  expect player.app.phase is :title and player.screen().contains("Road 7,")
+}
+
+test "a race stands still on a small terminal, and comes back paused with the same cards" {
+  var player = at_first_call()
+  (before, screen) = (copy player.app.phase, player.screen())
+  player.resize((30, 10))
+  player.wait(10s)
+  player.press("1{left}")
+  player.resize((80, 24))
+  player.wait(1s)
+  expect player.screen().contains("Paused") and player.app.phase == before
+
+  player.press("\x1b")
+  expect player.screen() == screen
+  expect cards.read_cards(screen).map(card => words.hazard_name(card.hazard))
+    == ["GRAVEL", "LEFT 4", "GRAVEL", "RIGHT 3"]
+}
+
+test "the results ignore their keys on a small terminal, and come back on the same line" {
+  var player = after_wild_race()
+  player.press("{down}{down}")
+  (book, line) = (copy player.app.book, player.selected_line())
+  player.resize((60, 16))
+  player.press("x{down}{enter}")
+  player.resize((80, 20))
+  expect player.app.phase is :results(results) and results.selected == 2
+  expect player.selected_line() == line and player.app.book == book and not player.app.is_paused
+}
+
+test "no key or wait changes any screen of the game while the terminal is too small" (
+  choices: Choices,
+) {
+  var player = Player()
+  player.use_book(pilot.true_notes(player.app.road))
+  stage = each("title", "daylight", "countdown", "race", "results")
+  match stage {
+    "daylight" => player.app.start_recce()
+    "countdown" => player.app.start_race()
+    "race" => player = at_first_call()
+    "results" => player = after_wild_race()
+    else => {}
+  }
+
+  is_in_menu = stage != "title" and each(false, true)
+  if is_in_menu { player.press("q") }
+  before = copy player.app
+
+  // A frame falls due along with the resize.
+  player.session.advance(200ms)
+  player.resize((79, 19))
+  keys = [enter, up, down, left, right, "\x1b", "1", "6", "c", "g", "x", "d", "n", "r", "q"]
+  for choice in choices {
+    player.press(keys[Int(choice) % keys.size])
+    player.wait(200ms)
+  }
+
+  player.session.advance(200ms)
+  player.resize((80, 20))
+  expect player.app.phase == before.phase and player.app.book == before.book
+  expect player.app.road == before.road and not player.session.has_quit()
+  expect player.screen().contains("Paused") == (is_in_menu or stage is not "title" | "results")
 }
