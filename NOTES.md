@@ -23,7 +23,7 @@
 - A road has ten bends, with at least one of each severity, two crests and two patches of gravel. Gravel covers a bend of severity 2 to 5, and the 10 m before it.
 - A tap from 70 m before a feature to 20 m after it is noted at that feature's start. Of two in reach, it goes to the one that starts nearer. A second tap replaces the first.
 - A tap with nothing in reach is noted where the car is, and is called like any other. A stray bend takes the direction of the nearest real one.
-- Crests and gravel join a call just as bends do. Calls that don't fit in the row of large cards get small ones underneath, and move up as earlier ones are passed.
+- Crests and gravel join a call just as bends do. Calls that don't fit in the row of large cards get small ones underneath, after a clear row and the word "then", and move up as earlier ones are passed.
 - After three rows of cards (12 at 80 columns), notes that say the same thing share one, which has the nearest one's distance and a +.
 - The verge slows the car to 36 km/h. The ditch stops it for 2 s, and then it's back on the center line. A crest taken above 107 km/h ends in a spin, which is always listed at the crest.
 - A slide is blamed on the bend where it began, even if it ends in the next, and lasts until the car grips and stops moving sideways, either on the road or at 36 km/h on the verge. Staying on the verge isn't a new mishap, but a later crash from there is. Each bend, crest or false bend lists only its worst mishap, and a skid that stays on the road isn't one.

@@ -11,6 +11,12 @@ const card_width = 15
 const gap_width = 3
 const large_card_height = 5
 
+// Small cards are set apart, so that none reads as the end of the large one above it. They come
+// after a clear row, and are closer together to leave room for a label.
+const first_small_row = large_card_height + 1
+const small_pitch = card_width + 2
+const then_label = " then "
+
 // After this many rows, notes that say the same thing share a card.
 const unshared_rows = 3
 
@@ -19,6 +25,7 @@ const flash_time = 300ms
 
 const ink = Style { color: :numbered(16), bold: true }
 const white = Style { ..ink, background: :numbered(231) }
+const on_black = Style { color: :numbered(231), background: :numbered(16), bold: true }
 
 // Which note in the notebook a card shows, and whether it also stands for later ones like it.
 data Card { index: Size, is_shared: Bool = false }
@@ -124,6 +131,8 @@ pub fn draw(edit frame: Frame, race: Race) {
   per_row = max((frame.columns - gap_width) / pitch, 1)
   cards = deal(race.codriver, at, per_row)
   margin = (frame.columns - min(cards.size, per_row) * pitch + gap_width) / 2
+  small_width = min(cards.size - per_row, per_row) * small_pitch - 1
+  small_margin = (frame.columns - small_width + then_label.size) / 2
 
   for place, card in cards {
     note = notes[card.index]
@@ -134,10 +143,21 @@ pub fn draw(edit frame: Frame, race: Race) {
       Style { ..ink, background: words.hazard_color(note.hazard) }
     }
 
-    (column, row) = (margin + place % per_row * pitch, large_card_height - 1 + place / per_row)
+    (column, row) = if place < per_row {
+      (margin + place * pitch, large_card_height - 1)
+    } else {
+      (small_margin + place % per_row * small_pitch, first_small_row + place / per_row - 1)
+    }
+
     frame.put(column, row, caption(note, at), style)
     if card.is_shared { frame.put(column + card_width, row, "+", white) }
-    if place >= per_row { continue }
+    if place >= per_row {
+      if place % per_row == 0 {
+        frame.put(column - then_label.size, row, then_label, on_black)
+      }
+
+      continue
+    }
 
     frame.put(column, 0, " ".repeat(card_width), style)
     for line in 0..3 {

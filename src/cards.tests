@@ -7,7 +7,7 @@ fn drawn_at(notes: [Note], at: Int, columns: Int = 80) -> Frame {
   var book = Notebook()
   for note in notes { book.write(note) }
   road = Road(7)
-  var race = Race(book), frame = Frame.new((columns, 21))
+  var race = Race(book), frame = Frame.new((columns, 17))
   while race.car.at() < at { race.advance(road) }
   draw(edit frame, race)
   frame
@@ -72,18 +72,19 @@ test "a note has no card until it's called, and a close one brings it forward" {
 
 test "when cards don't all fit in the top row, it has the next ones ahead" {
   notes = List.filled_by(6, i => Note { at: 10 + i * 10, hazard: :gravel })
-  expect cards_at(notes, 25, columns: 40) == "GRAVEL 5m GRAVEL 15m / GRAVEL 25m GRAVEL 35m"
+  expect cards_at(notes, 25, columns: 40) == "GRAVEL 5m GRAVEL 15m / then GRAVEL 25m GRAVEL 35m"
 }
 
 test "a large card's picture says the same as its words, and a small card has only the words" {
   hazards: List<Hazard> = [:bend(:left, 1), :bend(:right, 2), :crest, :gravel, :bend(:left, 3)]
   notes = List.filled_by(5, i => Note { at: 50 + i * 10, hazard: hazards[i] })
-  expect drawn_at(notes, 20).text().lines()[1..6].map(line => line.trim()) == [
+  expect drawn_at(notes, 20).text().lines()[1..7].map(line => line.trim()) == [
     "▄█   ▄█          ▀▀█   █▄             ▄▄▄             ▄  ▀ ▄ ▀",
     "█████  █     »    █▀▀ █████    »     ▄█████▄     »    ▄ ▀ ▄  ▀     »",
     "▀█   ▄█▄         █▄▄   █▀          █████████          ▀ ▄ ▀▄ ▄",
     "LEFT 1    30m     RIGHT 2   40m     CREST     50m     GRAVEL    60m",
-    "LEFT 3    70m",
+    "",
+    "then  LEFT 3    70m",
   ]
 }
 
@@ -96,7 +97,8 @@ test "after three rows, notes that say the same thing share the nearest one's ca
   var notes = List.filled_by(40, i => Note { at: 30 + i, hazard: :crest })
   notes.push(Note { at: 120, hazard: :bend(:left, 1) })
   expect cards_at(notes, 20, columns: 40)
-    == "CREST 10m CREST 11m / CREST 12m CREST 13m / CREST 14m CREST 15m / CREST 16m + LEFT 1 100m"
+    == "CREST 10m CREST 11m / then CREST 12m CREST 13m / then CREST 14m CREST 15m"
+      + " / then CREST 16m + LEFT 1 100m"
 }
 
 // One call, near the start line, which takes the most cards that there can be at 80 columns.
@@ -106,7 +108,7 @@ pub fn longest_call() -> List<Note> {
   notes
 }
 
-test "the most cards that there can be fit on an 80 by 24 screen" {
+test "the most cards that there can be fit on an 80 by 20 screen" {
   notes = longest_call()
   expect read_cards(drawn_at(notes, 20).text())
     == notes.map(note => Note { at: note.at - 20, hazard: note.hazard })
@@ -133,9 +135,10 @@ test "whatever is in the notebook, the screen warns of each note while there's r
   while race.car.at() < 400 {
     for _ in 0..10 { race.advance(road) }
     if race.time == 0s { continue }
-    var frame = Frame.new((80 + Int(columns) / 2, 21))
+    var frame = Frame.new((80 + Int(columns) / 2, 17))
     draw(edit frame, race)
     seen = read_cards(frame.text())
+    expect frame.runs()[5].is_empty()  // No small card touches a large one.
 
     room_to_stop = race.car.speed * 1.5 + race.car.speed.powi(2) / 18.0
     for note in book.notes.filter(each => 0.0 <= F64(each.at) - race.car.distance <= room_to_stop) {

@@ -668,3 +668,36 @@ test "no key or wait changes any screen of the game while the terminal is too sm
   expect player.app.road == before.road and not player.session.has_quit()
   expect player.screen().contains("Paused") == (is_in_menu or stage is not "title" | "results")
 }
+
+// The race's picture at 80 by 20, with nothing drawn over it.
+fn bare_scene(road: Road, race: Race) -> Frame {
+  var frame = Frame.new((80, 17))
+  scene.draw(edit frame, :color, road, :fog, race.car.pose())
+  frame
+}
+
+fn card_names(line: Str) -> List<Text> {
+  cards.read_cards(line).map(card => words.hazard_name(card.hazard))
+}
+
+test "small cards come after the large ones, touch none of them, and leave the car in sight" {
+  var player = Player((80, 20), road: 110)
+  road = App(110).road
+  var race = Race(pilot.true_notes(road))
+  while race.car.at() < 1440 {
+    pilot.work_controls(edit race, road)
+    race.advance(road)
+  }
+
+  player.app.phase = :race(race)
+  frame = player.frame()
+  text = frame.text()
+  expect card_names(text.lines()[5]) == ["CREST", "GRAVEL", "RIGHT 5", "GRAVEL"]
+  expect card_names(text.lines()[7]) == ["LEFT 4", "RIGHT 2", "LEFT 1"]
+  expect text.lines()[7].contains(" then  LEFT 4 ")
+
+  // The row between them, and all that's below, is just the picture.
+  (seen, bare) = (frame.runs()[1..18], bare_scene(road, race).runs())
+  expect seen[5] == bare[5] and seen[7..] == bare[7..]
+  expect seen[7..].any(runs => runs.any(run => run.style.background == :rgb(28, 84, 208)))
+}
