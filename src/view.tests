@@ -701,3 +701,17 @@ test "small cards come after the large ones, touch none of them, and leave the c
   expect seen[5] == bare[5] and seen[7..] == bare[7..]
   expect seen[7..].any(runs => runs.any(run => run.style.background == :rgb(28, 84, 208)))
 }
+
+test "no number of cards hides the race's message, and it hides none of them" (
+  columns: Columns,
+  rows: Rows,
+) {
+  size = each((80, 20), (80, 24), (79 + columns, 19 + rows))
+  var player = Player(size), book = Notebook()
+  for note in cards.longest_call().first_items(each(4, 5, 9, 13, 26)) { book.write(note) }
+  player.use_book(book)
+  player.app.start_race()
+  while edit player.app.phase is :race(race) and race.car.at() < 2 { race.advance(player.app.road) }
+  expect player.screen().contains("   GO!   ")
+  expect cards.read_cards(player.screen()).size == book.notes.size
+}
