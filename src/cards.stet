@@ -125,7 +125,8 @@ spec fn is_on_card(heard: [Note], index: Int, cards: [Card]) -> Bool {
   }
 }
 
-pub fn draw(edit frame: Frame, race: Race) {
+// Returns how many rows the cards take.
+pub fn draw(edit frame: Frame, race: Race) -> Int {
   (notes, at) = (race.codriver.book.notes, race.car.at())
   pitch = card_width + gap_width
   per_row = max((frame.columns - gap_width) / pitch, 1)
@@ -134,6 +135,7 @@ pub fn draw(edit frame: Frame, race: Race) {
   small_width = min(cards.size - per_row, per_row) * small_pitch - 1
   small_margin = (frame.columns - small_width + then_label.size) / 2
 
+  var height = 0
   for place, card in cards {
     note = notes[card.index]
     is_new = card.index >= race.latest_call.first and race.time < race.latest_call.time + flash_time
@@ -149,6 +151,7 @@ pub fn draw(edit frame: Frame, race: Race) {
       (small_margin + place % per_row * small_pitch, first_small_row + place / per_row - 1)
     }
 
+    height = row + 1
     frame.put(column, row, caption(note, at), style)
     if card.is_shared { frame.put(column + card_width, row, "+", white) }
     if place >= per_row {
@@ -168,6 +171,8 @@ pub fn draw(edit frame: Frame, race: Race) {
       frame.put(column + card_width, 2, " » ", white)
     }
   }
+
+  height
 }
 
 // The bottom line of a large card, and all of a small one.

@@ -9,7 +9,7 @@ fn drawn_at(notes: [Note], at: Int, columns: Int = 80) -> Frame {
   road = Road(7)
   var race = Race(book), frame = Frame.new((columns, 17))
   while race.car.at() < at { race.advance(road) }
-  draw(edit frame, race)
+  _ = draw(edit frame, race)
   frame
 }
 
@@ -136,7 +136,7 @@ test "whatever is in the notebook, the screen warns of each note while there's r
     for _ in 0..10 { race.advance(road) }
     if race.time == 0s { continue }
     var frame = Frame.new((80 + Int(columns) / 2, 17))
-    draw(edit frame, race)
+    _ = draw(edit frame, race)
     seen = read_cards(frame.text())
     expect frame.runs()[5].is_empty()  // No small card touches a large one.
 

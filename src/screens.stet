@@ -125,11 +125,10 @@ pub fn race(ink: Ink, road: Road, run: Race, ghost: Ghost?) {
 
   ui.canvas((edit frame) => {
     scene.draw(edit frame, ink, road, :fog, run.car.pose(), ghost?.pose_at(run.time))
+    below_cards = cards.draw(edit frame, run)
     if race_banner(road, run) is some(message) {
-      banner(edit frame, message, row: frame.rows / 2 - 3)
+      banner(edit frame, message, row: max(frame.rows / 2 - 3, below_cards))
     }
-
-    cards.draw(edit frame, run)  // last, so that nothing covers a call
   })
 
   dashboard(run.car)

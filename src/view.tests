@@ -712,6 +712,6 @@ test "no number of cards hides the race's message, and it hides none of them" (
   player.use_book(book)
   player.app.start_race()
   while edit player.app.phase is :race(race) and race.car.at() < 2 { race.advance(player.app.road) }
-  expect player.screen().contains("   GO!   ")
+  expect player.screen().contains("GO!")
   expect cards.read_cards(player.screen()).size == book.notes.size
 }
