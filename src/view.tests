@@ -1,5 +1,5 @@
 // These play the game through its keys, in a Session, which runs the view with no terminal.
-import extra/tui { Frame }
+import extra/tui { Color, Frame, Run }
 import ./app { with_book }
 import ./cards
 import ./notes { Note, Notebook }
@@ -714,4 +714,26 @@ test "no number of cards hides the race's message, and it hides none of them" (
   while edit player.app.phase is :race(race) and race.car.at() < 2 { race.advance(player.app.road) }
   expect player.screen().contains("GO!")
   expect cards.read_cards(player.screen()).size == book.notes.size
+}
+
+// The rows of the view from above, between its top and bottom borders.
+fn plan_rows(frame: Frame) -> List<List<Run>> {
+  text = frame.text()
+  top = text.lines().find_where(line => line.contains("╭")) else panic("no view from above")
+  bottom = text.lines().find_where(line => line.contains("╰")) else panic("no view from above")
+  copy frame.runs()[top + 1..bottom]
+}
+
+fn has_dots(runs: [Run], color: Color) -> Bool {
+  runs.any(run => run.style.color == color and run.text.char_list().any(char => char is '⠁'..='⣿'))
+}
+
+test "the results show the end of a long bend from above, at 80 by 20 as at 80 by 24" {
+  var player = after_wild_race()
+  player.press(down)
+  player.resize((80, each(24, 20)))
+  expect player.app.phase is :results(results) and results.current().hazard() == :bend(:left, 4)
+
+  // The marked bend gives way to plain road before the top of the view.
+  expect not has_dots(plan_rows(player.frame())[0], :yellow)
 }
