@@ -737,3 +737,30 @@ test "the results show the end of a long bend from above, at 80 by 20 as at 80 b
   // The marked bend gives way to plain road before the top of the view.
   expect not has_dots(plan_rows(player.frame())[0], :yellow)
 }
+
+test "a marked bend that fits the view from above on 24 rows also fits it on 20 to 23" (
+  number: RoadNumber,
+  pick: u8,
+  meters_before: u8,
+) {
+  var player = Player(road: number)
+  road = App(number).road
+  if each(false, true) {
+    bend = road.features.filter(each => each.hazard is :bend(_, _))[Int(pick) % 10]
+    player.press(enter)
+    player.drive_to(bend.at - Int(meters_before) % 70)
+  } else {
+    player.app.phase = :race(pilot.drive(road, pilot.true_notes(road)))
+    player.press("{enter}{down.repeat(Int(pick) % road.features.size)}")
+  }
+
+  // It's wide so that nothing leaves by the sides. A row on 24 is spared for rounding.
+  player.resize((240, 24))
+  full = plan_rows(player.frame())
+  if (full[..2] + full.last_items(2)).any(row => has_dots(row, :yellow)) { return }
+  for rows in 20..24 {
+    player.resize((240, rows))
+    short = plan_rows(player.frame())
+    expect not has_dots(short[0], :yellow) and not has_dots(short[short.size - 1], :yellow)
+  }
+}
