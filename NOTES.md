@@ -33,4 +33,5 @@
 - A missing note is blamed only for what a warning could have prevented: a spin after a crest, or going off at a bend, at any speed, since the note also says when and which way to turn. Steering off the side of a crest, or out of a bend that the car was taking, is a driving mistake.
 - Every bad note is listed, even if it caused no mishap. The results say whether a bend is tighter or easier than its note, but not by how much, and a correction is only judged by the next race.
 - An abandoned race leaves no ghost, and a tie keeps the old one. The ghost can't be hit, and is lost in the fog like anything else.
+- Below 24 rows, the view from above zooms out, to show as much of the road as it does on 24.
 - The race clock counts the game's ticks, so it stops in the menu and while the program is stalled or suspended.

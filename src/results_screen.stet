@@ -44,7 +44,7 @@ pub fn show(road: Road, results: Results, book: Notebook) -> Size {
       selected,
       (row, column) => { cell(results.findings[row], column, book) },
     )
-    screens.plan_panel(road, F64(finding.at), finding.feature, width: :percent(30))
+    screens.plan_panel(road, F64(finding.at), finding.feature, width: :percent(30), full_rows: 15)
   })
 
   ui.label(" {advice(finding)}", style: notes_style)

@@ -72,7 +72,7 @@ pub fn recce(ink: Ink, road: Road, drive: Recce, book: Notebook) {
       }
     })
 
-    plan_panel(road, drive.distance, drive.target(road, :bend), width: :percent(36))
+    plan_panel(road, drive.distance, drive.target(road, :bend), width: :percent(36), full_rows: 17)
   })
 
   ui.label(" {recce_prompt(road, drive, book)}", style: bold)
@@ -80,9 +80,10 @@ pub fn recce(ink: Ink, road: Road, drive: Recce, book: Notebook) {
   severity_key()
 }
 
-pub fn plan_panel(road: Road, distance: F64, marked: Feature?, width: ui.Length) {
+// `full_rows` is the height inside the panel on a terminal of 24 rows.
+pub fn plan_panel(road: Road, distance: F64, marked: Feature?, width: ui.Length, full_rows: Size) {
   ui.panel("From above", width: width, () => {
-    ui.canvas((edit frame) => plan.draw(edit frame, road, distance, marked))
+    ui.canvas((edit frame) => plan.draw(edit frame, road, distance, marked, full_rows))
   })
 }
 

@@ -757,6 +757,9 @@ test "a marked bend that fits the view from above on 24 rows also fits it on 20 
   // It's wide so that nothing leaves by the sides. A row on 24 is spared for rounding.
   player.resize((240, 24))
   full = plan_rows(player.frame())
+
+  // Each one's `full_rows`.
+  expect full.size == if player.app.phase is :recce(_) { 17 } else { 15 }
   if (full[..2] + full.last_items(2)).any(row => has_dots(row, :yellow)) { return }
   for rows in 20..24 {
     player.resize((240, rows))
