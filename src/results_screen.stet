@@ -42,7 +42,11 @@ pub fn show(road: Road, results: Results, book: Notebook) -> Size {
       columns,
       results.findings.size,
       selected,
-      (row, column) => { cell(results.findings[row], column, book) },
+      (row, column) => {
+        // The selection reverses each cell's colors, so only plain cells make one even bar.
+        run = cell(results.findings[row], column, book)
+        ui.label(run.text, style: if row == results.selected { Style {} } else { run.style })
+      },
     )
     screens.plan_panel(road, F64(finding.at), finding.feature, width: :percent(30), full_rows: 15)
   })
@@ -66,22 +70,22 @@ fn summary(results: Results) {
   )
 }
 
-fn cell(finding: Finding, column: Size, book: Notebook) {
+fn cell(finding: Finding, column: Size, book: Notebook) -> Run {
   match column {
-    0 => ui.label(words.kilometers(finding.at).trim_suffix(" km"), style: dim)
+    0 => Run { text: words.kilometers(finding.at).trim_suffix(" km"), style: dim }
     1 => note_cell(finding, book)
-    2 => ui.label(bad_note_text(finding), style: notes_style)
+    2 => Run { text: bad_note_text(finding), style: notes_style }
     else => if finding.fault is some(fault) and fault.blame.is_driving {
-      ui.label(mishap_name(fault.mishap), style: driving_style)
+      Run { text: mishap_name(fault.mishap), style: driving_style }
     } else {
-      ui.label("")
+      Run { text: "" }
     }
   }
 }
 
 // Shows the note that was raced on, and what it has been corrected to.
-fn note_cell(finding: Finding, book: Notebook) {
-  hazard = finding.hazard() else return ui.label("(straight)", style: dim)
+fn note_cell(finding: Finding, book: Notebook) -> Run {
+  hazard = finding.hazard() else return Run { text: "(straight)", style: dim }
   now = book.find(finding.at, hazard.kind())
   raced = if finding.note is some(note) {
     words.hazard_name(note.hazard)
@@ -90,10 +94,8 @@ fn note_cell(finding: Finding, book: Notebook) {
   }
 
   text = if now == finding.note { raced } else { "{raced} → {correction(now)}" }
-  ui.label(
-    text,
-    style: if now is some(note) { Style { color: words.hazard_color(note.hazard) } } else { dim },
-  )
+  style = if now is some(note) { Style { color: words.hazard_color(note.hazard) } } else { dim }
+  Run { text, style }
 }
 
 fn correction(note: Note?) -> Text {

@@ -1,5 +1,5 @@
 // These play the game through its keys, in a Session, which runs the view with no terminal.
-import extra/tui { Color, Frame, Run }
+import extra/tui { Color, Frame, Run, Style }
 import ./app { with_book }
 import ./cards
 import ./notes { Note, Notebook }
@@ -92,6 +92,12 @@ fn Player.selected_line(edit self) -> Line {
     bad_note: trimmed(cells[starts[2]..starts[3]]),
     driving: trimmed(cells[starts[3]..]),
   }
+}
+
+// Whether all that's highlighted is one plain run, across the whole table at 80 columns.
+fn has_even_bar(frame: Frame) -> Bool {
+  [bar] = frame.runs().flat_map(row => row.filter(run => run.style.reverse)) else return false
+  bar.style == Style { reverse: true } and bar.text.char_count() >= 54
 }
 
 fn trimmed(chars: [Char]) -> Text { chars.map(char => "{char}").join("").trim() }
@@ -633,6 +639,7 @@ test "the results ignore their keys on a small terminal, and come back on the sa
   player.resize((80, 20))
   expect player.app.phase is :results(results) and results.selected == 2
   expect player.selected_line() == line and player.app.book == book and not player.app.is_paused
+  expect has_even_bar(player.frame())
 }
 
 test "no key or wait changes any screen of the game while the terminal is too small" (
@@ -765,5 +772,17 @@ test "a marked bend that fits the view from above on 24 rows also fits it on 20 
     player.resize((240, rows))
     short = plan_rows(player.frame())
     expect not has_dots(short[0], :yellow) and not has_dots(short[short.size - 1], :yellow)
+  }
+}
+
+test "the selected line of the results is one even bar, and the others keep their colors" {
+  var player = each(after_wild_race(), after_race(Notebook()))
+  player.press("\x1b[H")  // Home
+  for _ in 0..14 {
+    frame = player.frame()
+    expect has_even_bar(frame)
+    expect frame.runs()[4..18]
+      .any(row => row.any(run => run.style.bold and run.text.contains("crashed")))
+    player.press(down)
   }
 }
