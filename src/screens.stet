@@ -135,6 +135,16 @@ pub fn race(ink: Ink, road: Road, run: Race, ghost: Ghost?) {
   dashboard(run.car)
 }
 
+// `ui.key_help` has an entry for each key, and these controls have several keys each.
+pub fn car_controls() {
+  ui.styled_text([
+    Run { text: "left/right " },
+    Run { text: "steer", style: dim },
+    Run { text: "  up/down or 1 to 6 " },
+    Run { text: "gear", style: dim },
+  ])
+}
+
 pub fn gap_label(gap: Duration) {
   style = Style { color: if gap > 0s { :red } else { :green }, bold: true }
   ui.label(words.gap_to_ghost(gap), style: style, width: :fixed(28))

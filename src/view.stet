@@ -58,7 +58,11 @@ fn show_game(edit app: App, ink: Ink) {
     if is_typed('q', help: "menu") { app.is_paused = true }
   }
 
-  ui.key_help()
+  ui.row(gap: 2, () => {
+    if app.phase is :race(_) and not app.is_paused { screens.car_controls() }
+    ui.key_help()
+  })
+
   if app.is_paused { show_menu(edit app) }
 }
 
@@ -91,10 +95,10 @@ fn show_recce(edit app: App, ink: Ink) {
 fn show_race(edit app: App, ink: Ink) {
   :race(race) = edit app.phase else return
   screens.race(ink, app.road, race, app.ghost)
-  if ui.is_pressed(:left, help: "steer") { race.car.steer(:left) }
-  if ui.is_pressed(:right, help: "steer") { race.car.steer(:right) }
-  if ui.is_pressed(:up, help: "gear up") { race.car.shift_up() }
-  if ui.is_pressed(:down, help: "gear down") { race.car.shift_down() }
+  if ui.is_pressed(:left) { race.car.steer(:left) }
+  if ui.is_pressed(:right) { race.car.steer(:right) }
+  if ui.is_pressed(:up) { race.car.shift_up() }
+  if ui.is_pressed(:down) { race.car.shift_down() }
   if typed_digit() is some(gear) { race.car.gear = gear }
 
   // The results wait for Enter, so that a last gear change can't rewrite a note.

@@ -786,3 +786,15 @@ test "the selected line of the results is one even bar, and the others keep thei
     player.press(down)
   }
 }
+
+fn Player.key_line(edit self) -> Text { @screen().split_text("\n").get(@size.1 - 1) else "" }
+
+test "the race's key line names each control once, while it works" {
+  var player = Player((80, 20))
+  player.app.start_race()
+  expect player.key_line() == "left/right steer  up/down or 1 to 6 gear  q menu"
+  player.app.phase = :race(pilot.drive(player.app.road, Notebook()))
+  expect player.key_line() == "left/right steer  up/down or 1 to 6 gear  enter results  q menu"
+  player.press("q")
+  expect player.key_line() == ""
+}
