@@ -1,12 +1,13 @@
 // These play the game through its keys, in a Session, which runs the view with no terminal.
 import extra/tui { Color, Frame, Run, Style }
 import ./app { with_book }
+import ./car { Gear }
 import ./cards
 import ./notes { Note, Notebook }
 import ./pilot
 import ./race { Race }
 import ./recce { Tap }
-import ./road { Hazard, Kind, Road, RoadNumber }
+import ./road { Hazard, Kind, Road, RoadNumber, Severity }
 import ./scene
 import ./words
 
@@ -14,6 +15,7 @@ const up = "\x1b[A"
 const down = "\x1b[B"
 const right = "\x1b[C"
 const left = "\x1b[D"
+const home = "\x1b[H"
 const enter = "\r"
 
 type Player { app: App, session: ui.Session, size: (Int, Int) }
@@ -777,7 +779,7 @@ test "a marked bend that fits the view from above on 24 rows also fits it on 20 
 
 test "the selected line of the results is one even bar, and the others keep their colors" {
   var player = each(after_wild_race(), after_race(Notebook()))
-  player.press("\x1b[H")  // Home
+  player.press(home)
   for _ in 0..14 {
     frame = player.frame()
     expect has_even_bar(frame)
@@ -797,4 +799,51 @@ test "the race's key line names each control once, while it works" {
   expect player.key_line() == "left/right steer  up/down or 1 to 6 gear  enter results  q menu"
   player.press("q")
   expect player.key_line() == ""
+}
+
+// Starts a race on road 31, with a note only for its first bend, which is a LEFT 4 at 145 m.
+fn racing_first_bend(noted: Severity, gear: Gear) -> Player {
+  var player = Player(road: 31), book = Notebook()
+  book.write(Note { at: 145, hazard: :bend(:left, noted) })
+  player.use_book(book)
+  player.app.start_race()
+  player.press("{gear}")
+  player
+}
+
+// Lets the race run on, with no keys.
+fn Player.race_until(edit self, is_done: fn(Race) -> Bool) {
+  while edit @app.phase is :race(race) and not is_done(race) { race.advance(@app.road) }
+}
+
+// Once the car has crashed or got round, finishes the race and selects that first bend's line.
+fn Player.first_bend_line(edit self) -> Line {
+  end = @app.road.features[0].end
+  @race_until(race => race.car.footing is :in_ditch(_) or race.car.at() >= end)
+  @finish_race()
+  @press(home)
+  @selected_line()
+}
+
+test "a mishap that the notes and the driving share is in both columns" {
+  var player = racing_first_bend(noted: 5, gear: 5)
+  expect player.first_bend_line()
+    == Line { km: "0.14", bad_note: "too fast, crashed", driving: "crashed" }
+  expect player.screen().contains("Tap a lower number.")
+}
+
+test "going faster than a good note says is only a driving mistake" {
+  var player = racing_first_bend(noted: 4, gear: 6)
+  player.race_until(race => race.car.at() >= 145)
+  player.press(left)
+  expect player.first_bend_line() == Line { km: "0.14", bad_note: "", driving: "crashed" }
+  expect player.screen().contains("\n This note was right.\n Your mistake")
+}
+
+test "a note that's too slow is to be corrected upward" {
+  var player = racing_first_bend(noted: 3, gear: 3)
+  player.race_until(race => race.car.at() >= 145)
+  player.press(left)
+  expect player.first_bend_line() == Line { km: "0.14", bad_note: "too slow", driving: "" }
+  expect player.screen().contains("Tap a higher number.\n")
 }
