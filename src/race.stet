@@ -188,6 +188,12 @@ fn Race.follow_hold(edit self) {
 
 // There's at most one incident for each bend or crest, and for each slide on a straight.
 fn Race.record(edit self, mishap: Mishap) {
+  // The last incident is at least as bad as this mishap, and none is dropped or made any milder.
+  claim @incidents.last() is some(last) and Int(last.mishap) >= Int(mishap)
+  claim every i, earlier in old @incidents {
+    i < @incidents.size and Int(@incidents[i].mishap) >= Int(earlier.mishap)
+  }
+
   is_same_feature =
     @passage.feature is not none and @incidents.last()?.cause.feature == @passage.feature
   latest = Incident {

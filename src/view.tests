@@ -847,3 +847,20 @@ test "a note that's too slow is to be corrected upward" {
   expect player.first_bend_line() == Line { km: "0.14", bad_note: "too slow", driving: "" }
   expect player.screen().contains("Tap a higher number.\n")
 }
+
+test "a crash is still listed after the car has run wide again in the same bend" {
+  var player = racing_first_bend(noted: 4, gear: 4)
+  player.race_until(race => race.car.footing is :in_ditch(_))
+  player.race_until(race => race.car.footing is :rolling)
+  player.press("1")
+  while not player.screen().contains("OFF ROAD") {
+    player.press(right)
+    player.wait(200ms)
+  }
+
+  expect player.app.phase is :race(race) and 204 <= race.car.at() <= 208
+  player.press(left)
+  player.race_until(race => race.car.footing is :in_ditch(_) or not race.car.is_on_verge())
+  expect player.app.phase is :race(race) and race.car.footing is :rolling
+  expect player.first_bend_line() == Line { km: "0.14", bad_note: "", driving: "crashed" }
+}
