@@ -864,3 +864,18 @@ test "a crash is still listed after the car has run wide again in the same bend"
   expect player.app.phase is :race(race) and race.car.footing is :rolling
   expect player.first_bend_line() == Line { km: "0.14", bad_note: "", driving: "crashed" }
 }
+
+test "the race says whether I'm behind the ghost or ahead of it, and by how much" {
+  (first, second, word): (Gear, Gear, Str) = each((4, 1, "behind"), (1, 4, "ahead of"))
+  var player = racing_first_bend(noted: 4, gear: first)
+  _ = player.first_bend_line()
+  ghost = player.app.ghost else panic("no ghost")
+  player.press("{enter}{second}")
+  player.race_until(race => race.time >= 4s)
+
+  :race(race) = copy player.app.phase else panic("no race")
+  ticks = ghost.poses.count(pose => pose.distance < race.car.distance)
+  gap = (4.0 - F64(ticks) * 0.02).abs()
+  expect player.screen().starts_with(" 0:04.00  {gap.to_fixed(2)} s {word} the ghost")
+  if word == "behind" { expect 0.75 <= gap <= 0.85 }
+}
