@@ -16,7 +16,7 @@ pub type Reaction = Int where 0 <= it <= 1000
 // The taps take each lateness in turn.
 pub data Habits { lateness: List<Lateness> = [], reaction: Reaction = 300 }
 
-type Novice {
+pub type Novice {
   habits: Habits,
   seen: List<Note> = [],
   taps: Size = 0,
@@ -24,17 +24,25 @@ type Novice {
   astray_for: Duration = 0s,
 }
 
+pub fn Novice.new(habits: Habits) -> Novice { Novice { habits } }
+
 pub fn drive(road: Road, take book: Notebook, habits: Habits) -> Race {
-  var race = Race(book), novice = Novice { habits }
+  var race = Race(book), novice = Novice(habits)
   while not race.is_finished(road) {
-    novice.read_cards(race)
-    race.car.gear = pilot.gear_for(novice.seen, race, road)
-    novice.tap_for_calls(edit race)
-    novice.steer_by_sight(edit race, road)
+    _ = novice.work_controls(edit race, road)
     race.advance(road)
   }
 
   race
+}
+
+// Returns the note that the wheel was tapped for, if there was one.
+pub fn Novice.work_controls(edit self, edit race: Race, road: Road) -> Note? {
+  @read_cards(race)
+  race.car.gear = pilot.gear_for(@seen, race, road)
+  tapped = @tap_for_calls(edit race)
+  @steer_by_sight(edit race, road)
+  tapped
 }
 
 fn Novice.read_cards(edit self, race: Race) {
@@ -46,12 +54,13 @@ fn Novice.read_cards(edit self, race: Race) {
   }
 }
 
-fn Novice.tap_for_calls(edit self, edit race: Race) {
+fn Novice.tap_for_calls(edit self, edit race: Race) -> Note? {
   lateness = @habits.lateness.get(@taps % max(@habits.lateness.size, 1)) else 0
   reached = race.car.distance - race.car.speed * F64(lateness) / 1000.0
-  due = @to_tap.find_where(note => F64(note.at) <= reached) else return
-  if @to_tap.remove(due).hazard is :bend(side, _) { race.car.steer(side) }
+  due = @to_tap.remove(try @to_tap.find_where(note => F64(note.at) <= reached))
+  if due.hazard is :bend(side, _) { race.car.steer(side) }
   @taps += 1
+  due
 }
 
 fn Novice.steer_by_sight(edit self, edit race: Race, road: Road) {

@@ -1,6 +1,6 @@
 import ./car { Kmh }
 import ./erratic { Spells }
-import ./novice { Habits }
+import ./novice { Habits, Novice }
 import ./pilot
 import ./race { Hold }
 import ./recce { Tap }
@@ -50,15 +50,90 @@ test "a driver who does what the notes say is never blamed" (
   expect faults(road, race).filter(fault => fault.blame.is_driving) == []
 }
 
-test "nor is a novice, whose timing isn't perfect" (
+// The bends whose notes allow more speed than the road does.
+fn badly_noted_bends(road: Road, book: Notebook) -> List<Feature> {
+  road.features.filter(bend => {
+    :bend(_, actual) = bend.hazard else return false
+    some(:bend(_, noted)) = book.find(bend.at, :bend)?.hazard else return true
+    noted > actual or road.features.any(patch => {
+      patch.hazard is :gravel and patch.end == bend.end and book.find(patch.at, :gravel) is none
+    })
+  })
+}
+
+// Races a novice, and also returns the incidents that came after the benefit of the doubt had run
+// out. That lasts for 3 s from a turn for a false bend, and for 2 s from the end of a badly noted
+// bend, or of a slide that began there.
+fn race_novice(road: Road, book: Notebook, habits: Habits) -> (Race, List<Incident>) {
+  bad_bends = badly_noted_bends(road, book)
+  var race = Race(book), driver = Novice(habits), late = List<Incident>()
+  var is_upset = false, excused_until = 0s
+  while not race.is_finished(road) {
+    if driver.work_controls(edit race, road) is some(note)
+        and not road.features.any(each => each.at == note.at and each.hazard is :bend(_, _)) {
+      excused_until = race.time + 3s
+    }
+
+    before = race.incidents.last().map(each => (each.at, each.mishap))
+    race.advance(road)
+    is_upset = bad_bends.any(bend => bend.at <= race.car.at() < bend.end)
+      or (is_upset and not race.car.is_settled())
+    if is_upset { excused_until = max(excused_until, race.time + 2s) }
+    latest = race.incidents.last() else continue
+    if before != (latest.at, latest.mishap) and race.time > excused_until { late.push(latest) }
+  }
+
+  (race, late)
+}
+
+// The lines that blame the driving, other than for the steering in one of those late incidents.
+fn unfair_lines(road: Road, race: Race, late: [Incident]) -> List<Finding> {
+  allowed = late.map(incident => judge(road, race.codriver.book, incident))
+  findings(road, race).filter(line => {
+    fault = line.fault else return false
+    fault.blame.is_driving and not (fault.blame is :steering and allowed.has(line))
+  })
+}
+
+test "nor is a novice, whose timing isn't perfect, while they have the benefit of the doubt" (
   number: RoadNumber,
   slips: List<Slip>,
   habits: Habits,
 ) {
   road = Road(number)
-  race = novice.drive(road, notes_with(road, slips), habits)
+  (race, late) = race_novice(road, notes_with(road, slips), habits)
   expect faults(road, race).is_empty() == race.incidents.is_empty()
-  expect faults(road, race).filter(fault => fault.blame.is_driving) == []
+  expect unfair_lines(road, race, late) == []
+}
+
+fn false_bends(at: u16, count: u8, gap: u8, severity: Severity) -> Slip {
+  :stray(Strays { at, count, gap, tap: :severity(severity) })
+}
+
+test "once the benefit of the doubt has run out, a loose turn is the driver's" {
+  (number, slips, habits, blamed_at): (RoadNumber, List<Slip>, Habits, Int) = each(
+    // Left off center by false bends, and then late into a fast bend on gravel.
+    (96610, [false_bends(5, 5, 14, 4)], Habits { lateness: [200, -171], reaction: 981 }, 138),
+    // Left at the edge by them, and then early into a bend on that side.
+    (
+      88943,
+      [false_bends(0, 0, 3, 1), false_bends(467, 6, 4, 3), false_bends(1365, 6, 2, 2)],
+      Habits { lateness: [125, -200, 200], reaction: 955 },
+      1457,
+    ),
+    // Out of the ditch just before a hairpin, and then a second late into it.
+    (
+      95947,
+      [:leave_out(20), :leave_out(159), :leave_out(246), false_bends(927, 1, 2, 3)],
+      Habits { lateness: [-195, -200, -200], reaction: 1000 },
+      1132,
+    ),
+  )
+
+  road = Road(number)
+  (race, late) = race_novice(road, notes_with(road, slips), habits)
+  expect blames(road, race).filter(((_, blamed)) => blamed.is_driving) == [(blamed_at, :steering)]
+  expect unfair_lines(road, race, late) == []
 }
 
 test "true notes are never blamed, however wild the driving" (number: RoadNumber) {
