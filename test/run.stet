@@ -15,6 +15,10 @@ fn wait_for(terminal: net.Conn, edit screen: tui.Pane, text: Str) {
   }
 }
 
+fn resize(terminal: net.Conn, columns: Int, rows: Int) {
+  if Exec.resize(terminal, rows, columns) is not :done { panic("it can't be resized") }
+}
+
 fn main() {
   program = settings.program("PROGRAM") else panic("PROGRAM isn't set")
   options = exec.Start {
@@ -36,6 +40,15 @@ fn main() {
   terminal.add("cqr".bytes)
   wait_for(terminal, edit screen, "GO!")
   wait_for(terminal, edit screen, "CREST")
+
+  // Shrink the terminal, and see the race come back paused.
+  resize(terminal, 60, 16)
+  wait_for(terminal, edit screen, "Needs 80 by 20. This is 60 by 16.")
+  resize(terminal, 80, 24)
+  wait_for(terminal, edit screen, "Paused")
+  terminal.add("r".bytes)
+  wait_for(terminal, edit screen, "Ready")
+
   terminal.add("q".bytes)
   wait_for(terminal, edit screen, "Paused")
   terminal.add("q".bytes)
