@@ -644,6 +644,16 @@ test "the results ignore their keys on a small terminal, and come back on the sa
   expect has_even_bar(player.frame())
 }
 
+test "a line that the results had scrolled to is still in sight when they come back" {
+  var player = after_wild_race()
+  player.resize((80, 20))
+  player.press(down.repeat(13))
+  before = player.screen()
+  player.resize((60, 16))
+  player.resize((80, 20))
+  expect player.screen() == before
+}
+
 test "no key or wait changes any screen of the game while the terminal is too small" (
   choices: Choices,
 ) {
