@@ -1,12 +1,8 @@
 # Notes
 
 ## Open questions
-- **Who steers on the daylight drive?** The spec has the player drive and tap notes at once. Here the player sets the pace, and can stop or reverse, while the car keeps to the road by itself.
-- **Does the player note a bend's direction and place?** The spec only has them tap a severity, so both are filled in as the note is written. A note can still be too fast, too slow, missing, or about something that isn't there.
 - **Should notes and ghosts outlast the program?** The spec doesn't say so, and nothing is saved.
-- **Is a shared card enough of a call?** A held key can write more notes than any screen has room for. Past three rows of cards, a note is shown by a nearer one that says the same, so it's never shown as further off than it is, but its own distance only appears once it moves up.
-- **Whose fault is it when a bad note and a loose turn add up?** Rule 5 gives the driver the benefit of the doubt, for the few seconds that are set out below. After that it's the driver's: one who's left off center by false bends, stays there, and then turns 0.2 s late into a fast gravel bend can be blamed for running wide.
-- **Is a very late turn a driving mistake, if the note was too fast as well?** Here it's only the notes' fault, so long as the wheel was turned before the mishap that's listed.
+- **May the menu cover small cards?** It opens in the middle of the screen, which at 80 by 20 is where they are. Here it may, since the car stands still until it's closed. It never covers a large card.
 
 ## Rules that must always hold
 1. My notes are called in road order, each one once, exactly as I recorded them, even when they're wrong.
@@ -21,17 +17,21 @@
 
 ## Other rules
 - A road has ten bends, with at least one of each severity, two crests and two patches of gravel. Gravel covers a bend of severity 2 to 5, and the 10 m before it.
+- By daylight I set the pace, and the car steers itself. I tap only a bend's severity, and its side and place are filled in.
 - A tap from 70 m before a feature to 20 m after it is noted at that feature's start. Of two in reach, it goes to the one that starts nearer. A second tap replaces the first.
 - A tap with nothing in reach is noted where the car is, and is called like any other. A stray bend takes the direction of the nearest real one.
 - Crests and gravel join a call just as bends do. Calls that don't fit in the row of large cards get small ones underneath, after a clear row and the word "then", and move up as earlier ones are passed.
-- After three rows of cards (12 at 80 columns), notes that say the same thing share one, which has the nearest one's distance and a +.
+- After three rows of cards (12 at 80 columns), notes that say the same thing share one, which has the nearest one's distance and a +. That's enough of a call for each of them.
 - The verge slows the car to 36 km/h. The ditch stops it for 2 s, and then it's back on the center line. A crest taken above 107 km/h ends in a spin, which is always listed at the crest.
 - A slide is blamed on the bend where it began, even if it ends in the next, and lasts until the car grips and stops moving sideways, either on the road or at 36 km/h on the verge. Staying on the verge isn't a new mishap, but a later crash from there is. Each bend, crest or false bend lists only its worst mishap, and a skid that stays on the road isn't one.
 - A bad note is also blamed for a mishap that starts within 2 s of its bend, or of the end of a slide that began there, if it left the car within 1.5 m of the verge and the speed was safe, or if the car skidded there and was then too fast in spite of being in the right gear.
 - A note of a bend that isn't there is blamed if the car was turned its way, from 15 m before it to 30 m after, and that took the car off the road, or left it at the edge for a mishap within 3 s. Apart from that and the line above, leaving a straight is a driving mistake.
-- A mishap counts against both the notes and the driving if the note was too fast and the car was faster still, or the driver missed the turn. A turn is missed if the mishap comes over 0.3 s into the bend, and the wheel has never been turned its way.
+- The driver has the benefit of the doubt for the few seconds in those two lines, and no longer. After that, a loose turn is a driving mistake, even if a bad note had left the car off center. A test mustn't fail on a race that this allows.
+- A mishap counts against both the notes and the driving if the note was too fast and the car was faster still, or the driver missed the turn. A turn is missed if the mishap comes over 0.3 s into the bend, and the wheel has never been turned its way. A turn that's made before the listed mishap, however late, leaves it only the notes' fault.
 - A missing note is blamed only for what a warning could have prevented: a spin after a crest, or going off at a bend, at any speed, since the note also says when and which way to turn. Steering off the side of a crest, or out of a bend that the car was taking, is a driving mistake.
 - Every bad note is listed, even if it caused no mishap. The results say whether a bend is tighter or easier than its note, but not by how much, and a correction is only judged by the next race.
 - An abandoned race leaves no ghost, and a tie keeps the old one. The ghost can't be hit, and is lost in the fog like anything else.
+- The race's messages, such as "GO!", move down to keep clear of the cards.
+- After a terminal has been too small, the list of results is scrolled only as far as the selected line needs.
 - Below 24 rows, the view from above zooms out, to show as much of the road as it does on 24.
-- The race clock counts the game's ticks, so it stops in the menu and while the program is stalled or suspended.
+- The race clock counts the game's ticks, so it stops in the menu, on a terminal that's too small, and while the program is stalled or suspended.
