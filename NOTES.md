@@ -27,7 +27,7 @@
 - A bad note is also blamed for a mishap that starts within 2 s of its bend, or of the end of a slide that began there, if it left the car within 1.5 m of the verge and the speed was safe, or if the car skidded there and was then too fast in spite of being in the right gear.
 - A note of a bend that isn't there is blamed if the car was turned its way, from 15 m before it to 30 m after, and that took the car off the road, or left it at the edge for a mishap within 3 s. Apart from that and the line above, leaving a straight is a driving mistake.
 - The driver has the benefit of the doubt for the few seconds in those two lines, and no longer. After that, a loose turn is a driving mistake, even if a bad note had left the car off center. A test mustn't fail on a race that this allows.
-- A mishap counts against both the notes and the driving if the note was too fast and the car was faster still, or the driver missed the turn. A turn is missed if the mishap comes over 0.3 s into the bend, and the wheel has never been turned its way. A turn that's made before the listed mishap, however late, leaves it only the notes' fault.
+- A mishap counts against both the notes and the driving if the note was too fast and the car was faster still, or the driver missed the turn. A turn is missed if the mishap comes over 0.3 s into the bend, and the wheel has never been turned its way. So a very late turn with a note that's too fast is only the notes' fault, if it comes before the mishap that's listed.
 - A missing note is blamed only for what a warning could have prevented: a spin after a crest, or going off at a bend, at any speed, since the note also says when and which way to turn. Steering off the side of a crest, or out of a bend that the car was taking, is a driving mistake.
 - Every bad note is listed, even if it caused no mishap. The results say whether a bend is tighter or easier than its note, but not by how much, and a correction is only judged by the next race.
 - An abandoned race leaves no ghost, and a tie keeps the old one. The ghost can't be hit, and is lost in the fog like anything else.
