@@ -1,8 +1,8 @@
 # Notes
 
 ## Open questions
-- **Should notes and ghosts outlast the program?** The spec doesn't say so, and nothing is saved.
-- **May the menu cover small cards?** It opens in the middle of the screen, which at 80 by 20 is where they are. Here it may, since the car stands still until it's closed. It never covers a large card.
+- **What if the folder only becomes usable during a game, and already has saves?** The ticket doesn't say. Here they're loaded then. But a road that I've already noted or raced in this game keeps both versions: it counts as damaged until the game ends, so its save isn't written over, and what I did on it isn't saved.
+- **Does the road that I'm on count as something unsaved?** Here it does, so quitting with a folder that never worked exits with 1, even if I wrote no note.
 
 ## Rules that must always hold
 1. My notes are called in road order, each one once, exactly as I recorded them, even when they're wrong.
@@ -12,8 +12,12 @@
 5. I'm never told that a good note put me off the road, or that I drove badly when I did what a bad note said.
 6. Writing or erasing one note changes no other.
 7. With true notes, every road can be driven cleanly.
-8. The car never moves, and no note changes, while the terminal is too small.
+8. The car never moves, no note changes and no road is forgotten while the terminal is too small.
 9. On any terminal that the game plays on, every call that's ahead is on a card that I can see, and the results have both columns.
+10. A road comes back with exactly the notes and the ghost that I left, and nothing that I do on one road changes another's.
+11. Being killed, or a failing disk, leaves a road's save as it was before a change or after it, and never in between.
+12. Until I forget a road, its best time never gets slower.
+13. A save that's damaged or can't be read is never written over until I forget that road.
 
 ## Other rules
 - A road has ten bends, with at least one of each severity, two crests and two patches of gravel. Gravel covers a bend of severity 2 to 5, and the 10 m before it.
@@ -35,3 +39,13 @@
 - After a terminal has been too small, the list of results is scrolled only as far as the selected line needs.
 - Below 24 rows, the view from above zooms out, to show as much of the road as it does on 24.
 - The race clock counts the game's ticks, so it stops in the menu, on a terminal that's too small, and while the program is stalled or suspended.
+- The menu may cover small cards, and never covers a large one. "Not saved" covers no card.
+- The view from above marks where each crest and each patch of gravel starts, noted or not, and names it if there's room beside the mark. It does so in the results too.
+- A note is saved within a second of being written or erased, and a best run within a second of crossing the line. That race's gap and results are still against the old ghost. Saving never makes the car stutter.
+- Going to a road from the list, even the one that I'm on, ends any drive, race or results. Nothing moves while the list is open, and it never says whether a note is right.
+- In the list, a number that I've typed stays until I take it back, and `x` is still about the selected road. The key that declines to forget does nothing else, unless it's Ctrl-C.
+- After a failure, saving is tried again at the next change or on quitting, and not before. Going to another road is a change.
+- A damaged road says "Not saved" only while I'm on it. It makes quitting exit with 1 only if I've left a note or a ghost on it.
+- With something unsaved, Ctrl-C exits with 1, as quitting does. After a signal, the game says so too, and still ends by that signal.
+- Saves are read when the folder is opened, and not again. If the folder is removed during a game, the next change makes it again, with every road.
+- If the record of the road that I was last on can't be read, the game opens on a random one.
