@@ -889,3 +889,13 @@ test "the race says whether I'm behind the ghost or ahead of it, and by how much
   expect player.screen().starts_with(" 0:04.00  {gap.to_fixed(2)} s {word} the ghost")
   if word == "behind" { expect 0.75 <= gap <= 0.85 }
 }
+
+test "by daylight, the view from above names the gravel or the crest ahead, noted or not" {
+  (at, shown, absent) = each((80, "▒ gravel", "∩"), (700, "∩ crest", "▒"))
+  var player = Player((80, 20))
+  if each(false, true) { player.use_book(pilot.true_notes(player.app.road)) }
+  player.press(enter)
+  player.drive_to(at)
+  ahead = player.screen().cut_text("▲").0
+  expect ahead.contains(shown) and not ahead.contains(absent)
+}
