@@ -1,6 +1,7 @@
 // The game's state, and how it moves from one screen to the next. It knows nothing about drawing.
 import ./car { tick }
 import ./ghost { Ghost }
+import ./logbook { Logbook, Progress }
 import ./notes { Note, Notebook, differ_in_one_note, is_erased, is_written }
 import ./race { Race }
 import ./recce { Recce, Tap, is_as_tapped }
@@ -16,18 +17,19 @@ pub type Phase = title | recce(Recce) | race(Race) | results(Results)
 pub type App {
   pub readonly road: Frozen<Road>,  // frozen because the whole App is copied for each event
   pub readonly book: Notebook = Notebook(),
-  pub readonly ghost: Ghost? = none,
+  pub readonly ghost: Ghost? = none,          // the one to beat, until a finished race is left
+  pub readonly logbook: Logbook = Logbook(),  // has this road as it was at the last `log_progress`
   pub phase: Phase = :title,
   pub is_paused: Bool = false,
   clock: Duration = 0s,  // how far the game has been moved on
 }
-  // Until the player asks for the next road, it stays the same, and the ghost only gets faster.
-  claim every method except [next_road] {
+  // Until the player asks for another road, it stays the same, and the ghost only gets faster.
+  claim every method except [go_to, next_road] {
     identical(@road, old @road) and (identical(@ghost, old @ghost) or is_faster(@ghost, old @ghost))
   }
 
   // Nor does anything else change more than one note.
-  claim every method except [next_road] { differ_in_one_note(old @book, @book) }
+  claim every method except [go_to, next_road] { differ_in_one_note(old @book, @book) }
 
 spec fn is_faster(ghost: Ghost?, other: Ghost?) -> Bool {
   ghost is some(run) and if other is some(earlier) { run.time() < earlier.time() } else { true }
@@ -60,6 +62,17 @@ pub fn App.catch_up(edit self, now: Duration) {
   }
 }
 
+// This road's notes and best run. A race counts from when it crosses the line.
+pub fn App.progress(self) -> Progress {
+  if @phase is :race(race) and race.is_finished(@road) {
+    return Progress { book: @book, ghost: ghost.faster(@ghost, race.trail) }
+  }
+
+  Progress { book: @book, ghost: @ghost }
+}
+
+fn App.log_progress(edit self) { @logbook.put(@road.number, @progress()) }
+
 pub fn App.start_recce(edit self) { @phase = :recce(Recce()) }
 
 // A race that's abandoned leaves no ghost, but one that had reached the finish counts.
@@ -73,7 +86,15 @@ pub fn App.start_race(edit self) {
   @is_paused = false
 }
 
-pub fn App.next_road(edit self) { self = App(@road.number.checked_add(1) else 0) }
+// Goes to a road's title.
+pub fn App.go_to(edit self, number: RoadNumber) {
+  @log_progress()
+  Progress { book, ghost } = @logbook.get(number)
+  (@road, @book, @ghost) = (Frozen.of(Road(number)), book, ghost)
+  (@phase, @is_paused) = (:title, false)
+}
+
+pub fn App.next_road(edit self) { @go_to(@road.number.checked_add(1) else 0) }
 
 // Does nothing unless a race has reached the finish.
 pub fn App.show_results(edit self) {

@@ -4,6 +4,7 @@ import extra/tui { Frame, Run, Style }
 import ./car { Car }
 import ./cards
 import ./ghost { Ghost }
+import ./logbook { Progress }
 import ./notes { Notebook }
 import ./picture { Ink }
 import ./plan
@@ -16,14 +17,14 @@ import ./words
 pub const bold = Style { bold: true }
 pub const dim = Style { dim: true }
 
-pub fn title(ink: Ink, road: Road) {
+pub fn title(ink: Ink, road: Road, progress: Progress) {
   ui.canvas((edit frame) => {
     scene.draw(edit frame, ink, road, :fog, Pose {})
     banner(edit frame, "T R U S T   Y O U R   O W N   N O T E S", row: 0)
   })
 
   ui.column(gap: 1, padding: (1, 0), () => {
-    ui.label("Road {road.number}, {words.kilometers(road.length())}", style: bold, align: :center)
+    ui.label(road_summary(road, progress), style: bold, align: :center)
     step(
       "By daylight",
       "Tap 1 to 6 for each bend, from a hairpin to a kink. Tap c for a crest, and g for loose gravel.",
@@ -41,6 +42,17 @@ pub fn title(ink: Ink, road: Road) {
   ui.separator()
 }
 
+fn road_summary(road: Road, progress: Progress) -> Text {
+  notes = words.note_count(progress.book.notes.size)
+  best = if progress.ghost is some(ghost) {
+    ", best time {words.stopwatch(ghost.time())}"
+  } else {
+    ""
+  }
+
+  "Road {road.number}, {words.kilometers(road.length())}, {notes}{best}"
+}
+
 fn step(name: Str, text: Str) {
   ui.row(gap: 1, () => {
     ui.label(name, style: Style { color: :cyan, bold: true }, width: :fixed(12))
@@ -51,7 +63,7 @@ fn step(name: Str, text: Str) {
 pub fn menu() {
   ui.label(" Esc  Carry on")
   ui.label(" r    Race from the start line now")
-  ui.label(" n    Drop these notes, for the next road")
+  ui.label(" n    Go to the next road")
   ui.label(" q    Quit")
 }
 

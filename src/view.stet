@@ -49,7 +49,7 @@ fn show_game(edit app: App, ink: Ink) {
     :results(_) => show_results(edit app)
   }
 
-  // Nothing is saved, so one stray key mustn't end a game that's under way.
+  // A drive or a race isn't kept, so one stray key mustn't end it.
   if app.phase is :title {
     if is_typed('n', help: "next road") { app.next_road() }
     if is_typed('q', help: "quit") { ui.quit() }
@@ -78,8 +78,9 @@ fn show_menu(edit app: App) {
 }
 
 fn show_title(edit app: App, ink: Ink) {
-  screens.title(ink, app.road)
+  screens.title(ink, app.road, app.progress())
   if ui.is_pressed(:enter, help: "start the daylight drive") { app.start_recce() }
+  if is_typed('r', help: "race") { app.start_race() }
 }
 
 fn show_recce(edit app: App, ink: Ink) {

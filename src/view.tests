@@ -899,3 +899,38 @@ test "by daylight, the view from above names the gravel or the crest ahead, note
   ahead = player.screen().cut_text("▲").0
   expect ahead.contains(shown) and not ahead.contains(absent)
 }
+
+// The line of the title that's about the road.
+fn Player.road_line(edit self) -> Text {
+  (@screen().lines().first_where(line => line.contains(" km, ")) else panic("no title")).trim()
+}
+
+test "a road comes back with its notes and its ghost, even if the results weren't looked at" {
+  var player = Player((80, 20))
+  expect player.road_line() == "Road 7, 2.10 km, no notes"
+  book = pilot.true_notes(player.app.road)
+  player.use_book(book)
+  player.press(enter)
+  race = player.race_as_pilot(daring: 0, swerves: false)
+  player.press("{each("", enter)}qn{enter}c")
+
+  player.app.go_to(7)
+  expect player.road_line() == "Road 7, 2.10 km, 14 notes, best time {words.stopwatch(race.time)}"
+  expect player.app.book == book and player.app.ghost == race.trail
+  player.press("n")
+  expect player.road_line().starts_with("Road 8,") and player.road_line().ends_with("km, 1 note")
+}
+
+test "from the title, r races at once and Enter drives by daylight, both with my notes" {
+  var player = Player()
+  book = pilot.true_notes(player.app.road)
+  player.use_book(book)
+  if each(false, true) {
+    player.press("r")
+    expect player.app.phase is :race(race) and race.codriver.book == book
+  } else {
+    player.press(enter)
+    player.drive_to(30)
+    expect player.screen().contains("Notes:  GRAVEL  LEFT 4")
+  }
+}

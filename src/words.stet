@@ -36,6 +36,10 @@ pub fn hazard_color(hazard: Hazard) -> Color {
   }
 }
 
+pub fn note_count(count: Size) -> Text {
+  if count == 0 { "no notes" } else { count.with_noun("note", "notes") }
+}
+
 pub fn kilometers(meters: Size) -> Text { "{meters / 1000}.{(meters % 1000 / 10).zero_pad(2)} km" }
 
 expect kilometers(1057) == "1.05 km"

@@ -1,0 +1,26 @@
+// What the player has to show for each road.
+import ./ghost { Ghost }
+import ./notes { Notebook }
+import ./road { RoadNumber }
+
+pub data Progress { book: Notebook = Notebook(), ghost: Ghost? = none }
+
+pub fn Progress.is_empty(self) -> Bool { @book.notes.is_empty() and @ghost is none }
+
+pub type Logbook {
+  roads: Map<RoadNumber, Frozen<Progress>> = Map(),  // frozen because it's copied for each event
+}
+
+pub fn Logbook.new() -> Logbook { Logbook {} }
+
+pub fn Logbook.get(self, number: RoadNumber) -> Progress {
+  if @roads.get(number) is some(progress) { progress.value } else { Progress {} }
+}
+
+pub fn Logbook.put(edit self, number: RoadNumber, take progress: Progress) {
+  if progress.is_empty() {
+    _ = @roads.swap_remove(number)
+  } else {
+    @roads[number] = Frozen.of(progress)
+  }
+}
