@@ -8,6 +8,7 @@ import ./recce { Recce, Tap, is_as_tapped }
 import ./results { Results }
 import ./review { Finding }
 import ./road { Road, RoadNumber }
+import ./road_list { RoadList }
 
 // After a stall, or Ctrl-Z, the game skips the lost time so that the car doesn't drive on unseen.
 const max_catch_up = 200ms
@@ -21,7 +22,8 @@ pub type App {
   pub readonly logbook: Logbook = Logbook(),  // has this road as it was at the last `log_progress`
   pub phase: Phase = :title,
   pub is_paused: Bool = false,
-  clock: Duration = 0s,  // how far the game has been moved on
+  pub list: RoadList? = none,  // while it's open, over the title or the menu
+  clock: Duration = 0s,        // how far the game has been moved on
 }
   // Until the player asks for another road, it stays the same, and the ghost only gets faster.
   claim every method except [go_to, next_road] {
@@ -91,10 +93,15 @@ pub fn App.go_to(edit self, number: RoadNumber) {
   @log_progress()
   Progress { book, ghost } = @logbook.get(number)
   (@road, @book, @ghost) = (Frozen.of(Road(number)), book, ghost)
-  (@phase, @is_paused) = (:title, false)
+  (@phase, @is_paused, @list) = (:title, false, none)
 }
 
 pub fn App.next_road(edit self) { @go_to(@road.number.checked_add(1) else 0) }
+
+pub fn App.open_list(edit self) {
+  @log_progress()
+  @list = RoadList(@logbook.listed(), @road.number)
+}
 
 // Does nothing unless a race has reached the finish.
 pub fn App.show_results(edit self) {

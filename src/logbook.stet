@@ -24,3 +24,14 @@ pub fn Logbook.put(edit self, number: RoadNumber, take progress: Progress) {
     @roads[number] = Frozen.of(progress)
   }
 }
+
+// The roads that have a note or a ghost, in order.
+pub fn Logbook.listed(self) -> List<RoadNumber> { @roads.keys().sorted() }
+
+pub fn Logbook.note_count(self, number: RoadNumber) -> Size {
+  @roads.get(number)?.book.notes.size else 0
+}
+
+pub fn Logbook.best_time(self, number: RoadNumber) -> Duration? {
+  @roads.get(number)?.ghost?.time()
+}

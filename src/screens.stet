@@ -64,6 +64,7 @@ pub fn menu() {
   ui.label(" Esc  Carry on")
   ui.label(" r    Race from the start line now")
   ui.label(" n    Go to the next road")
+  ui.label(" l    List my roads")
   ui.label(" q    Quit")
 }
 

@@ -4,6 +4,7 @@ import ./app { App }
 import ./picture { Ink }
 import ./results_screen
 import ./road { Severity }
+import ./roads_screen
 import ./screens
 
 const frame_time = 40ms
@@ -31,7 +32,13 @@ pub fn show(edit app: App, ink: Ink, size: (Int, Int)) {
   // A resize has no handler, but pausing again does no harm. It must come before the frame's move.
   if is_too_small and app.phase is :recce(_) | :race(_) { app.is_paused = true }
   if ui.every("frame", frame_time) { app.catch_up(ui.elapsed()) }
-  if is_too_small { show_notice(columns, rows) } else { show_game(edit app, ink) }
+  if is_too_small {
+    show_notice(columns, rows)
+  } else if app.list is not none {
+    show_list(edit app)
+  } else {
+    show_game(edit app, ink)
+  }
 }
 
 fn show_notice(columns: Int, rows: Int) {
@@ -52,6 +59,7 @@ fn show_game(edit app: App, ink: Ink) {
   // A drive or a race isn't kept, so one stray key mustn't end it.
   if app.phase is :title {
     if is_typed('n', help: "next road") { app.next_road() }
+    if is_typed('l', help: "my roads") { app.open_list() }
     if is_typed('q', help: "quit") { ui.quit() }
   } else {
     if ui.is_pressed(:escape) { app.is_paused = true }
@@ -73,8 +81,24 @@ fn show_menu(edit app: App) {
     if ui.is_pressed(:enter) { app.is_paused = false }
     if is_typed('r') { app.start_race() }
     if is_typed('n') { app.next_road() }
+    if is_typed('l') { app.open_list() }
     if is_typed('q') { ui.quit() }
   })
+}
+
+fn show_list(edit app: App) {
+  edit list = app.list else return
+  listed = app.logbook.listed()
+  list.selected = roads_screen.show(app.logbook, listed, list)
+  for digit in "0123456789".chars {
+    if is_typed(digit) { list.type_digit(digit) }
+  }
+
+  if ui.is_pressed(:backspace) { list.take_back_digit() }
+  chosen = list.typed() else listed.get(list.selected)
+  if chosen is some(number) and ui.is_pressed(:enter, help: "go to road") { app.go_to(number) }
+  if ui.is_pressed(:escape, help: "back") { app.list = none }
+  ui.key_help()
 }
 
 fn show_title(edit app: App, ink: Ink) {

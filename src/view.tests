@@ -17,6 +17,8 @@ const right = "\x1b[C"
 const left = "\x1b[D"
 const home = "\x1b[H"
 const enter = "\r"
+const escape = "\x1b"
+const backspace = "\x7f"
 
 type Player { app: App, session: ui.Session, size: (Int, Int) }
 
@@ -675,7 +677,7 @@ test "no key or wait changes any screen of the game while the terminal is too sm
   // A frame falls due along with the resize.
   player.session.advance(200ms)
   player.resize((79, 19))
-  keys = [enter, up, down, left, right, "\x1b", "1", "6", "c", "g", "x", "d", "n", "r", "q"]
+  keys = [enter, up, down, left, right, "\x1b", "1", "6", "c", "g", "x", "d", "n", "r", "q", "l"]
   for choice in choices {
     player.press(keys[Int(choice) % keys.size])
     player.wait(200ms)
@@ -685,6 +687,7 @@ test "no key or wait changes any screen of the game while the terminal is too sm
   player.resize((80, 20))
   expect player.app.phase == before.phase and player.app.book == before.book
   expect player.app.road == before.road and not player.session.has_quit()
+  expect player.app.list == before.list
   expect player.screen().contains("Paused") == (is_in_menu or stage is not "title" | "results")
 }
 
@@ -933,4 +936,91 @@ test "from the title, r races at once and Enter drives by daylight, both with my
     player.drive_to(30)
     expect player.screen().contains("Notes:  GRAVEL  LEFT 4")
   }
+}
+
+fn squeezed(line: Str) -> Text { line.words().list().join(" ") }
+
+// The lines of the list of roads.
+fn Player.listed(edit self) -> List<Text> {
+  expect @screen().starts_with(" MY ROADS")
+  @screen().lines().map(squeezed).filter(line => line.bytes.first()?.is_digit() == true)
+}
+
+fn Player.selected_road(edit self) -> Text { squeezed(ui.highlighted_text(@frame())) }
+
+// Has one note on road 7 and two on road 8, and is driving road 8 by daylight.
+fn on_two_roads() -> Player {
+  var player = Player((80, 20))
+  player.press("{enter}cqn{enter}cg")
+  player
+}
+
+test "the list has only the roads with something on them, and goes to any number" {
+  var player = on_two_roads()
+  player.press("ql39{backspace}1")
+  expect player.screen().contains("Go to road 31\n")
+  player.press(enter)
+  expect player.road_line().starts_with("Road 31,") and player.road_line().ends_with("no notes")
+  expect not player.screen().contains("Paused")
+
+  player.press("l")
+  expect player.listed() == ["7 1 note", "8 2 notes"] and player.selected_road() == "7 1 note"
+  player.press("{enter}{enter}xql")
+  expect player.listed() == ["8 2 notes"]
+}
+
+test "the list is by number, starts on my road, and goes to the selected one" {
+  var player = on_two_roads()
+  player.press("ql10{enter}{enter}gql9{enter}{enter}cql")
+  expect player.listed() == ["7 1 note", "8 2 notes", "9 1 note", "10 1 note"]
+  expect player.selected_road() == "9 1 note"
+  player.press("{down}{up}{up}5{backspace}{backspace}{enter}")
+  expect player.road_line().starts_with("Road 8,") and player.road_line().ends_with("2 notes")
+}
+
+test "a digit that makes the number too large is ignored" {
+  (typed, number) = each(
+    ("9223372036854775807", 9223372036854775807),
+    ("92233720368547758070", 9223372036854775807),
+    ("92233720368547758083", 9223372036854775803),
+    ("9223372036854775808{backspace}", 92233720368547758),
+    ("007", 7),
+    ("0", 0),
+  )
+
+  var player = Player((80, 20), road: 1)
+  player.press("l{typed}{enter}")
+  expect player.road_line().starts_with("Road {number},")
+}
+
+test "an empty list says so, and Esc goes back to the title" {
+  var player = Player((80, 20))
+  player.press("l{down}{enter}")
+  expect player.listed().is_empty() and player.screen().contains("No roads yet")
+  player.press(escape)
+  expect player.road_line().starts_with("Road 7,") and not player.app.is_paused
+}
+
+test "nothing moves while the list is open, its keys change no note, and Esc goes back to the menu" {
+  var player = each(on_two_roads(), at_first_call(), after_wild_race())
+  player.press("q")
+  (before, menu) = (copy player.app, player.screen())
+  player.press("l{down}{up}{left}16cgdrnq")
+  player.wait(5s)
+  player.press(escape)
+  expect player.app.phase == before.phase and player.app.book == before.book
+  expect player.screen() == menu and not player.session.has_quit()
+}
+
+test "the list has a time once the car has crossed the line, and the results still have the old ghost" {
+  var player = after_race(Notebook())
+  old_time = player.app.ghost?.time() else panic("no ghost")
+  player.use_book(pilot.true_notes(player.app.road))
+  race = player.race_as_pilot(daring: 0, swerves: false)
+  player.press("ql")
+  expect player.listed() == ["7 14 notes {words.stopwatch(race.time)}"]
+  player.press(escape)
+  player.press(escape)
+  player.press(enter)
+  expect race.time < old_time and player.screen().contains(words.gap_to_ghost(race.time - old_time))
 }
