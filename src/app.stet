@@ -25,13 +25,14 @@ pub type App {
   pub list: RoadList? = none,  // while it's open, over the title or the menu
   clock: Duration = 0s,        // how far the game has been moved on
 }
-  // Until the player asks for another road, it stays the same, and the ghost only gets faster.
-  claim every method except [go_to, next_road] {
+  // Until the player leaves the road or forgets it, it stays the same, and the ghost only gets
+  // faster.
+  claim every method except [go_to, next_road, forget] {
     identical(@road, old @road) and (identical(@ghost, old @ghost) or is_faster(@ghost, old @ghost))
   }
 
   // Nor does anything else change more than one note.
-  claim every method except [go_to, next_road] { differ_in_one_note(old @book, @book) }
+  claim every method except [go_to, next_road, forget] { differ_in_one_note(old @book, @book) }
 
 spec fn is_faster(ghost: Ghost?, other: Ghost?) -> Bool {
   ghost is some(run) and if other is some(earlier) { run.time() < earlier.time() } else { true }
@@ -101,6 +102,15 @@ pub fn App.next_road(edit self) { @go_to(@road.number.checked_add(1) else 0) }
 pub fn App.open_list(edit self) {
   @log_progress()
   @list = RoadList(@logbook.listed(), @road.number)
+}
+
+// Forgetting the road that the player is on leaves them at its title.
+pub fn App.forget(edit self, number: RoadNumber) {
+  @logbook.forget(number)
+  if number == @road.number {
+    (@book, @ghost) = (Notebook(), none)
+    (@phase, @is_paused) = (:title, false)
+  }
 }
 
 // Does nothing unless a race has reached the finish.

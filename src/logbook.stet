@@ -25,6 +25,8 @@ pub fn Logbook.put(edit self, number: RoadNumber, take progress: Progress) {
   }
 }
 
+pub fn Logbook.forget(edit self, number: RoadNumber) { @put(number, Progress {}) }
+
 // The roads that have a note or a ghost, in order.
 pub fn Logbook.listed(self) -> List<RoadNumber> { @roads.keys().sorted() }
 

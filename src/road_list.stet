@@ -1,7 +1,11 @@
 // Where the player is in the list of their roads.
 import ./road { RoadNumber }
 
-pub type RoadList { pub selected: Size, digits: Text = "" }
+pub type RoadList {
+  pub selected: Size,
+  pub to_forget: RoadNumber? = none,  // while the player is being asked about it
+  digits: Text = "",
+}
 
 // Starts on the current road if that's listed, and otherwise at the top.
 pub fn RoadList.new(listed: [RoadNumber], current: RoadNumber) -> RoadList {

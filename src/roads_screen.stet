@@ -37,6 +37,13 @@ pub fn show(logbook: Logbook, listed: [RoadNumber], list: RoadList) -> Size {
   selected
 }
 
+pub fn ask_to_forget(number: RoadNumber) {
+  ui.dialog("forget", "Forget road {number}?", width: :fixed(46), () => {
+    ui.label(" y          Remove its notes and ghost")
+    ui.label(" Any other  Keep them")
+  })
+}
+
 fn cell(logbook: Logbook, number: RoadNumber, column: Size) -> Text {
   match column {
     0 => "{number}"

@@ -36,6 +36,7 @@ pub fn show(edit app: App, ink: Ink, size: (Int, Int)) {
     show_notice(columns, rows)
   } else if app.list is not none {
     show_list(edit app)
+    show_question(edit app)
   } else {
     show_game(edit app, ink)
   }
@@ -95,10 +96,22 @@ fn show_list(edit app: App) {
   }
 
   if ui.is_pressed(:backspace) { list.take_back_digit() }
-  chosen = list.typed() else listed.get(list.selected)
+  selected = listed.get(list.selected)
+  if selected is not none and is_typed('x', help: "forget") { list.to_forget = selected }
+  chosen = list.typed() else selected
   if chosen is some(number) and ui.is_pressed(:enter, help: "go to road") { app.go_to(number) }
   if ui.is_pressed(:escape, help: "back") { app.list = none }
   ui.key_help()
+}
+
+fn show_question(edit app: App) {
+  number = app.list?.to_forget else return
+  roads_screen.ask_to_forget(number)
+  ui.intercept_keys(event => {
+    if edit app.list is some(list) { list.to_forget = none }
+    if event is :key(:char('y'), :plain) { app.forget(number) }
+    event is not :key(:char('c'), :ctrl)
+  })
 }
 
 fn show_title(edit app: App, ink: Ink) {

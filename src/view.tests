@@ -1024,3 +1024,67 @@ test "the list has a time once the car has crossed the line, and the results sti
   player.press(enter)
   expect race.time < old_time and player.screen().contains(words.gap_to_ghost(race.time - old_time))
 }
+
+test "a road is forgotten only by x and y, and the race on another carries on" {
+  var player = on_two_roads()
+  player.press("ql7{enter}r")
+  player.wait(5s)
+  player.press("ql")
+  before = copy player.app.phase
+  expect player.selected_road() == "7 1 note"
+  player.press("{down}x")
+  expect player.screen().contains("Forget road 8?")
+  player.press("n")
+  expect player.listed() == ["7 1 note", "8 2 notes"]
+  player.press("xy")
+  expect player.listed() == ["7 1 note"]
+
+  player.wait(5s)
+  player.press(escape)
+  expect player.screen().contains("Paused") and player.app.phase == before
+  player.press(escape)
+  player.wait(1s)
+  expect player.screen().starts_with(" 0:03.00")
+
+  player.press("qlxy")
+  player.press(escape)
+  expect player.road_line() == "Road 7, 2.10 km, no notes" and not player.app.is_paused
+}
+
+test "any other key keeps the road, and does nothing else" {
+  var player = on_two_roads()
+  player.press("ql")
+  before = player.screen()
+  player.press("x")
+  player.press(each(enter, escape, up, backspace, "x", "Y", "5", "q", "\t", "\x19"))
+  player.press("y")
+  expect player.screen() == before and not player.session.has_quit()
+}
+
+test "Ctrl-C still quits while the list is asking" {
+  var player = on_two_roads()
+  player.press("qlx\x03")
+  expect player.session.has_quit() and player.app.book.notes.size == 2
+}
+
+test "forgetting my road ends its results, or a race that has only just finished" {
+  var player = Player()
+  player.press(enter)
+  _ = player.race_as_pilot(daring: 0, swerves: false)
+  player.press("{each("", enter)}qlxy")
+  player.press(escape)
+  expect player.road_line() == "Road 7, 2.10 km, no notes"
+  player.press("nl")
+  expect player.listed().is_empty()
+}
+
+test "on a small terminal the list ignores its keys, even if it was asking" {
+  var player = on_two_roads()
+  player.press(each("ql", "qlx"))
+  before = player.screen()
+  player.resize((60, 16))
+  player.press("{each("xy", "y")}{up}5{enter}")
+  expect is_notice(player.screen(), (60, 16))
+  player.resize((80, 20))
+  expect player.screen() == before
+}
