@@ -1,9 +1,12 @@
 // A record of where a car was at each tick of a race, to be played back beside a later one.
+import bytes { Bytes }
 import ./car { tick }
 import ./road { Pose }
 
 pub type Ghost { pub readonly poses: List<Pose> }
   claim @poses.size >= 1
+
+pub Ghost is Bytes
 
 // Starts on the line.
 pub fn Ghost.new() -> Ghost { Ghost { poses: [Pose {}] } }

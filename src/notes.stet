@@ -1,4 +1,5 @@
 // The player's pace notes. A notebook never sees the road, so it can't put a wrong note right.
+import bytes { Bytes }
 import ./road { Hazard, Kind }
 
 // A warning that a hazard starts this many meters from the start line.
@@ -16,9 +17,12 @@ pub proof fn lines_are_distinct(a: Note, b: Note) {
 
 pub type Notebook { pub readonly notes: List<Note> = [] }
   // The notes are in road order, with at most one on each line.
+  // allow(slow-guard): a road has only three lines for each of its 2,000 meters or so.
   claim every i in 0..@notes.size, j in i + 1..@notes.size {
     @notes[i].at <= @notes[j].at and @notes[i].line() < @notes[j].line()
   }
+
+pub Notebook is Bytes
 
 pub fn Notebook.new() -> Notebook { Notebook {} }
 

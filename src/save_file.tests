@@ -1,0 +1,37 @@
+import ./ghost { Ghost }
+import ./notes { Note, Notebook }
+import ./pilot
+import ./road { Pose, Road }
+
+// Has a note of each kind, and a ghost of one tick.
+fn sample() -> Progress {
+  var book = Notebook(), ghost = Ghost()
+  book.write(Note { at: 110, hazard: :gravel })
+  book.write(Note { at: 120, hazard: :bend(:left, 3) })
+  book.write(Note { at: 400, hazard: :crest })
+  ghost.record(Pose { distance: 0.5, offset: -0.25, lift: 1.0, yaw: 0.45, is_braking: true })
+  Progress { book, ghost }
+}
+
+test "any notes, and a race on them, read back exactly" (number: RoadNumber, notes: List<Note>) {
+  var book = Notebook()
+  for note in notes { book.write(note) }
+  ghost = each(none, some(pilot.drive(Road(number), Notebook()).trail))
+  progress = Progress { book, ghost }
+  expect decode(number, encode(number, progress)) == progress
+}
+
+test "a save that's cut short or added to, or has any one byte changed, is damaged" {
+  saved = encode(7, sample())
+  expect decode(7, saved + [0]) is none
+  for at in 0..saved.size {
+    expect decode(7, saved[..at]) is none
+    var changed = copy saved
+    for flipped in 1..256 {
+      changed[at] = saved[at] ^ u8(flipped)
+      expect decode(7, changed) is none
+    }
+  }
+}
+
+test "one road's save isn't another's" { expect decode(8, encode(7, sample())) is none }
