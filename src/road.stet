@@ -5,6 +5,8 @@ import random
 pub type Severity = Int where 1 <= it <= 6
 pub type RoadNumber = Int where it >= 0
 
+pub fn parse_number(text: Str) -> RoadNumber? { RoadNumber.of(try text.to_int()) }
+
 // Offsets, headings and curvatures are all positive to the right.
 pub table Side | sign: F64 {
   left         | -1.0

@@ -12,14 +12,12 @@ pub fn RoadList.new(listed: [RoadNumber], current: RoadNumber) -> RoadList {
   RoadList { selected: listed.find(current) else 0 }
 }
 
-pub fn RoadList.typed(self) -> RoadNumber? { road_number(@digits) }
+pub fn RoadList.typed(self) -> RoadNumber? { road.parse_number(@digits) }
 
 // Ignores a digit that would make the number too large.
 pub fn RoadList.type_digit(edit self, digit: Char) {
   longer = "{@digits}{digit}"
-  if road_number(longer) is not none { @digits = longer }
+  if road.parse_number(longer) is not none { @digits = longer }
 }
 
 pub fn RoadList.take_back_digit(edit self) { _ = @digits.pop() }
-
-fn road_number(digits: Str) -> RoadNumber? { RoadNumber.of(try digits.to_int()) }
