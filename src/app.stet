@@ -1,7 +1,7 @@
 // The game's state, and how it moves from one screen to the next. It knows nothing about drawing.
 import ./car { tick }
 import ./ghost { Ghost }
-import ./logbook { Logbook, Progress }
+import ./logbook { Logbook, Progress, Roads }
 import ./notes { Note, Notebook, differ_in_one_note, is_erased, is_written }
 import ./race { Race }
 import ./recce { Recce, Tap, is_as_tapped }
@@ -32,7 +32,9 @@ pub type App {
   }
 
   // Nor does anything else change more than one note.
-  claim every method except [go_to, next_road, forget] { differ_in_one_note(old @book, @book) }
+  claim every method except [go_to, next_road, forget, load] {
+    differ_in_one_note(old @book, @book)
+  }
 
 spec fn is_faster(ghost: Ghost?, other: Ghost?) -> Bool {
   ghost is some(run) and if other is some(earlier) { run.time() < earlier.time() } else { true }
@@ -75,6 +77,22 @@ pub fn App.progress(self) -> Progress {
 }
 
 fn App.log_progress(edit self) { @logbook.put(@road.number, @progress()) }
+
+// Takes in the saves of a folder that has just been opened.
+pub fn App.load(edit self, saves: Roads, take damaged: Set<RoadNumber>) {
+  @log_progress()
+  @logbook.load(saves, damaged)
+  if @progress().is_empty() {
+    Progress { book, ghost } = @logbook.get(@road.number)
+    (@book, @ghost) = (book, ghost)
+  }
+}
+
+// The roads that have to be saved because of what's happened since the last call.
+pub fn App.take_changes(edit self) -> Roads {
+  @log_progress()
+  @logbook.take_changes()
+}
 
 pub fn App.start_recce(edit self) { @phase = :recce(Recce()) }
 

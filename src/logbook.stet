@@ -1,4 +1,4 @@
-// What the player has to show for each road.
+// What the player has to show for each road, and which roads are due to be saved.
 import ./ghost { Ghost }
 import ./notes { Notebook }
 import ./road { RoadNumber }
@@ -7,8 +7,13 @@ pub data Progress { book: Notebook = Notebook(), ghost: Ghost? = none }
 
 pub fn Progress.is_empty(self) -> Bool { @book.notes.is_empty() and @ghost is none }
 
+// Each is frozen because the whole logbook is copied for each event.
+pub type Roads = Map<RoadNumber, Frozen<Progress>>
+
 pub type Logbook {
-  roads: Map<RoadNumber, Frozen<Progress>> = Map(),  // frozen because it's copied for each event
+  roads: Roads = Map(),
+  pub readonly damaged: Set<RoadNumber> = Set(),  // those whose saves mustn't be written over
+  changed: Set<RoadNumber> = Set(),               // since the last `take_changes`
 }
 
 pub fn Logbook.new() -> Logbook { Logbook {} }
@@ -18,6 +23,7 @@ pub fn Logbook.get(self, number: RoadNumber) -> Progress {
 }
 
 pub fn Logbook.put(edit self, number: RoadNumber, take progress: Progress) {
+  if progress != @get(number) { @changed.add(number) }
   if progress.is_empty() {
     _ = @roads.swap_remove(number)
   } else {
@@ -25,10 +31,41 @@ pub fn Logbook.put(edit self, number: RoadNumber, take progress: Progress) {
   }
 }
 
-pub fn Logbook.forget(edit self, number: RoadNumber) { @put(number, Progress {}) }
+pub fn Logbook.forget(edit self, number: RoadNumber) {
+  _ = @roads.swap_remove(number)
+  @damaged.swap_remove(number)
+  @changed.add(number)
+}
 
-// The roads that have a note or a ghost, in order.
-pub fn Logbook.listed(self) -> List<RoadNumber> { @roads.keys().sorted() }
+// Takes in the saves of a folder that has just been opened. If that's during a game, a road may
+// have been played without its save, and then neither version replaces the other.
+pub fn Logbook.load(edit self, saves: Roads, take damaged: Set<RoadNumber>) {
+  @damaged = damaged
+  @changed = Set.of(@roads.keys().filter(number => not saves.has(number)))
+  for number, saved in saves {
+    if not @roads.has(number) {
+      @roads[number] = saved
+    } else if @roads[number] != saved {
+      @damaged.add(number)
+    }
+  }
+}
+
+// The roads to save, as they are now.
+pub fn Logbook.take_changes(edit self) -> Roads {
+  var changes: Roads = Map()
+  for number in @changed {
+    if not @damaged.has(number) { changes[number] = Frozen.of(@get(number)) }
+  }
+
+  @changed = Set()
+  changes
+}
+
+// The roads that have a note, a ghost or a damaged save, in order.
+pub fn Logbook.listed(self) -> List<RoadNumber> {
+  Set.of(@roads.keys()).union(@damaged).keys().sorted()
+}
 
 pub fn Logbook.note_count(self, number: RoadNumber) -> Size {
   @roads.get(number)?.book.notes.size else 0

@@ -47,6 +47,8 @@ pub fn ask_to_forget(number: RoadNumber) {
 fn cell(logbook: Logbook, number: RoadNumber, column: Size) -> Text {
   match column {
     0 => "{number}"
+    1 if logbook.damaged.has(number) => "damaged"
+    _ if logbook.damaged.has(number) => ""
     1 => words.note_count(logbook.note_count(number))
     else => if logbook.best_time(number) is some(time) { words.stopwatch(time) } else { "" }
   }

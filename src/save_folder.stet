@@ -1,6 +1,6 @@
 // The folder that has a save for each road, and the number of the road that the player was last on.
 import io
-import ./logbook { Progress }
+import ./logbook { Progress, Roads }
 import ./road { RoadNumber }
 import ./save_file
 
@@ -13,7 +13,7 @@ pub type SaveFolder { folder: io.Folder, lock: io.Lock }
 pub data InUse {}
 
 pub data Contents {
-  roads: Map<RoadNumber, Frozen<Progress>> = Map(),
+  roads: Roads = Map(),
   damaged: Set<RoadNumber> = Set(),  // those whose saves are damaged, or can't be read
   last_road: RoadNumber? = none,
 }

@@ -1,13 +1,7 @@
 import system { FakeDisk }
-import ./notes { Note, Notebook }
+import ./logbook { crest_at }
 
 with Fs, Disk, FileInfo, FileControl = FakeDisk.new()
-
-fn crest_at(at: Size) -> Progress {
-  var book = Notebook()
-  book.write(Note { at, hazard: :crest })
-  Progress { book }
-}
 
 fn save_two_roads() {
   folder = SaveFolder.open("a/saves")

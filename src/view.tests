@@ -1088,3 +1088,13 @@ test "on a small terminal the list ignores its keys, even if it was asking" {
   player.resize((80, 20))
   expect player.screen() == before
 }
+
+test "a damaged road is listed as that, and plays from nothing until it's forgotten" {
+  var player = Player((80, 20))
+  player.app.load(Map(), Set.of<RoadNumber>([7]))
+  expect player.road_line() == "Road 7, 2.10 km, no notes"
+  player.press("{enter}cql")
+  expect player.listed() == ["7 damaged"] and player.app.take_changes().is_empty()
+  player.press("xy")
+  expect player.listed().is_empty() and player.app.take_changes().keys() == [7]
+}
