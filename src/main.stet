@@ -1,33 +1,44 @@
-// pacenotes [--road N]
+// pacenotes [--road N] [--saves FOLDER]
 //
 // Runs the game on the terminal until the player quits.
 import cli
 import io
 import screen_io { ScreenIo }
+import settings
+import sockets
+import tasks
 import terminal
 import extra/term_ui as ui
 import ./app { App }
+import ./autosave { Autosave }
 import ./picture { Ink }
 import ./road { RoadNumber }
+import ./saver { Desk, Job, Tray }
 import ./view
 
 // Note a road's bends by daylight, then race it in fog.
 data Options {
-  road: RoadNumber?,  // drive road number N, and not a random one
+  road: RoadNumber?,  // drive road number N, and not the one that you were last on
+  saves: cli.File?,   // keep notes and ghosts in FOLDER
 }
 
-Options is cli.Cli { road as "--road N" }
+Options is cli.Cli { road as "--road N", saves as "--saves FOLDER" }
 
 // How long the program has to finish after a signal such as SIGTERM.
 const time_to_stop = 5s
 
+type Game { app: App, autosave: Autosave = Autosave() }
+
 // Takes over the terminal, runs the view until it ends, and then puts the terminal back.
-fn run_on_screen(edit app: App) -> ui.Ending {
+fn run_on_screen(edit game: Game) -> ui.Ending {
   (ending, received) = terminal.full_screen(time_to_stop, screen => with ScreenIo = screen.io() {
     ink: Ink = if ScreenIo.palette() is :plain | :no_color { :shading } else { :color }
-    ui.run(edit app, (edit draft, edit provider) => with ui.View = edit provider {
+    ui.run(edit game, (edit draft, edit provider) => with ui.View = edit provider {
       // `ui.with_size` would still give the old size to a frame that's due just after a resize.
-      view.show(edit draft, ink, ScreenIo.size())
+      view.show(edit draft.app, ink, ScreenIo.size())
+
+      // This keeps time with the frames, so that it doesn't cause any more of them.
+      if ui.every("save", view.frame_time) { draft.autosave.step(edit draft.app) }
     })
   })
 
@@ -36,15 +47,42 @@ fn run_on_screen(edit app: App) -> ui.Ending {
   ending
 }
 
-fn main() -> u8 {
-  options = cli.read<Options>("pacenotes") catch e { return cli.report(e) }
-  var app = App.new(options.road else (1 + Random.below(9999)))
-  ending = run_on_screen(edit app) catch e {
-    return io.report(1, "pacenotes: can't use the terminal: {e}")
+// The usual place for a user's data, or none if they have no home folder.
+fn default_folder() -> Path? {
+  settings.path("XDG_DATA_HOME/pacenotes")
+    else settings.path("LOCALAPPDATA/pacenotes")
+    else settings.path("HOME/.local/share/pacenotes")
+}
+
+fn play(wanted: RoadNumber?) -> u8 {
+  Desk.post(Job {})
+  opening = saver.wait_for_report()
+  if opening is :failed(_, :in_use) {
+    return io.report(1, "pacenotes: another game is using the folder for saves")
   }
 
-  match ending {
+  last_road = if opening is :opened(contents) { contents.last_road } else { none }
+  var game = Game { app: App(wanted else last_road else (1 + Random.below(9999))) }
+  game.autosave.accept(edit game.app, take opening)
+
+  exit_code: u8 = match run_on_screen(edit game) {
     :quit => 0
     :interrupted => 130  // as a shell reports Ctrl-C
+  } catch e {
+    code = io.report(1, "pacenotes: can't use the terminal: {e}")
+    if e is terminal.NoTerminal(_) { return code }
+    code
+  }
+
+  // A second Ctrl-C, or a second hangup, mustn't cut the last save short.
+  sockets.ignore_signals([:int, :hup], () => game.autosave.finish(edit game.app))
+  exit_code
+}
+
+pub fn main() -> u8 {
+  options = cli.read<Options>("pacenotes") catch e { return cli.report(e) }
+  folder = options.saves?.path() else default_folder()
+  with Desk = Tray() {
+    tasks.cancel_when(() => play(options.road), () => saver.serve(folder))
   }
 }

@@ -7,7 +7,7 @@ import ./road { Severity }
 import ./roads_screen
 import ./screens
 
-const frame_time = 40ms
+pub const frame_time = 40ms
 
 // The least that has room for every card, and for both columns of the results.
 const min_columns = 80

@@ -27,6 +27,7 @@ fn main() {
     rows: 24,
     columns: 80,
     input_permit: exec.any_input(),
+    settings: [exec.EnvVar { name: "XDG_DATA_HOME", value: "data" }],  // not the user's own saves
   }
 
   :started(child) = exec.start(program, options) else panic("it didn't start")

@@ -1,0 +1,139 @@
+// These run the real main on a simulated machine, with a terminal and a disk.
+import extra/tui
+import server/scenarios { HostProcess, becomes_true, read_file, start_command, wait }
+import ./main
+
+const down = "\x1b[B"
+
+fn on_machine(scene: fn()) {
+  scenarios.run(main.main, autostart: false, settings: ["HOME=/home/ann"], scene)
+}
+
+type Game { process: HostProcess, pane: tui.Pane, bytes_shown: Size = 0 }
+
+fn Game.start(arguments: Str = "--saves saves") -> Game {
+  process = start_command(arguments, has_terminal: true)
+  var game = Game { process, pane: tui.Pane.new(80, 24, 0) }
+  game.press("", "Road ")
+  game
+}
+
+fn on_road(number: RoadNumber) -> Game { Game.start("--saves saves --road {number}") }
+
+fn Game.screen(edit self) -> Text {
+  output = @process.terminal_output()
+  _ = @pane.push(output.bytes[@bytes_shown..])
+  @bytes_shown = output.size
+  @pane.frame(0).text()
+}
+
+// Types the keys, and waits for the screen to show the text.
+fn Game.press(edit self, keys: Str, expected: Str) {
+  @process.type_text(keys)
+  _ = becomes_true(1s, () => @screen().contains(expected))
+  expect @screen().contains(expected)
+}
+
+// From the title, writes a crest at the start line, and pauses.
+fn Game.write_note(edit self) { @press("\rcq", "Paused") }
+
+// Opens the list from the title or the menu, reads it and goes back.
+fn Game.listed(edit self) -> List<Text> {
+  @press("l", "MY ROADS")
+  lines = @screen().lines().map(line => line.words().list().join(" "))
+  @process.type_text("\x1b")
+  wait(100ms)
+  lines.filter(line => line.bytes.first()?.is_digit() == true)
+}
+
+// Quits from the title or the menu, and returns the exit code.
+fn Game.quit(self) -> Int? {
+  @process.type_text("q")
+  @process.wait_for_exit(1s)
+}
+
+fn Game.kill(self) {
+  @process.signal(:kill)
+  _ = @process.wait_for_exit(1s)
+}
+
+test "a note survives a kill a second later, and the game opens on its road" with scenarios {
+  on_machine(() => {
+    var game = on_road(7)
+    game.press("\rcg", "GRAVEL  CREST")
+    wait(1s)
+    game.kill()
+    Game.start().press("", "Road 7, 2.10 km, 2 notes\n")
+  })
+}
+
+test "quitting, Ctrl-C and closing the terminal lose no note, however soon they come"
+    with scenarios {
+  on_machine(() => {
+    game = on_road(7)
+    (keys, exit_code) = each(("qq", 0), ("\x03", 130), ("", 129))
+    game.process.type_text("\rc{keys}")
+    if keys == "" {
+      wait(1ms)
+      game.process.signal(:hup)
+    }
+
+    expect game.process.wait_for_exit(1s) == exit_code
+    Game.start().press("", "Road 7, 2.10 km, 1 note\n")
+  })
+}
+
+test "a road with no notes is where the game opens, but isn't listed" with scenarios {
+  on_machine(() => {
+    var game = on_road(7)
+    game.press("\rcqn\rcgql39\x7f1\r", "Road 31,")
+    expect game.quit() == 0
+
+    game = Game.start()
+    expect game.screen().contains("Road 31,") and game.screen().contains("km, no notes\n")
+    expect game.listed() == ["7 1 note", "8 2 notes"]
+    game.press("l\r\rxq", "Paused")
+    expect game.listed() == ["8 2 notes"] and game.quit() == 0
+    expect Game.start().listed() == ["8 2 notes"]
+  })
+}
+
+test "forgotten roads are still gone after a restart" with scenarios {
+  on_machine(() => {
+    var game = on_road(7)
+    game.press("\rcqn\rcq", "Paused")
+    expect game.quit() == 0
+    game = on_road(7)
+    game.press("rql{down}xyxy", "No roads yet")
+    wait(1s)
+    game.kill()
+    Game.start().press("l", "No roads yet")
+  })
+}
+
+test "a second game on the same folder refuses to start, until the first is killed" with scenarios {
+  on_machine(() => {
+    var first = on_road(7)
+    first.write_note()
+    wait(1s)
+
+    second = start_command("--saves saves --road 9", has_terminal: true)
+    expect second.wait_for_exit(1s) == 1 and second.terminal_output().contains("another game")
+    expect read_file("saves/last-road") == "7\n"
+    first.press("r", "Ready")
+    expect Game.start("--saves others").quit() == 0
+
+    first.kill()
+    Game.start().press("", "Road 7, 2.10 km, 1 note\n")
+  })
+}
+
+test "without --saves, they're in the usual place for a user's data" with scenarios {
+  (setting, folder) =
+    each(("XDG_STATE_HOME=/state", "/home/ann/.local/share"), ("XDG_DATA_HOME=/data", "/data"))
+
+  scenarios.run(main.main, autostart: false, settings: ["HOME=/home/ann", setting], () => {
+    expect Game.start("--road 7").quit() == 0
+    expect read_file("{folder}/pacenotes/last-road") == "7\n"
+  })
+}

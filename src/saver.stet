@@ -1,0 +1,100 @@
+// The task that has the folder of saves, so that the game never waits for the disk. It does one job
+// at a time.
+import cores
+import io
+import tasks
+import ./logbook { Roads }
+import ./road { RoadNumber }
+import ./save_folder { Contents, InUse, SaveFolder }
+
+pub data Job { roads: Roads = Map(), last_road: RoadNumber? = none }
+
+pub fn Job.is_empty(self) -> Bool { @roads.is_empty() and @last_road is none }
+
+pub type Problem = no_home | in_use | cant_open(io.Error) | cant_write(io.Error)
+
+pub type Report =
+  | opened(Contents)  // Nothing has been written, since the game has to see what's there first.
+  | saved
+  | failed(left: Job, Problem)
+
+pub type Stage = idle | posted(Job) | working | done(Report)
+
+pub locked port Desk = Tray { post, pick_up, put_down, report }
+
+const desk_changed = tasks.Notify.new()
+
+pub type Tray { stage: Stage = :idle }
+
+pub fn Tray.new() -> Tray { Tray {} }
+
+fn Tray.post(edit self, take job: Job) {
+  @stage = :posted(job)
+  desk_changed.wake_all()
+}
+
+fn Tray.pick_up(edit self) -> Job? {
+  :posted(job) = copy @stage else return none
+  @stage = :working
+  job
+}
+
+// If another job was posted meanwhile, the game is waiting for that one's report.
+fn Tray.put_down(edit self, take report: Report) {
+  if @stage is :working { @stage = :done(report) }
+  desk_changed.wake_all()
+}
+
+// A report stays until the next job, since an event that panics forgets that it has read it.
+fn Tray.report(self) -> Report? {
+  if @stage is :done(report) { report } else { none }
+}
+
+pub fn wait_for_report() -> Report {
+  _ = desk_changed.wait_until(forever, () => Desk.report() is not none)
+  Desk.report() else panic("nothing cancels the game's own task")
+}
+
+// Does each job that's posted, until it's canceled. `path` is none if the user has no home folder.
+pub fn serve(path: Path?) {
+  cores.without_blocking(() => {
+    var folder: SaveFolder? = none
+    while desk_changed.wait_for_item(() => Desk.pick_up()) is :ok(job) {
+      Desk.put_down(carry_out(job, path, edit folder))
+    }
+  }) catch cores.Interrupted(_) {}
+}
+
+fn carry_out(job: Job, place: Path?, edit folder: SaveFolder?) -> Report {
+  path = place else return :failed(job, :no_home)
+  if folder is some(open) { return write(job, open) }
+
+  {
+    opened = SaveFolder.open(path)
+    contents = opened.read()
+    folder = opened
+    Report.opened(contents)
+  } catch e {
+    match e {
+      InUse(_) => :failed(job, :in_use)
+      io.Error(error) => :failed(job, :cant_open(error))
+    }
+  }
+}
+
+// One file that can't be written doesn't hold up the others.
+fn write(job: Job, folder: SaveFolder) -> Report {
+  var left = Job {}, failure: io.Error? = none
+  for number, progress in job.roads {
+    folder.save_road(number, progress) catch e {
+      left.roads[number] = progress
+      failure = e
+    }
+  }
+
+  if job.last_road is some(number) {
+    folder.save_last_road(number) catch e { (left.last_road, failure) = (number, e) }
+  }
+
+  if failure is some(error) { :failed(left, :cant_write(error)) } else { :saved }
+}
