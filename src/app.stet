@@ -22,8 +22,9 @@ pub type App {
   pub readonly logbook: Logbook = Logbook(),  // has this road as it was at the last `log_progress`
   pub phase: Phase = :title,
   pub is_paused: Bool = false,
-  pub list: RoadList? = none,  // while it's open, over the title or the menu
-  clock: Duration = 0s,        // how far the game has been moved on
+  pub list: RoadList? = none,      // while it's open, over the title or the menu
+  pub save_problem: Text? = none,  // why the latest try at saving failed
+  clock: Duration = 0s,            // how far the game has been moved on
 }
   // Until the player leaves the road or forgets it, it stays the same, and the ghost only gets
   // faster.

@@ -1,11 +1,13 @@
 // Passes the game's changes to the saver, and holds on to them until they're saved.
 import ./app { App }
 import ./road { RoadNumber }
-import ./saver { Desk, Job, Report }
+import ./saver { Desk, Job, Problem, Report }
+import ./words
 
 pub type Autosave {
   unsaved: Job = Job {},
   road: RoadNumber? = none,  // the last road, as it's saved or is due to be
+  problem: Problem? = none,  // what went wrong with the latest job
   is_waiting: Bool = false,  // for the report on `unsaved`
 }
 
@@ -36,15 +38,27 @@ pub fn Autosave.finish(edit self, edit app: App) {
 }
 
 pub fn Autosave.accept(edit self, edit app: App, report: Report) {
-  @is_waiting = false
+  (@is_waiting, @problem) = (false, none)
   match report {
     :opened(contents) => {
       app.load(contents.roads, contents.damaged)  // That works out afresh which roads are due.
       (@unsaved, @road) = (Job {}, contents.last_road)
     }
     :saved => @unsaved = Job {}
-    :failed(left, _) => @unsaved = left
+    :failed(left, problem) => (@unsaved, @problem) = (left, problem)
   }
+
+  app.save_problem = @problem?.summary()
+}
+
+// Why each thing that's left after `finish` isn't saved.
+pub fn Autosave.losses(self, app: App) -> List<Text> {
+  var reasons = app.logbook.held_back().map(number => "road {number}'s save {words.is_damaged}")
+  if not @unsaved.is_empty() {
+    reasons.push(@problem?.details() else panic("only a job that fails leaves anything"))
+  }
+
+  reasons
 }
 
 // Returns whether anything has changed since the last call.

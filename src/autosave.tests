@@ -1,6 +1,9 @@
 // These run the real main on a simulated machine, with a terminal and a disk.
 import extra/tui
-import server/scenarios { HostProcess, becomes_true, read_file, start_command, wait }
+import server/scenarios {
+  HostProcess, becomes_true, main_host, read_file, read_file_bytes, remove_file, set_disk_fault,
+  start_command, wait, write_file,
+}
 import ./main
 
 const down = "\x1b[B"
@@ -135,5 +138,138 @@ test "without --saves, they're in the usual place for a user's data" with scenar
   scenarios.run(main.main, autostart: false, settings: ["HOME=/home/ann", setting], () => {
     expect Game.start("--road 7").quit() == 0
     expect read_file("{folder}/pacenotes/last-road") == "7\n"
+  })
+}
+
+// Leaves one note on road 7 and two on road 8.
+fn save_two_roads() {
+  var game = on_road(7)
+  game.press("\rcqn\rcgq", "Paused")
+  expect game.quit() == 0
+}
+
+// What the game printed once it had left the full screen.
+fn Game.last_words(self) -> Text {
+  (@process.terminal_output().cut_text("\x1b[?1049l").1 else panic("it's still running")).trim()
+}
+
+test "a damaged save is left alone until its road is forgotten" with scenarios {
+  on_machine(() => {
+    save_two_roads()
+    var damaged = read_file_bytes("saves/road-7.save") else panic("no save")
+    match each("halved", "emptied", "changed") {
+      "halved" => damaged.truncate(damaged.size / 2)
+      "emptied" => damaged.clear()
+      else => damaged[damaged.size - 1] ^= 1
+    }
+
+    write_file("saves/road-7.save", damaged)
+    var game = Game.start()
+    expect game.screen().contains("2 notes") and not game.screen().contains("Not saved")
+    expect game.listed() == ["7 damaged", "8 2 notes"]
+    game.press("l7\r", "Not saved: this road's save is damaged, or couldn't be read")
+    game.write_note()
+    wait(1s)
+    expect game.screen().contains("Not saved: this road's save is damaged, or couldn't be read")
+    expect game.quit() == 1 and game.last_words().contains("Not saved: road 7's save is damaged")
+    expect read_file_bytes("saves/road-7.save") == damaged
+
+    expect Game.start().quit() == 0  // Only looking at it leaves nothing unsaved.
+    game = Game.start()
+    game.press("lxy", "MY ROADS")
+    game.press("7\r\rgq", "Paused")
+    expect not game.screen().contains("Not saved") and game.quit() == 0
+    expect Game.start().listed() == ["7 1 note", "8 2 notes"]
+  })
+}
+
+// With a plain file in the folder's place, writes a note on each of two roads and goes back to 7.
+fn without_a_folder() -> Game {
+  write_file("saves", "shopping")
+  var game = on_road(7)
+  for (keys, shown) in [
+    ("\rc", "Notes:  CREST"),
+    ("q", "Not saved: can't open the saves folder: it isn't a folder"),
+    ("n", "Road 8,"),
+    ("\rc", "Notes:  CREST"),
+    ("ql", "MY ROADS"),
+    ("7\r", "Road 7, 2.10 km, 1 note\n"),
+  ] {
+    game.press(keys, shown)
+    wait(200ms)
+    expect game.screen().contains("Not saved")
+  }
+
+  game
+}
+
+test "with no folder, the game plays on, and says why on quitting" with scenarios {
+  on_machine(() => {
+    game = without_a_folder()
+    game.process.type_text(each("q", "\x03"))
+    expect game.process.wait_for_exit(1s) == 1 and read_file("saves") == "shopping"
+    expect game.last_words()
+      .contains("Not saved: can't open the saves folder: it isn't a folder (saves)")
+  })
+}
+
+test "the next change, or quitting, tries everything again" with scenarios {
+  on_machine(() => {
+    var game = without_a_folder()
+    remove_file("saves")
+    writes_a_third = each(false, true)
+    if writes_a_third {
+      game.press("\rgq", "Paused")
+      wait(1s)
+      expect not game.screen().contains("Not saved")
+    }
+
+    expect game.quit() == 0
+    expect Game.start().listed()
+      == [if writes_a_third { "7 2 notes" } else { "7 1 note" }, "8 1 note"]
+  })
+}
+
+test "what a bad disk wouldn't save or forget is done with the next change, on any road"
+    with scenarios {
+  on_machine(() => {
+    save_two_roads()
+    var game = on_road(7)
+    set_disk_fault(each(:full, :error))
+    game.press("\rgql{down}xy", "Not saved")
+    set_disk_fault(:ok)
+    game.press("9\r", "Road 9,")
+    wait(1s)
+    expect not game.screen().contains("Not saved")
+    game.kill()
+    expect Game.start().listed() == ["7 2 notes"]
+  })
+}
+
+test "with no home folder, the game plays on unsaved" with scenarios {
+  scenarios.run(main.main, autostart: false, settings: ["HOME="], () => {
+    var game = Game.start("--road 7")
+    expect game.screen().contains("Not saved: HOME isn't set") and game.quit() == 1
+  })
+}
+
+test "the car drives on while the disk hangs, and the notes are saved when it's back"
+    with scenarios {
+  on_machine(() => {
+    var game = on_road(7)
+    wait(1s)
+    set_disk_fault(:stalled("saves"))
+    game.process.type_text("\rc")
+    wait(2s)
+    game.process.type_text("g")
+    wait(200ms)  // That's 24 m in all, at 40 km/h.
+    expect game.screen().contains("0.02 km of") and read_file("saves/road-7.save") is none
+    game.process.type_text("\x03")
+    wait(1s)
+    game.process.signal(:int)
+    wait(10s)
+    set_disk_fault(:ok)
+    expect game.process.wait_for_exit(1s) == 130
+    expect Game.start().listed() == ["7 2 notes"]
   })
 }

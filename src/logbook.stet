@@ -62,6 +62,11 @@ pub fn Logbook.take_changes(edit self) -> Roads {
   changes
 }
 
+// The roads that have something to save, and a damaged save in the way.
+pub fn Logbook.held_back(self) -> List<RoadNumber> {
+  @damaged.filter(number => @roads.has(number)).keys().sorted()
+}
+
 // The roads that have a note, a ghost or a damaged save, in order.
 pub fn Logbook.listed(self) -> List<RoadNumber> {
   Set.of(@roads.keys()).union(@damaged).keys().sorted()

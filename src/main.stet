@@ -58,7 +58,7 @@ fn play(wanted: RoadNumber?) -> u8 {
   Desk.post(Job {})
   opening = saver.wait_for_report()
   if opening is :failed(_, :in_use) {
-    return io.report(1, "pacenotes: another game is using the folder for saves")
+    return io.report(1, "pacenotes: another game is using the saves folder")
   }
 
   last_road = if opening is :opened(contents) { contents.last_road } else { none }
@@ -76,7 +76,9 @@ fn play(wanted: RoadNumber?) -> u8 {
 
   // A second Ctrl-C, or a second hangup, mustn't cut the last save short.
   sockets.ignore_signals([:int, :hup], () => game.autosave.finish(edit game.app))
-  exit_code
+  losses = game.autosave.losses(game.app)
+  for reason in losses { io.print_error("pacenotes: Not saved: {reason}") }
+  if losses.is_empty() { exit_code } else { 1 }
 }
 
 pub fn main() -> u8 {

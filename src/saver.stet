@@ -13,6 +13,24 @@ pub fn Job.is_empty(self) -> Bool { @roads.is_empty() and @last_road is none }
 
 pub type Problem = no_home | in_use | cant_open(io.Error) | cant_write(io.Error)
 
+// This leaves out the path, so that it fits on a line of the menu.
+pub fn Problem.summary(self) -> Text {
+  match self {
+    :no_home => "HOME isn't set, and there's no --saves"
+    :in_use => "another game is using the saves folder"
+    :cant_open(error) => "can't open the saves folder: {error.reason}"
+    :cant_write(error) => "can't write a save: {error.reason}"
+  }
+}
+
+pub fn Problem.details(self) -> Text {
+  if self is :cant_open(error) | :cant_write(error) {
+    "{@summary()} ({error.path})"
+  } else {
+    @summary()
+  }
+}
+
 pub type Report =
   | opened(Contents)  // Nothing has been written, since the game has to see what's there first.
   | saved

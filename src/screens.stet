@@ -16,8 +16,9 @@ import ./words
 
 pub const bold = Style { bold: true }
 pub const dim = Style { dim: true }
+const warning = Style { color: :red, bold: true }
 
-pub fn title(ink: Ink, road: Road, progress: Progress) {
+pub fn title(ink: Ink, road: Road, progress: Progress, not_saved: Text?) {
   ui.canvas((edit frame) => {
     scene.draw(edit frame, ink, road, :fog, Pose {})
     banner(edit frame, "T R U S T   Y O U R   O W N   N O T E S", row: 0)
@@ -25,6 +26,7 @@ pub fn title(ink: Ink, road: Road, progress: Progress) {
 
   ui.column(gap: 1, padding: (1, 0), () => {
     ui.label(road_summary(road, progress), style: bold, align: :center)
+    if not_saved is some(why) { ui.label("Not saved: {why}", style: warning, align: :center) }
     step(
       "By daylight",
       "Tap 1 to 6 for each bend, from a hairpin to a kink. Tap c for a crest, and g for loose gravel.",
@@ -60,12 +62,19 @@ fn step(name: Str, text: Str) {
   })
 }
 
-pub fn menu() {
+// It has only one row for the reason, since with two it would cover the large cards at 80 by 20.
+pub fn menu(not_saved: Text?) {
   ui.label(" Esc  Carry on")
   ui.label(" r    Race from the start line now")
   ui.label(" n    Go to the next road")
   ui.label(" l    List my roads")
   ui.label(" q    Quit")
+  if not_saved is some(why) { ui.label(" Not saved: {why}", style: warning) }
+}
+
+// This goes at the end of the key line, where there's never a card.
+pub fn not_saved_corner() {
+  ui.overlay(:bottom_right, () => ui.label("Not saved", style: warning))
 }
 
 pub fn recce(ink: Ink, road: Road, drive: Recce, book: Notebook) {

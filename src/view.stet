@@ -6,6 +6,7 @@ import ./results_screen
 import ./road { Severity }
 import ./roads_screen
 import ./screens
+import ./words
 
 pub const frame_time = 40ms
 
@@ -32,14 +33,23 @@ pub fn show(edit app: App, ink: Ink, size: (Int, Int)) {
   // A resize has no handler, but pausing again does no harm. It must come before the frame's move.
   if is_too_small and app.phase is :recce(_) | :race(_) { app.is_paused = true }
   if ui.every("frame", frame_time) { app.catch_up(ui.elapsed()) }
-  if is_too_small {
-    show_notice(columns, rows)
-  } else if app.list is not none {
+  if is_too_small { return show_notice(columns, rows) }
+
+  if why_not_saved(app) is not none and (app.list is not none or app.phase is not :title) {
+    screens.not_saved_corner()  // The title has a line of its own for this.
+  }
+
+  if app.list is not none {
     show_list(edit app)
     show_question(edit app)
   } else {
     show_game(edit app, ink)
   }
+}
+
+fn why_not_saved(app: App) -> Text? {
+  if app.logbook.damaged.has(app.road.number) { return "this road's save {words.is_damaged}" }
+  app.save_problem
 }
 
 fn show_notice(columns: Int, rows: Int) {
@@ -76,8 +86,9 @@ fn show_game(edit app: App, ink: Ink) {
 }
 
 fn show_menu(edit app: App) {
-  ui.dialog("menu", "Paused", width: :fixed(46), () => {
-    screens.menu()
+  not_saved = why_not_saved(app)
+  ui.dialog("menu", "Paused", width: :fixed(if not_saved is none { 46 } else { 76 }), () => {
+    screens.menu(not_saved)
     if ui.is_pressed(:escape) { app.is_paused = false }
     if ui.is_pressed(:enter) { app.is_paused = false }
     if is_typed('r') { app.start_race() }
@@ -115,7 +126,7 @@ fn show_question(edit app: App) {
 }
 
 fn show_title(edit app: App, ink: Ink) {
-  screens.title(ink, app.road, app.progress())
+  screens.title(ink, app.road, app.progress(), why_not_saved(app))
   if ui.is_pressed(:enter, help: "start the daylight drive") { app.start_recce() }
   if is_typed('r', help: "race") { app.start_race() }
 }

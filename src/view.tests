@@ -1098,3 +1098,46 @@ test "a damaged road is listed as that, and plays from nothing until it's forgot
   player.press("xy")
   expect player.listed().is_empty() and player.app.take_changes().keys() == [7]
 }
+
+test "every screen says Not saved and hides nothing for it, and the title and the menu say why" {
+  var player = Player()
+  stage = each("title", "daylight", "race", "finish", "results", "list", "question")
+  match stage {
+    "daylight" => {
+      player.press(enter)
+      player.drive_to(player.app.road.length())  // where the key line is longest
+    }
+    "race" => player = at_first_call()
+    "finish" => player.app.phase = :race(pilot.drive(player.app.road, Notebook()))
+    "results" => player = after_wild_race()
+    "list" | "question" => player.press("{enter}cql{if stage == "list" { "" } else { "x" }}")
+    else => {}
+  }
+
+  player.resize((80, 20))
+  before = player.screen()
+  player.app.save_problem = "the disk is full"
+  expect not before.contains("Not saved")
+  if stage == "title" {
+    expect player.screen().contains("Not saved: the disk is full\n")
+    expect player.screen().contains("race your") and player.key_line().ends_with("q quit")
+  } else {
+    expect player.screen().trim_end().strip_suffix(" Not saved")?.trim_end() == before.trim_end()
+  }
+
+  if stage is "title" | "list" | "question" { return }
+  player.press("q")
+  expect player.screen().contains("Not saved: the disk is full ")
+  player.resize((60, 16))
+  expect is_notice(player.screen(), (60, 16))
+}
+
+test "the menu covers no large card, even when it says why nothing is saved" {
+  var player = at_first_call()
+  player.resize((80, each(20..=24)))
+  large_cards = player.screen().lines()[1..6].join("\n")
+  player.app.save_problem = each(none, some("too long to fit ".repeat(20)))
+  player.press("q")
+  expect player.screen().contains("Paused")
+    and player.screen().lines()[1..6].join("\n") == large_cards
+}

@@ -36,6 +36,8 @@ pub fn hazard_color(hazard: Hazard) -> Color {
   }
 }
 
+pub const is_damaged = "is damaged, or couldn't be read"
+
 pub fn note_count(count: Size) -> Text {
   if count == 0 { "no notes" } else { count.with_noun("note", "notes") }
 }
