@@ -1,4 +1,5 @@
 // These run the real main on a simulated machine, with a terminal and a disk.
+import io
 import extra/tui
 import server/scenarios {
   HostProcess, becomes_true, main_host, read_file, read_file_bytes, remove_file, set_disk_fault,
@@ -271,5 +272,97 @@ test "the car drives on while the disk hangs, and the notes are saved when it's 
     set_disk_fault(:ok)
     expect game.process.wait_for_exit(1s) == 130
     expect Game.start().listed() == ["7 2 notes"]
+  })
+}
+
+// Changes the machine's files from outside the game.
+fn meanwhile(change: fn() fails io.Error) {
+  main_host().run_function(() => change() catch e { panic("{e}") })
+}
+
+test "a folder that's removed during a game is made again, with every road" with scenarios {
+  on_machine(() => {
+    save_two_roads()
+    var game = on_road(7)
+    wait(1s)
+    meanwhile(() => io.remove_tree("saves"))
+    game.press("\rgq", "Paused")
+    wait(1s)
+    expect start_command("--saves saves", has_terminal: true).wait_for_exit(1s) == 1
+    game.kill()
+    expect Game.start().listed() == ["7 2 notes", "8 2 notes"]
+  })
+}
+
+// Puts a plain file in the folder's place, as if its disk weren't mounted.
+fn hide_folder() {
+  meanwhile(() => io.rename("saves", "hidden"))
+  write_file("saves", "")
+}
+
+fn bring_folder_back() {
+  remove_file("saves")
+  meanwhile(() => io.rename("hidden", "saves"))
+}
+
+test "a folder that goes away during a game is used again when it's back" with scenarios {
+  on_machine(() => {
+    save_two_roads()
+    var game = on_road(7)
+    wait(1s)
+    hide_folder()
+    game.press("\rgq", "Not saved: can't open")
+    bring_folder_back()
+    expect game.quit() == 0 and Game.start().listed() == ["7 2 notes", "8 2 notes"]
+  })
+}
+
+test "saves that turn up during a game are loaded, and none is written over" with scenarios {
+  on_machine(() => {
+    save_two_roads()
+    before = read_file_bytes("saves/road-7.save")
+    hide_folder()
+    var game = on_road(7)
+    game.press("\rgq", "Not saved: can't open")
+    wait(1s)
+    bring_folder_back()
+    game.press("n", "km, 2 notes\n")
+    expect game.listed() == ["7 damaged", "8 2 notes"] and game.quit() == 1
+    expect read_file_bytes("saves/road-7.save") == before
+    expect Game.start().listed() == ["7 1 note", "8 2 notes"]
+  })
+}
+
+test "a game that had no folder doesn't write in one that another game has opened since"
+    with scenarios {
+  on_machine(() => {
+    var first = without_a_folder()
+    remove_file("saves")
+    var second = on_road(7)
+    second.press("\rcgq", "Paused")
+    first.press("n", "Not saved: another game is using the saves folder")
+    expect first.quit() == 1 and second.quit() == 0
+    expect Game.start().listed() == ["7 2 notes"]
+  })
+}
+
+test "whatever fails while a road is changed, its save is as it was before or after"
+    with scenarios {
+  set_time_limit(120s)
+  on_machine(() => {
+    save_two_roads()
+    other = read_file_bytes("saves/road-8.save")
+    (keys, after): (Str, List<Text>) =
+      each(("\rgqq", ["7 2 notes", "8 2 notes"]), ("lxy\x03", ["8 2 notes"]))
+
+    exit_code = simulate(() => {
+      process = start_command("--saves saves --road 7", has_terminal: true)
+      process.type_text(keys)
+      process.wait_for_exit(1m)
+    })
+
+    listed = Game.start().listed()
+    expect listed == after or (listed == ["7 1 note", "8 2 notes"] and exit_code is not some(0))
+    expect read_file_bytes("saves/road-8.save") == other
   })
 }

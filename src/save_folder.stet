@@ -29,6 +29,12 @@ pub fn SaveFolder.open(path: Path) -> SaveFolder {
   SaveFolder { folder, lock }
 }
 
+// False once the folder has been removed, or moved away from `path`.
+pub fn SaveFolder.is_at(self, path: Path) -> Bool {
+  (some(mine), some(there)) = (@folder.stat(), io.stat(path)) else return false
+  mine.is_same_file(there)
+}
+
 pub fn SaveFolder.read(self) -> Contents {
   var contents = Contents { last_road: @read_last_road() }
   for name in @folder.list_names() {

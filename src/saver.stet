@@ -85,9 +85,8 @@ pub fn serve(path: Path?) {
 
 fn carry_out(job: Job, place: Path?, edit folder: SaveFolder?) -> Report {
   path = place else return :failed(job, :no_home)
-  if folder is some(open) { return write(job, open) }
-
   {
+    if folder is some(open) and open.is_at(path) { return write(job, open) }
     opened = SaveFolder.open(path)
     contents = opened.read()
     folder = opened
