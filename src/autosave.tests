@@ -5,9 +5,12 @@ import server/scenarios {
   HostProcess, becomes_true, main_host, read_file, read_file_bytes, remove_file, set_disk_fault,
   start_command, wait, write_file,
 }
+import ./cards
 import ./main
 
+const up = "\x1b[A"
 const down = "\x1b[B"
+const home = "\x1b[H"
 
 fn on_machine(scene: fn()) {
   scenarios.run(main.main, autostart: false, settings: ["HOME=/home/ann"], scene)
@@ -68,6 +71,45 @@ test "a note survives a kill a second later, and the game opens on its road" wit
     wait(1s)
     game.kill()
     Game.start().press("", "Road 7, 2.10 km, 2 notes\n")
+  })
+}
+
+test "wrong notes come back as they were, and are raced, corrected and saved again" with scenarios {
+  set_time_limit(300s)
+  on_machine(() => {
+    var game = on_road(7)
+    game.process.type_text("\r{up}")
+    wait(6200ms)
+    expect game.screen().contains("0.10 km of")
+    game.process.type_text("g3")
+    wait(18s)
+    expect game.screen().contains("0.40 km of")
+    game.process.type_text("c")
+    wait(1s)
+    game.kill()
+
+    game = Game.start()
+    game.press("", "Road 7, 2.10 km, 3 notes\n")
+    game.press("r", "Ready")
+    var called = List<Text>()
+    while not game.screen().contains("Finished in") {
+      for card in cards.read_cards(game.screen()) {
+        called.push_unique(words.hazard_name(card.hazard))
+      }
+
+      wait(1s)
+    }
+
+    expect called == ["GRAVEL", "LEFT 3", "CREST"]
+    time = copy (game.screen().words().first() else "")
+    game.press("\r", "RESULTS  Road 7  {time}")
+    lines = game.screen().lines().map(line => line.words().list().join(" "))
+    expect lines.any(line => line.starts_with("0.12 LEFT 3 too slow"))
+    stray =
+      lines.find_where(line => line.starts_with("0.40 CREST nothing there")) else panic("no crest")
+    game.press("{home}{down.repeat(stray - 4)}xq", "Paused")
+    expect game.quit() == 0
+    Game.start().press("", "Road 7, 2.10 km, 2 notes, best time {time}\n")
   })
 }
 

@@ -1,13 +1,18 @@
 // These play the game through its keys, in a Session, which runs the view with no terminal.
+import system { FakeDisk }
+import tasks
 import extra/tui { Color, Frame, Run, Style }
 import ./app { with_book }
+import ./autosave { Autosave }
 import ./car { Gear }
 import ./cards
+import ./logbook { Progress, Roads }
 import ./notes { Note, Notebook }
 import ./pilot
 import ./race { Race }
 import ./recce { Tap }
 import ./road { Hazard, Kind, Road, RoadNumber, Severity }
+import ./saver { Desk, Job, Tray }
 import ./scene
 import ./words
 
@@ -1140,4 +1145,71 @@ test "the menu covers no large card, even when it says why nothing is saved" {
   player.press("q")
   expect player.screen().contains("Paused")
     and player.screen().lines()[1..6].join("\n") == large_cards
+}
+
+// Plays a game on road 31 from its saves, and gives the saver a second before it's killed.
+fn play_saved(script: fn(edit Player)) {
+  with Desk = Tray() {
+    tasks.cancel_when(
+      () => {
+        var player = Player(road: 31), saving = Autosave()
+        Desk.post(Job {})
+        saving.accept(edit player.app, saver.wait_for_report())
+        script(edit player)
+        for _ in 0..25 {
+          saving.step(edit player.app)
+          _ = tasks.sleep(frame_time)
+        }
+      },
+      () => saver.serve("saves"),
+    )
+  }
+}
+
+test "a best run is saved from the line, comes back as the ghost, and gives way only to a faster one"
+    with Fs, Disk, FileInfo, FileControl = FakeDisk.new() {
+  var first = Race(Notebook()), best = Race(Notebook())
+  play_saved((edit player) => {
+    player.use_book(pilot.true_notes(player.app.road))
+    player.press(enter)
+    first = player.race_as_pilot(daring: -1, swerves: false)
+  })
+
+  play_saved((edit player) => {
+    expect player.road_line().ends_with("best time {words.stopwatch(first.time)}")
+    expect player.app.ghost == first.trail
+    player.press(enter)
+    expect player.race_as_pilot(daring: -2, swerves: false).time > first.time
+    player.press("qr")
+    player.race_until(race => race.time >= 5s)
+  })
+
+  play_saved((edit player) => {
+    expect player.app.ghost == first.trail
+    player.press(enter)
+    best = player.race_as_pilot(daring: 0, swerves: false)
+    player.press(enter)
+    expect best.time < first.time
+    expect player.screen().contains(words.gap_to_ghost(best.time - first.time))
+  })
+
+  play_saved((edit player) => {
+    player.press("l")
+    expect player.listed() == ["31 14 notes {words.stopwatch(best.time)}"]
+    expect player.app.ghost == best.trail
+  })
+}
+
+test "with 500 roads at 80 by 20, the down arrow reaches each in turn" {
+  var player = Player((80, 20), road: 1), saves: Roads = Map()
+  book = pilot.true_notes(player.app.road)
+  ghost = pilot.drive(player.app.road, book).trail
+  progress = Frozen.of(Progress { book, ghost })
+  for number in reverse 1..=500 { saves[number] = progress }
+  player.app.load(saves, Set())
+  player.press("l")
+  for number in 1..=500 {
+    expect player.selected_road().starts_with("{number} 14 notes {words.stopwatch(ghost.time())}")
+    player.press(down)
+  }
 }
