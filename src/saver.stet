@@ -38,7 +38,7 @@ pub type Report =
 
 pub type Stage = idle | posted(Job) | working | done(Report)
 
-pub locked port Desk = Tray { post, pick_up, put_down, report }
+pub shared port Desk = Tray { post, pick_up, put_down, report }
 
 const desk_changed = tasks.Notify.new()
 
@@ -75,28 +75,42 @@ pub fn wait_for_report() -> Report {
 
 // Does each job that's posted, until it's canceled. `path` is none if the user has no home folder.
 pub fn serve(path: Path?) {
-  cores.without_blocking(() => {
-    var folder: SaveFolder? = none
-    while desk_changed.wait_for_item(() => Desk.pick_up()) is :ok(job) {
-      Desk.put_down(carry_out(job, path, edit folder))
+  var folder: SaveFolder? = none, is_first = true
+  while desk_changed.wait_for_item(() => Desk.pick_up()) is :ok(job) {
+    report = carry_out(job, path, edit folder, is_first) catch e {
+      match e {
+        InUse(_) => Report.failed(job, :in_use)
+        io.Error(error) => Report.failed(job, :cant_open(error))
+        cores.Interrupted(_) => return
+      }
     }
-  }) catch cores.Interrupted(_) {}
+
+    Desk.put_down(report)
+    is_first = false
+  }
 }
 
-fn carry_out(job: Job, place: Path?, edit folder: SaveFolder?) -> Report {
+fn carry_out(job: Job, place: Path?, edit folder: SaveFolder?, is_first: Bool) -> Report {
   path = place else return :failed(job, :no_home)
-  {
-    if folder is some(open) and open.is_at(path) { return write(job, open) }
-    opened = SaveFolder.open(path)
-    contents = opened.read()
-    folder = opened
-    Report.opened(contents)
-  } catch e {
-    match e {
-      InUse(_) => :failed(job, :in_use)
-      io.Error(error) => :failed(job, :cant_open(error))
-    }
+  if folder is some(open) and cores.without_blocking(() => open.is_at(path)) {
+    return cores.without_blocking(() => write(job, open))
   }
+
+  // At the start there's no game to hold up, and many saves are read much sooner on this thread.
+  (opened, contents) = if is_first {
+    open_and_read(path)
+  } else {
+    cores.without_blocking(() => open_and_read(path))
+  }
+
+  folder = opened
+  :opened(contents)
+}
+
+fn open_and_read(path: Path) -> (SaveFolder, Contents) {
+  folder = SaveFolder.open(path)
+  contents = folder.read()
+  (folder, contents)
 }
 
 // One file that can't be written doesn't hold up the others.
