@@ -37,6 +37,36 @@ pub type App {
     differ_in_one_note(old @book, @book)
   }
 
+  // Whatever the player does changes no road but the one that they're on.
+  claim every method except [forget, load] {
+    every number: RoadNumber {
+      number == old @road.number or identical(@logbook.entry(number), (old @logbook).entry(number))
+    }
+  }
+
+  // Only forgetting a road loses its ghost, or makes it slower.
+  claim every method except [forget] {
+    every number: RoadNumber {
+      is_no_slower(
+        if number == @road.number { @ghost } else { @logbook.entry(number).ghost },
+        if number == old @road.number { old @ghost } else { (old @logbook).entry(number).ghost },
+      )
+    }
+  }
+
+  // Only forgetting a road lets its damaged save be written over, while the folder stays the same.
+  claim every method except [forget, load] { identical(@logbook.damaged, old @logbook.damaged) }
+
+// What the player has to show for a road, whether or not they're on it.
+pub spec fn kept(app: App, number: RoadNumber) -> Progress {
+  if number != app.road.number { return app.logbook.entry(number) }
+  Progress { book: app.book, ghost: best_run(app) }
+}
+
+spec fn is_no_slower(ghost: Ghost?, other: Ghost?) -> Bool {
+  if other is some(earlier) { ghost is some(run) and run.time() <= earlier.time() } else { true }
+}
+
 spec fn is_faster(ghost: Ghost?, other: Ghost?) -> Bool {
   ghost is some(run) and if other is some(earlier) { run.time() < earlier.time() } else { true }
 }
@@ -70,6 +100,8 @@ pub fn App.catch_up(edit self, now: Duration) {
 
 // This road's notes and best run. A race counts from when it crosses the line.
 pub fn App.progress(self) -> Progress {
+  claim identical(result, kept(self, @road.number))
+
   if @phase is :race(race) and race.is_finished(@road) {
     return Progress { book: @book, ghost: ghost.faster(@ghost, race.trail) }
   }
@@ -81,6 +113,15 @@ fn App.log_progress(edit self) { @logbook.put(@road.number, @progress()) }
 
 // Takes in the saves of a folder that has just been opened.
 pub fn App.load(edit self, saves: Roads, take damaged: Set<RoadNumber>) {
+  // A road with nothing on it yet gets exactly its save, and any other road stays as it is.
+  claim every number: RoadNumber {
+    if kept(old self, number).is_empty() and saves.get(number) is some(saved) {
+      identical(kept(self, number), saved.value)
+    } else {
+      identical(kept(self, number), kept(old self, number))
+    }
+  }
+
   @log_progress()
   @logbook.load(saves, damaged)
   if @progress().is_empty() {
@@ -91,11 +132,21 @@ pub fn App.load(edit self, saves: Roads, take damaged: Set<RoadNumber>) {
 
 // The roads that have to be saved because of what's happened since the last call.
 pub fn App.take_changes(edit self) -> Roads {
+  // Each is as the player has it now, and has no damaged save.
+  claim every number, progress in result {
+    identical(progress.value, kept(self, number)) and not @logbook.damaged.has(number)
+  }
+
   @log_progress()
   @logbook.take_changes()
 }
 
-pub fn App.start_recce(edit self) { @phase = :recce(Recce()) }
+pub fn App.start_recce(edit self) {
+  claim identical(@ghost, best_run(old self))
+
+  @show_results()
+  @phase = :recce(Recce())
+}
 
 // A race that's abandoned leaves no ghost, but one that had reached the finish counts.
 pub fn App.start_race(edit self) {
@@ -110,6 +161,10 @@ pub fn App.start_race(edit self) {
 
 // Goes to a road's title.
 pub fn App.go_to(edit self, number: RoadNumber) {
+  // Every road is just as it was left, including this one and the one that the player was on.
+  claim @road.number == number and @phase is :title
+  claim every any_road: RoadNumber { identical(kept(self, any_road), kept(old self, any_road)) }
+
   @log_progress()
   Progress { book, ghost } = @logbook.get(number)
   (@road, @book, @ghost) = (Frozen.of(Road(number)), book, ghost)
@@ -125,6 +180,20 @@ pub fn App.open_list(edit self) {
 
 // Forgetting the road that the player is on leaves them at its title.
 pub fn App.forget(edit self, number: RoadNumber) {
+  claim kept(self, number).is_empty() and not @logbook.damaged.has(number)
+
+  // No other road changes, and nor does a drive or a race on one.
+  claim every other: RoadNumber {
+    other == number
+      or (identical(@logbook.entry(other), (old @logbook).entry(other))
+        and @logbook.damaged.has(other) == (old @logbook).damaged.has(other))
+  }
+
+  claim identical(@road, old @road)
+  claim if number != @road.number {
+    @book == old @book and identical(@ghost, old @ghost) and identical(@phase, old @phase)
+  }
+
   @logbook.forget(number)
   if number == @road.number {
     (@book, @ghost) = (Notebook(), none)

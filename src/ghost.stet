@@ -5,48 +5,6 @@ import ./road { Pose }
 pub type Ghost { pub readonly poses: List<Pose> }
   claim @poses.size >= 1
 
-// A ghost is saved as a list for each part of a pose, which is much quicker to read than a list of
-// records. That matters because every road's ghost is read at the start.
-pub data Columns {
-  distances: List<F64>,
-  offsets: List<F64>,
-  lifts: List<F64>,
-  yaws: List<F64>,
-  braking: List<Bool>,
-  skidding: List<Bool>,
-}
-
-pub Ghost is StandIn {
-  fn stand_in(self) -> Columns {
-    Columns {
-      distances: @poses.map(pose => pose.distance),
-      offsets: @poses.map(pose => pose.offset),
-      lifts: @poses.map(pose => pose.lift),
-      yaws: @poses.map(pose => pose.yaw),
-      braking: @poses.map(pose => pose.is_braking),
-      skidding: @poses.map(pose => pose.is_skidding),
-    }
-  }
-
-  fn from_stand_in(take columns: Columns) -> Ghost? {
-    Columns { distances, offsets, lifts, yaws, braking, skidding } = columns
-    size = distances.size
-    sizes = [offsets.size, lifts.size, yaws.size, braking.size, skidding.size]
-    if size == 0 or sizes.any(other => other != size) { return none }
-
-    poses = List.filled_by(size, i => Pose {
-      distance: distances[i],
-      offset: offsets[i],
-      lift: lifts[i],
-      yaw: yaws[i],
-      is_braking: braking[i],
-      is_skidding: skidding[i],
-    })
-
-    Ghost { poses }
-  }
-}
-
 // Starts on the line.
 pub fn Ghost.new() -> Ghost { Ghost { poses: [Pose {}] } }
 
@@ -77,4 +35,49 @@ pub fn faster(take best: Ghost?, take latest: Ghost) -> Ghost {
   claim if best is some(earlier) and earlier.time() == latest.time() { identical(result, earlier) }
 
   if best is some(earlier) and earlier.time() <= latest.time() { earlier } else { latest }
+}
+
+// A ghost is saved as a list for each part of a pose, which is much quicker to read than a list of
+// records. That matters because every road's ghost is read at the start.
+pub data Columns {
+  distances: List<F64>,
+  offsets: List<F64>,
+  lifts: List<F64>,
+  yaws: List<F64>,
+  braking: List<Bool>,
+  skidding: List<Bool>,
+}
+
+pub fn Ghost.columns(self) -> Columns {
+  Columns {
+    distances: @poses.map(pose => pose.distance),
+    offsets: @poses.map(pose => pose.offset),
+    lifts: @poses.map(pose => pose.lift),
+    yaws: @poses.map(pose => pose.yaw),
+    braking: @poses.map(pose => pose.is_braking),
+    skidding: @poses.map(pose => pose.is_skidding),
+  }
+}
+
+// Returns none unless the columns have a size in common, and at least one pose.
+pub fn Ghost.from_columns(columns: Columns) -> Ghost? {
+  Columns { distances, offsets, lifts, yaws, braking, skidding } = columns
+  size = distances.size
+  sizes = [offsets.size, lifts.size, yaws.size, braking.size, skidding.size]
+  if size == 0 or sizes.any(other => other != size) { return none }
+
+  poses = List.filled_by(size, i => Pose {
+    distance: distances[i],
+    offset: offsets[i],
+    lift: lifts[i],
+    yaw: yaws[i],
+    is_braking: braking[i],
+    is_skidding: skidding[i],
+  })
+
+  Ghost { poses }
+}
+
+pub proof fn columns_read_back(ghost: Ghost) {
+  claim Ghost.from_columns(ghost.columns()) is some(back) and identical(back, ghost)
 }

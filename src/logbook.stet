@@ -15,14 +15,23 @@ pub type Logbook {
   pub readonly damaged: Set<RoadNumber> = Set(),  // those whose saves mustn't be written over
   changed: Set<RoadNumber> = Set(),               // since the last `take_changes`
 }
+  claim every _, progress in @roads { not progress.is_empty() }
 
 pub fn Logbook.new() -> Logbook { Logbook {} }
+
+pub spec fn Logbook.entry(self, number: RoadNumber) -> Progress {
+  if @roads.has(number) { @roads[number].value } else { Progress {} }
+}
 
 pub fn Logbook.get(self, number: RoadNumber) -> Progress {
   if @roads.get(number) is some(progress) { progress.value } else { Progress {} }
 }
 
 pub fn Logbook.put(edit self, number: RoadNumber, take progress: Progress) {
+  // A road that changes is due to be saved, and none that was due is dropped.
+  claim if @entry(number) != (old self).entry(number) { @changed.has(number) }
+  claim every other in old @changed { @changed.has(other) }
+
   if progress != @get(number) { @changed.add(number) }
   if progress.is_empty() {
     _ = @roads.swap_remove(number)
@@ -40,19 +49,40 @@ pub fn Logbook.forget(edit self, number: RoadNumber) {
 // Takes in the saves of a folder that has just been opened. If that's during a game, a road may
 // have been played without its save, and then neither version replaces the other.
 pub fn Logbook.load(edit self, saves: Roads, take damaged: Set<RoadNumber>) {
+  claim every number: RoadNumber {
+    if not (old @roads).has(number) and saves.get(number) is some(saved) {
+      identical(@entry(number), saved.value)
+    } else {
+      identical(@entry(number), (old self).entry(number))
+    }
+  }
+
+  // No save that's there is due to be written, and one that differs from the logbook never will be.
+  claim every number in damaged { @damaged.has(number) }
+  claim every number, saved in saves {
+    not @changed.has(number)
+      and if (old @roads).get(number) is some(mine) and mine != saved { @damaged.has(number) }
+  }
+
   @damaged = damaged
   @changed = Set.of(@roads.keys().filter(number => not saves.has(number)))
   for number, saved in saves {
-    if not @roads.has(number) {
+    if @roads.has(number) {
+      if @roads[number] != saved { @damaged.add(number) }
+    } else if not saved.is_empty() {
       @roads[number] = saved
-    } else if @roads[number] != saved {
-      @damaged.add(number)
     }
   }
 }
 
 // The roads to save, as they are now.
 pub fn Logbook.take_changes(edit self) -> Roads {
+  claim every number: RoadNumber {
+    result.has(number) == ((old @changed).has(number) and not @damaged.has(number))
+  }
+
+  claim every number, progress in result { identical(progress.value, @entry(number)) }
+
   var changes: Roads = Map()
   for number in @changed {
     if not @damaged.has(number) { changes[number] = Frozen.of(@get(number)) }

@@ -1,5 +1,4 @@
-import ./ghost { Ghost }
-import ./notes { Note, Notebook }
+import ./notes { Note }
 import ./pilot
 import ./road { Pose, Road }
 

@@ -15,10 +15,11 @@ fn save_500_roads() {
   for feature in road.features { book.write(Note { at: feature.at, hazard: feature.hazard }) }
   while not race.is_finished(road) { race.advance(road) }
 
+  progress = Progress { book, ghost: race.trail }
   io.make_folders(saves)
   io.save("{saves}/last-road", "7\n")
   for number in 1..=500 {
-    saved = save_file.encode(number, Progress { book, ghost: race.trail })
+    saved = save_file.encode(number, progress)
     io.save("{saves}/road-{number}.save", saved, durable: false)
   }
 }
