@@ -1,3 +1,4 @@
+import codec
 import ./notes { Note }
 import ./pilot
 import ./road { Pose, Road }
@@ -34,3 +35,14 @@ test "a save that's cut short or added to, or has any one byte changed, is damag
 }
 
 test "one road's save isn't another's" { expect decode(8, encode(7, sample())) is none }
+
+test "a save from the first release still reads" {
+  lines = [
+    "f730652f83ac4b766b907b814bdda302ad427ebc186ec024461878c23828c03afe03199001c0ba4807862b02",
+    "1e3d4f4fe686ef9c31def1020000000000000000000000000000e03ff1020000000000000000000000000000",
+    "d0bff1020000000000000000000000000000f03f420001f1020000000000000000cdccccccccccdc3f420000",
+  ]
+
+  saved = codec.from_hex(lines.join("")) else panic("that isn't hex")
+  expect decode(7, saved) == sample()
+}
