@@ -3,6 +3,7 @@
 ## Open questions
 - **What if the folder only becomes usable during a game, and already has saves?** The ticket doesn't say. Here they're loaded then. But a road that I've already noted or raced in this game keeps both versions: it counts as damaged until the game ends, so its save isn't written over, and what I did on it isn't saved.
 - **Does the road that I'm on count as something unsaved?** Here it does, so quitting with a folder that never worked exits with 1, even if I wrote no note.
+- **Is a slow rename worth giving up the file limits for?** Under the limits in package.stet, Stet makes the rename that ends a save on the game's own thread, so a disk that's slow at just that can make the car stutter. Here the limits stay.
 
 ## Rules that must always hold
 1. My notes are called in road order, each one once, exactly as I recorded them, even when they're wrong.
