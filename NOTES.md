@@ -1,13 +1,11 @@
 # Notes
 
 ## Open questions
-- **What if the folder only becomes usable during a game, and already has saves?** The ticket doesn't say. Here they're loaded then. But a road that I've already noted or raced in this game keeps both versions: it counts as damaged until the game ends, so its save isn't written over, and what I did on it isn't saved.
-- **Does the road that I'm on count as something unsaved?** Here it does, so quitting with a folder that never worked exits with 1, even if I wrote no note.
-- **Is a slow rename worth giving up the file limits for?** Under the limits in package.stet, Stet makes the rename that ends a save on the game's own thread, so a disk that's slow at just that can make the car stutter. Here the limits stay.
+- **Should a late call be a full third nearer at high speed, even with no room to brake?** Rule 2 has always meant room to go on for 1.5 s and then stop. Above about 100 km/h, a third nearer is less than that: 132 m in sixth gear, where it takes 159 m. The ticket doesn't name rule 2, so here it wins, and late calls in gears 4, 5 and 6 come at 92, 120 and 160 m, and not at 89, 108 and 132 m.
 
 ## Rules that must always hold
 1. My notes are called in road order, each one once, exactly as I recorded them, even when they're wrong.
-2. The faster I go, the earlier a call comes, and it always leaves me room to brake.
+2. With any timing, the faster I go, the earlier a call comes, and it always leaves me room to brake.
 3. Close bends are called together.
 4. The road is the same on every attempt, and the ghost drives just as I did on my best one.
 5. I'm never told that a good note put me off the road, or that I drove badly when I did what a bad note said.
@@ -19,12 +17,17 @@
 11. Being killed, or a failing disk, leaves a road's save as it was before a change or after it, and never in between.
 12. Until I forget a road, its best time never gets slower.
 13. A save that's damaged or can't be read is never written over until I forget that road.
+14. With the usual timing, every call comes exactly where it did before there were timings.
+15. A timing changes when I hear a note, and never what it says or its order.
+16. Choosing a timing changes no note, ghost or save.
 
 ## Other rules
 - A road has ten bends, with at least one of each severity, two crests and two patches of gravel. Gravel covers a bend of severity 2 to 5, and the 10 m before it.
 - By daylight I set the pace, and the car steers itself. I tap only a bend's severity, and its side and place are filled in.
 - A tap from 70 m before a feature to 20 m after it is noted at that feature's start. Of two in reach, it goes to the one that starts nearer. A second tap replaces the first.
 - A tap with nothing in reach is noted where the car is, and is called like any other. A stray bend takes the direction of the nearest real one.
+- Calls go by whole meters, so with the late timing it can take 2 km/h more to make one earlier.
+- The menu shows the timing of the next race, and not that of the one under way.
 - Crests and gravel join a call just as bends do. Calls that don't fit in the row of large cards get small ones underneath, after a clear row and the word "then", and move up as earlier ones are passed.
 - After three rows of cards (12 at 80 columns), notes that say the same thing share one, which has the nearest one's distance and a +. That's enough of a call for each of them.
 - The verge slows the car to 36 km/h. The ditch stops it for 2 s, and then it's back on the center line. A crest taken above 107 km/h ends in a spin, which is always listed at the crest.
@@ -42,11 +45,13 @@
 - The race clock counts the game's ticks, so it stops in the menu, on a terminal that's too small, and while the program is stalled or suspended.
 - The menu may cover small cards, and never covers a large one. "Not saved" covers no card.
 - The view from above marks where each crest and each patch of gravel starts, noted or not, and names it if there's room beside the mark. It does so in the results too.
-- A note is saved within a second of being written or erased, and a best run within a second of crossing the line. That race's gap and results are still against the old ghost. Saving never makes the car stutter.
+- A note is saved within a second of being written or erased, and a best run within a second of crossing the line. That race's gap and results are still against the old ghost. Saving never makes the car stutter, unless the disk is slow at the rename that ends a save. That's the price of the file limits in package.stet, which stay.
 - Going to a road from the list, even the one that I'm on, ends any drive, race or results. Nothing moves while the list is open, and it never says whether a note is right.
 - In the list, a number that I've typed stays until I take it back, and `x` is still about the selected road. The key that declines to forget does nothing else, unless it's Ctrl-C.
 - After a failure, saving is tried again at the next change or on quitting, and not before. Going to another road is a change.
 - A damaged road says "Not saved" only while I'm on it. It makes quitting exit with 1 only if I've left a note or a ghost on it.
+- The road that I'm on counts as something to save, so quitting with a folder that never worked exits with 1, even if I wrote no note.
 - With something unsaved, Ctrl-C exits with 1, as quitting does. After a signal, the game says so too, and still ends by that signal.
 - Saves are read when the folder is opened, and not again. If the folder is removed during a game, the next change makes it again, with every road.
+- If the folder only becomes usable during a game, its saves are loaded then, and never written over. One for a road that I've already noted or raced counts as damaged until the game ends, so what I did on that road isn't saved.
 - If the record of the road that I was last on can't be read, the game opens on a random one.
