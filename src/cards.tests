@@ -1,3 +1,4 @@
+import ./codriver { Timing }
 import ./notes { Notebook }
 import ./pilot
 import ./road { Road, RoadNumber, Side }
@@ -131,7 +132,7 @@ test "whatever is in the notebook, the screen warns of each note while there's r
     }
   }
 
-  var race = Race(book)
+  var race = Race(book, each(Timing.all))
   while race.car.at() < 400 {
     for _ in 0..10 { race.advance(road) }
     if race.time == 0s { continue }

@@ -9,28 +9,52 @@ pub const link_distance = 135
 // A call stands until the car is this many meters past its note.
 pub const linger = 30
 
+// When the driver likes to hear a note.
+pub type Timing = usual | late | early
+
 // How many meters ahead of the car a note is called.
-pub fn lead_distance(speed: Kmh) -> Size {
+pub fn lead_distance(speed: Kmh, timing: Timing) -> Size {
   // There's room to go on for a second and a half, and then to stop at 9 m/s², which the brakes
   // can do on any surface. In meters, those are speed / 2.4 and speed² / 233.28.
   claim result * 23328 >= speed * 9720 + speed * speed * 100
 
-  10 + speed + speed * speed / 600
+  usual = 10 + speed + speed * speed / 600
+  match timing {
+    :usual => usual
+    :late => max(usual - usual / 3, room_to_stop(speed))  // That's more above about 100 km/h.
+    :early => usual + usual / 3
+  }
 }
 
-pub proof fn faster_is_called_earlier(slow: Kmh, fast: Kmh) {
+// The meters that it takes to go on for a second and a half, and then to stop at 9 m/s². The
+// speedometer rounds, so this allows for half a km/h more than it shows.
+fn room_to_stop(speed: Kmh) -> Size {
+  tenths = speed * 10 + 5
+  (tenths * 972 + tenths * tenths).ceil_div(23328)
+}
+
+pub proof fn faster_is_called_earlier(slow: Kmh, fast: Kmh, timing: Timing) {
   require slow < fast
 
-  claim lead_distance(slow) < lead_distance(fast)
+  claim lead_distance(slow, timing) <= lead_distance(fast, timing)
+
+  // A late call can gain less than a whole meter for one km/h.
+  claim if timing is not :late or fast - slow >= 2 {
+    lead_distance(slow, timing) < lead_distance(fast, timing)
+  }
 }
 
-pub type CoDriver { pub readonly book: Notebook, pub readonly called: Size = 0 }
+pub type CoDriver {
+  pub readonly book: Notebook,
+  pub readonly timing: Timing,
+  pub readonly called: Size = 0,
+}
   claim @called <= @book.notes.size
 
-pub fn CoDriver.new(take book: Notebook) -> CoDriver {
-  claim result.book == book and result.called == 0
+pub fn CoDriver.new(take book: Notebook, timing: Timing) -> CoDriver {
+  claim result.book == book and result.timing == timing and result.called == 0
 
-  CoDriver { book }
+  CoDriver { book, timing }
 }
 
 // Returns the notes to call now that the car is `at` meters along the road.
@@ -40,7 +64,9 @@ pub fn CoDriver.call(edit self, at: Size, speed: Kmh) -> List<Note> {
   claim result == @book.notes[old @called..@called]
 
   // No note is left that's already due.
-  claim every i in @called..@book.notes.size { @book.notes[i].at > at + lead_distance(speed) }
+  claim every i in @called..@book.notes.size {
+    @book.notes[i].at > at + lead_distance(speed, @timing)
+  }
 
   // A call never stops between two close notes.
   claim if 0 < @called < @book.notes.size {
@@ -49,16 +75,15 @@ pub fn CoDriver.call(edit self, at: Size, speed: Kmh) -> List<Note> {
 
   // A note is only called before it's due if it's close to the one before it.
   claim every i in old @called..@called {
-    @book.notes[i].at <= at + lead_distance(speed)
+    @book.notes[i].at <= at + lead_distance(speed, @timing)
       or (i > 0 and @book.notes[i].at - @book.notes[i - 1].at <= link_distance)
   }
 
   notes = @book.notes
+  due_until = at + lead_distance(speed, @timing)
   first = @called
   var end = first
-  while end < notes.size and (notes[end].at <= at + lead_distance(speed) or is_linked(notes, end)) {
-    end += 1
-  }
+  while end < notes.size and (notes[end].at <= due_until or is_linked(notes, end)) { end += 1 }
 
   @called = end
   copy notes[first..end]

@@ -1,9 +1,10 @@
+import ./car { gear_speed }
 import ./road { Road, RoadNumber }
 
-fn reading(notes: [Note]) -> CoDriver {
+fn reading(notes: [Note], timing: Timing = :usual) -> CoDriver {
   var book = Notebook()
   for note in notes { book.write(note) }
-  CoDriver(book)
+  CoDriver(book, timing)
 }
 
 // Drives at a steady speed, and returns each call with the place where it was made.
@@ -29,6 +30,23 @@ test "close bends are called together, and others apart" {
   apart = Note { at: 636, hazard: :bend(:right, 1) }
   expect calls(reading([close, left]), 45) == [(442, [left, close])]
   expect calls(reading([apart, left]), 45) == [(442, [left]), (578, [apart])]
+}
+
+// How far off a lone note is called in each gear.
+fn leads_by_gear(timing: Timing) -> List<Int> {
+  List.filled_by(6, i => left.at - calls(reading([left], timing), gear_speed(i + 1))[0].0)
+}
+
+test "an early call is a third further off, and a late one a third nearer if there's room to stop" {
+  expect leads_by_gear(:usual) == [58, 82, 107, 133, 161, 197]
+  expect leads_by_gear(:early) == [77, 109, 142, 177, 214, 262]
+  expect leads_by_gear(:late) == [39, 55, 72, 92, 120, 160]
+}
+
+test "notes that are called together have the timing of the first" {
+  close = Note { at: 635, hazard: :crest }
+  expect calls(reading([close, left], :late), 45) == [(461, [left, close])]
+  expect calls(reading([close, left], :early), 45) == [(423, [left, close])]
 }
 
 test "an empty notebook is never called" { expect calls(reading([]), 150).is_empty() }

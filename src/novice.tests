@@ -2,6 +2,7 @@
 // have been on the screen, tap the wheel for every bend that's called, and have imperfect timing.
 import ./car { tick }
 import ./cards
+import ./codriver { Timing }
 import ./notes { Note, Notebook }
 import ./pilot
 import ./race { Race }
@@ -26,8 +27,8 @@ pub type Novice {
 
 pub fn Novice.new(habits: Habits) -> Novice { Novice { habits } }
 
-pub fn drive(road: Road, take book: Notebook, habits: Habits) -> Race {
-  var race = Race(book), novice = Novice(habits)
+pub fn drive(road: Road, take book: Notebook, habits: Habits, timing: Timing = :usual) -> Race {
+  var race = Race(book, timing), novice = Novice(habits)
   while not race.is_finished(road) {
     _ = novice.work_controls(edit race, road)
     race.advance(road)

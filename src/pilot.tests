@@ -1,5 +1,6 @@
 // A test driver, who believes whatever has been called, and steers for a bend on reaching it.
 import ./car { Gear, gear_speed }
+import ./codriver { Timing }
 import ./notes { Note, Notebook }
 import ./race { Race }
 import ./road { Road, Side }
@@ -47,8 +48,8 @@ pub fn work_controls(edit race: Race, road: Road, daring: Int = 0) {
   if chosen_side(race, road) is some(side) and race.car.wheel != side { race.car.steer(side) }
 }
 
-pub fn drive(road: Road, take book: Notebook, daring: Int = 0) -> Race {
-  var race = Race(book)
+pub fn drive(road: Road, take book: Notebook, daring: Int = 0, timing: Timing = :usual) -> Race {
+  var race = Race(book, timing)
   while not race.is_finished(road) {
     work_controls(edit race, road, daring)
     race.advance(road)

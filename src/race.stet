@@ -1,6 +1,6 @@
 // One timed run: the car, the calls that it's given, and a record of what went wrong.
 import ./car { Car, Gear, Kmh, Mishap, tick }
-import ./codriver { CoDriver, lead_distance }
+import ./codriver { CoDriver, Timing, lead_distance }
 import ./ghost { Ghost }
 import ./notes { Notebook }
 import ./road { Feature, Road, Side }
@@ -64,10 +64,10 @@ pub type Race {
   // The ghost that a race leaves takes exactly the time that was on the clock.
   claim @trail.time() == @time
 
-pub fn Race.new(take book: Notebook) -> Race {
+pub fn Race.new(take book: Notebook, timing: Timing = :usual) -> Race {
   claim result.codriver.book == book and result.codriver.called == 0
 
-  Race { codriver: CoDriver(book) }
+  Race { codriver: CoDriver(book, timing) }
 }
 
 pub fn Race.is_finished(self, road: Road) -> Bool { @car.at() >= road.length() }
@@ -87,12 +87,15 @@ pub fn Race.advance(edit self, road: Road) {
   // Calls go by the car's own place and speed. None that's due is left, and one that isn't due is
   // only made with the one before it.
   spec book = (old @codriver).book.notes
+  spec timing = (old @codriver).timing
   claim if not identical(@car, old @car) {
-    every i in @codriver.called..book.size { book[i].at > @car.at() + lead_distance(@car.kmh()) }
+    every i in @codriver.called..book.size {
+      book[i].at > @car.at() + lead_distance(@car.kmh(), timing)
+    }
   }
 
   claim every i in old @codriver.called..@codriver.called {
-    book[i].at <= @car.at() + lead_distance(@car.kmh())
+    book[i].at <= @car.at() + lead_distance(@car.kmh(), timing)
       or (i > 0 and book[i].at - book[i - 1].at <= 135)
   }
 

@@ -1,5 +1,5 @@
 import ./car { Gear }
-import ./codriver { lead_distance }
+import ./codriver { Timing, lead_distance }
 import ./erratic { Spells }
 import ./notes { Note }
 import ./novice { Habits }
@@ -8,7 +8,7 @@ import ./road { RoadNumber, Side }
 
 test "with true notes, every road can be driven cleanly" (number: RoadNumber) {
   road = Road(number)
-  race = pilot.drive(road, pilot.true_notes(road))
+  race = pilot.drive(road, pilot.true_notes(road), timing: each(Timing.all))
   expect race.incidents.is_empty() and 60s < race.time < 100s
 }
 
@@ -17,7 +17,7 @@ test "with true notes, a novice gets down every road cleanly by the cards alone"
   habits: Habits,
 ) {
   road = Road(number)
-  expect novice.drive(road, pilot.true_notes(road), habits).incidents == []
+  expect novice.drive(road, pilot.true_notes(road), habits, each(Timing.all)).incidents == []
 }
 
 test "a race with no notes is slower, and has crashes" (number: RoadNumber) {
@@ -128,7 +128,8 @@ test "however it's driven, the car finishes, and each note is called before it's
   ticks_between: u8,
 ) {
   road = Road(number)
-  var race = Race(pilot.true_notes(road)), ticks = 0
+  timing = each(Timing.all)
+  var race = Race(pilot.true_notes(road), timing), ticks = 0
   period = Int(ticks_between) + 1
   while not race.is_finished(road) {
     if ticks % period == 0 and not controls.is_empty() {
@@ -143,7 +144,7 @@ test "however it's driven, the car finishes, and each note is called before it's
     ticks += 1
     expect race.time < 30m
     if race.codriver.book.notes.get(race.codriver.called) is some(next) {
-      expect next.at > race.car.at() + lead_distance(race.car.kmh())
+      expect next.at > race.car.at() + lead_distance(race.car.kmh(), timing)
     }
   }
 }

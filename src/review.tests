@@ -1,4 +1,5 @@
 import ./car { Kmh }
+import ./codriver { Timing }
 import ./erratic { Spells }
 import ./novice { Habits, Novice }
 import ./pilot
@@ -45,7 +46,7 @@ test "a driver who does what the notes say is never blamed" (
   slips: List<Slip>,
 ) {
   road = Road(number)
-  race = pilot.drive(road, notes_with(road, slips))
+  race = pilot.drive(road, notes_with(road, slips), timing: each(Timing.all))
   expect faults(road, race).size == race.incidents.size
   expect faults(road, race).filter(fault => fault.blame.is_driving) == []
 }
@@ -64,9 +65,14 @@ fn badly_noted_bends(road: Road, book: Notebook) -> List<Feature> {
 // Races a novice, and also returns the incidents that came after the benefit of the doubt had run
 // out. That lasts for 3 s from a turn for a false bend, and for 2 s from the end of a badly noted
 // bend, or of a slide that began there.
-fn race_novice(road: Road, book: Notebook, habits: Habits) -> (Race, List<Incident>) {
+fn race_novice(
+  road: Road,
+  book: Notebook,
+  habits: Habits,
+  timing: Timing = :usual,
+) -> (Race, List<Incident>) {
   bad_bends = badly_noted_bends(road, book)
-  var race = Race(book), driver = Novice(habits), late = List<Incident>()
+  var race = Race(book, timing), driver = Novice(habits), late = List<Incident>()
   var is_upset = false, excused_until = 0s
   while not race.is_finished(road) {
     if driver.work_controls(edit race, road) is some(note)
@@ -101,7 +107,7 @@ test "nor is a novice, whose timing isn't perfect, while they have the benefit o
   habits: Habits,
 ) {
   road = Road(number)
-  (race, late) = race_novice(road, notes_with(road, slips), habits)
+  (race, late) = race_novice(road, notes_with(road, slips), habits, each(Timing.all))
   expect faults(road, race).is_empty() == race.incidents.is_empty()
   expect unfair_lines(road, race, late) == []
 }
