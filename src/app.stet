@@ -1,5 +1,6 @@
 // The game's state, and how it moves from one screen to the next. It knows nothing about drawing.
 import ./car { tick }
+import ./codriver { Timing }
 import ./ghost { Ghost }
 import ./logbook { Logbook, Progress, Roads }
 import ./notes { Note, Notebook, differ_in_one_note, is_erased, is_written }
@@ -20,6 +21,7 @@ pub type App {
   pub readonly book: Notebook = Notebook(),
   pub readonly ghost: Ghost? = none,          // the one to beat, until a finished race is left
   pub readonly logbook: Logbook = Logbook(),  // has this road as it was at the last `log_progress`
+  pub readonly timing: Timing,                // for the next race, on any road
   pub phase: Phase = :title,
   pub is_paused: Bool = false,
   pub list: RoadList? = none,      // while it's open, over the title or the menu
@@ -79,7 +81,9 @@ spec fn best_run(app: App) -> Ghost? {
   if app.ghost is some(best) and best.time() <= race.time { best } else { race.trail }
 }
 
-pub fn App.new(number: RoadNumber) -> App { App { road: Frozen.of(Road(number)) } }
+pub fn App.new(number: RoadNumber, timing: Timing = :usual) -> App {
+  App { road: Frozen.of(Road(number)), timing }
+}
 
 // `now` is the time since the program started.
 pub fn App.catch_up(edit self, now: Duration) {
@@ -155,7 +159,7 @@ pub fn App.start_race(edit self) {
   claim identical(@ghost, best_run(old self))
 
   @show_results()
-  @phase = :race(Race(@book))
+  @phase = :race(Race(@book, @timing))
   @is_paused = false
 }
 

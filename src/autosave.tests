@@ -190,6 +190,45 @@ test "without --saves, they're in the usual place for a user's data" with scenar
   })
 }
 
+// Leaves road 31 with one note, a LEFT 4 on its first bend.
+fn save_first_bend() {
+  var game = on_road(31)
+  game.process.type_text("\r{up}")
+  wait(5s)
+  game.press("4", "is noted as LEFT 4.")
+  game.press("q", "Paused")
+  expect game.quit() == 0
+}
+
+test "--calls picks the timing, which is otherwise the usual one" with scenarios {
+  set_time_limit(120s)
+  on_machine(() => {
+    save_first_bend()
+    for (option, meters) in [
+      (" --calls usual", 58),
+      (" --calls late", 39),
+      (" --calls early", 77),
+      ("", 58),
+    ] {
+      var game = Game.start("--saves saves{option}")
+      game.press("r1", "Ready")
+      while cards.read_cards(game.screen()).is_empty() { wait(40ms) }
+      expect cards.read_cards(game.screen()) == [Note { at: meters, hazard: :bend(:left, 4) }]
+      game.press("q", "Paused")
+      expect game.quit() == 0
+    }
+  })
+}
+
+test "--help lists --calls and its values" with scenarios {
+  on_machine(() => {
+    help = scenarios.run_command("--help")
+    expect help.exit_code == 0
+    expect help.stdout.lines()
+      .any(line => line.contains("--calls") and line.contains("usual, late, early"))
+  })
+}
+
 // Leaves one note on road 7 and two on road 8.
 fn save_two_roads() {
   var game = on_road(7)

@@ -1,4 +1,4 @@
-// pacenotes [--road N] [--saves FOLDER]
+// pacenotes [--road N] [--saves FOLDER] [--calls usual|late|early]
 //
 // Runs the game on the terminal until the player quits.
 import cli
@@ -11,6 +11,7 @@ import terminal
 import extra/term_ui as ui
 import ./app { App }
 import ./autosave { Autosave }
+import ./codriver { Timing }
 import ./picture { Ink }
 import ./road { RoadNumber }
 import ./saver { Desk, Job, Tray }
@@ -18,11 +19,14 @@ import ./view
 
 // Note a road's bends by daylight, then race it in fog.
 data Options {
-  road: RoadNumber?,  // drive road number N, and not the one that you were last on
-  saves: cli.File?,   // keep notes and ghosts in FOLDER
+  road: RoadNumber?,       // drive road number N, and not the one that you were last on
+  saves: cli.File?,        // keep notes and ghosts in FOLDER
+  calls: Timing = :usual,  // when you hear each note
 }
 
-Options is cli.Cli { road as "--road N", saves as "--saves FOLDER" }
+Options is cli.Cli {
+  road as "--road N", saves as "--saves FOLDER", calls as "--calls"
+}
 
 // How long the program has to finish after a signal such as SIGTERM.
 const time_to_stop = 5s
@@ -54,7 +58,7 @@ fn default_folder() -> Path? {
     else settings.path("HOME/.local/share/pacenotes")
 }
 
-fn play(wanted: RoadNumber?) -> u8 {
+fn play(wanted: RoadNumber?, timing: Timing) -> u8 {
   Desk.post(Job {})
   opening = saver.wait_for_report()
   if opening is :failed(_, :in_use) {
@@ -62,7 +66,7 @@ fn play(wanted: RoadNumber?) -> u8 {
   }
 
   last_road = if opening is :opened(contents) { contents.last_road } else { none }
-  var game = Game { app: App(wanted else last_road else (1 + Random.below(9999))) }
+  var game = Game { app: App(wanted else last_road else (1 + Random.below(9999)), timing) }
   game.autosave.accept(edit game.app, take opening)
 
   exit_code: u8 = match run_on_screen(edit game) {
@@ -85,6 +89,6 @@ pub fn main() -> u8 {
   options = cli.read<Options>("pacenotes") catch e { return cli.report(e) }
   folder = options.saves?.path() else default_folder()
   with Desk = Tray() {
-    tasks.cancel_when(() => play(options.road), () => saver.serve(folder))
+    tasks.cancel_when(() => play(options.road, options.calls), () => saver.serve(folder))
   }
 }

@@ -45,6 +45,14 @@ test "a road number can't be negative" {
   expect main() == 2
 }
 
+test "--calls needs one of the timings" {
+  (arguments, problem): (List<Text>, Str) =
+    each((["--calls", "soon"], "usual, late"), (["--calls"], "needs a value"))
+  Env.arguments = arguments
+  expect main() == 2 and Stdout.out.is_empty()
+  expect Log.lines.any(line => line.contains("--calls") and line.contains(problem))
+}
+
 test "on a terminal of 1 by 1, only Ctrl-C ends the game, and the terminal is put back" {
   run_as_written()
   (Terminal.columns, Terminal.rows) = (1, 1)

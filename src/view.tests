@@ -6,6 +6,7 @@ import ./app { with_book }
 import ./autosave { Autosave }
 import ./car { Gear }
 import ./cards
+import ./codriver { Timing }
 import ./logbook { Progress, Roads }
 import ./notes { Note, Notebook }
 import ./pilot
@@ -27,8 +28,12 @@ const backspace = "\x7f"
 
 type Player { app: App, session: ui.Session, size: (Int, Int) }
 
-fn Player.new(size: (Int, Int) = (80, 24), road: RoadNumber = 7) -> Player {
-  var player = Player { app: App(road), session: ui.Session.new(size), size }
+fn Player.new(
+  size: (Int, Int) = (80, 24),
+  road: RoadNumber = 7,
+  timing: Timing = :usual,
+) -> Player {
+  var player = Player { app: App(road, timing), session: ui.Session.new(size), size }
   _ = player.screen()
   player
 }
@@ -820,8 +825,8 @@ test "the race's key line names each control once, while it works" {
 }
 
 // Starts a race on road 31, with a note only for its first bend, which is a LEFT 4 at 145 m.
-fn racing_first_bend(noted: Severity, gear: Gear) -> Player {
-  var player = Player(road: 31), book = Notebook()
+fn racing_first_bend(noted: Severity, gear: Gear, timing: Timing = :usual) -> Player {
+  var player = Player(road: 31, timing: timing), book = Notebook()
   book.write(Note { at: 145, hazard: :bend(:left, noted) })
   player.use_book(book)
   player.app.start_race()
@@ -1212,4 +1217,32 @@ test "with 500 roads at 80 by 20, the down arrow reaches each in turn" {
     expect player.selected_road().starts_with("{number} 14 notes {words.stopwatch(ghost.time())}")
     player.press(down)
   }
+}
+
+// Lets the race run on to its first call, and reads the cards.
+fn Player.first_cards(edit self) -> List<Text> {
+  @race_until(race => race.codriver.called > 0)
+  cards.read_cards(@screen()).map(card => "{words.hazard_name(card.hazard)} at {card.at} m")
+}
+
+test "a card first shows at the distance for its timing and the gear" {
+  (timing, gear, meters): (Timing, Gear, Int) = each(
+    (:usual, 1, 58),
+    (:usual, 2, 82),
+    (:late, 1, 39),
+    (:late, 2, 55),
+    (:early, 1, 77),
+    (:early, 2, 109),
+  )
+
+  var player = racing_first_bend(noted: 4, gear: gear, timing: timing)
+  expect player.first_cards() == ["LEFT 4 at {meters} m"]
+}
+
+test "a late call still has all of its notes, at their true distances" {
+  var player = Player(timing: :late)
+  player.use_book(pilot.true_notes(player.app.road))
+  player.press("r1")
+  expect player.first_cards()
+    == ["GRAVEL at 39 m", "LEFT 4 at 49 m", "GRAVEL at 157 m", "RIGHT 3 at 167 m"]
 }
