@@ -1,6 +1,6 @@
 // The game's state, and how it moves from one screen to the next. It knows nothing about drawing.
 import ./car { tick }
-import ./codriver { Timing }
+import ./codriver { Timing, timing_after }
 import ./ghost { Ghost }
 import ./logbook { Logbook, Progress, Roads }
 import ./notes { Note, Notebook, differ_in_one_note, is_erased, is_written }
@@ -162,6 +162,9 @@ pub fn App.start_race(edit self) {
   @phase = :race(Race(@book, @timing))
   @is_paused = false
 }
+
+// A race that's under way keeps the timing that it started with.
+pub fn App.next_timing(edit self) { @timing = timing_after(@timing) }
 
 // Goes to a road's title.
 pub fn App.go_to(edit self, number: RoadNumber) {

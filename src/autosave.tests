@@ -220,6 +220,28 @@ test "--calls picks the timing, which is otherwise the usual one" with scenarios
   })
 }
 
+test "a best time outlasts its timing, and choosing one changes no save" with scenarios {
+  set_time_limit(300s)
+  on_machine(() => {
+    var game = Game.start("--saves saves --road 31 --calls early")
+    game.press("", "Calls: early")
+    game.press("r", "Ready")
+    while not game.screen().contains("Finished in") { wait(1s) }
+    time = copy (game.screen().words().first() else panic("no clock"))
+    game.press("q", "Paused")
+    expect game.quit() == 0
+    saved = read_file_bytes("saves/road-31.save") else panic("no save")
+
+    game = Game.start("--saves saves --calls late")
+    expect game.screen().contains("best time {time}\n") and game.screen().contains("Calls: late")
+    game.press("t", "Calls: early")
+    game.press("r", "Level with the ghost")
+    game.press("qtt", "next race: late")
+    expect game.quit() == 0 and read_file_bytes("saves/road-31.save") == saved
+    Game.start().press("", "Calls: usual")
+  })
+}
+
 test "--help lists --calls and its values" with scenarios {
   on_machine(() => {
     help = scenarios.run_command("--help")

@@ -12,6 +12,12 @@ pub const linger = 30
 // When the driver likes to hear a note.
 pub type Timing = usual | late | early
 
+pub table timing_after(timing: Timing) -> Timing {
+  :usual => :late
+  :late  => :early
+  :early => :usual
+}
+
 // How many meters ahead of the car a note is called.
 pub fn lead_distance(speed: Kmh, timing: Timing) -> Size {
   // There's room to go on for a second and a half, and then to stop at 9 m/s², which the brakes

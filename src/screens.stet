@@ -3,6 +3,7 @@ import extra/term_ui as ui
 import extra/tui { Frame, Run, Style }
 import ./car { Car }
 import ./cards
+import ./codriver { Timing }
 import ./ghost { Ghost }
 import ./logbook { Progress }
 import ./notes { Notebook }
@@ -18,14 +19,18 @@ pub const bold = Style { bold: true }
 pub const dim = Style { dim: true }
 const warning = Style { color: :red, bold: true }
 
-pub fn title(ink: Ink, road: Road, progress: Progress, not_saved: Text?) {
+pub fn title(ink: Ink, road: Road, progress: Progress, timing: Timing, not_saved: Text?) {
   ui.canvas((edit frame) => {
     scene.draw(edit frame, ink, road, :fog, Pose {})
     banner(edit frame, "T R U S T   Y O U R   O W N   N O T E S", row: 0)
   })
 
   ui.column(gap: 1, padding: (1, 0), () => {
-    ui.label(road_summary(road, progress), style: bold, align: :center)
+    ui.column(() => {
+      ui.label(road_summary(road, progress), style: bold, align: :center)
+      ui.label("Calls: {timing.name} (press t to change)", align: :center)
+    })
+
     if not_saved is some(why) { ui.label("Not saved: {why}", style: warning, align: :center) }
     step(
       "By daylight",
@@ -62,10 +67,19 @@ fn step(name: Str, text: Str) {
   })
 }
 
-// It has only one row for the reason, since with two it would cover the large cards at 80 by 20.
-pub fn menu(not_saved: Text?) {
+// With over six rows it would cover the large cards at 80 by 20. So the reason for not saving gets
+// only one, and two keys share another to make room for it.
+pub fn menu(timing: Timing, not_saved: Text?) {
+  restart = " r    Race from the start line now"
+  calls = " t    Calls in the next race: {timing.name}"
   ui.label(" Esc  Carry on")
-  ui.label(" r    Race from the start line now")
+  if not_saved is none {
+    ui.label(restart)
+    ui.label(calls)
+  } else {
+    ui.label("{restart}   {calls}")
+  }
+
   ui.label(" n    Go to the next road")
   ui.label(" l    List my roads")
   ui.label(" q    Quit")

@@ -90,10 +90,11 @@ fn show_game(edit app: App, ink: Ink) {
 fn show_menu(edit app: App) {
   not_saved = why_not_saved(app)
   ui.dialog("menu", "Paused", width: :fixed(if not_saved is none { 46 } else { 76 }), () => {
-    screens.menu(not_saved)
+    screens.menu(app.timing, not_saved)
     if ui.is_pressed(:escape) { app.is_paused = false }
     if ui.is_pressed(:enter) { app.is_paused = false }
     if is_typed('r') { app.start_race() }
+    if is_typed('t') { app.next_timing() }
     if is_typed('n') { app.next_road() }
     if is_typed('l') { app.open_list() }
     if is_typed('q') { ui.quit() }
@@ -128,9 +129,10 @@ fn show_question(edit app: App) {
 }
 
 fn show_title(edit app: App, ink: Ink) {
-  screens.title(ink, app.road, app.progress(), why_not_saved(app))
+  screens.title(ink, app.road, app.progress(), app.timing, why_not_saved(app))
   if ui.is_pressed(:enter, help: "start the daylight drive") { app.start_recce() }
   if is_typed('r', help: "race") { app.start_race() }
+  if is_typed('t') { app.next_timing() }  // The key line is full, so the title itself names this.
 }
 
 fn show_recce(edit app: App, ink: Ink) {

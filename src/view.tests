@@ -687,7 +687,25 @@ test "no key or wait changes any screen of the game while the terminal is too sm
   // A frame falls due along with the resize.
   player.session.advance(200ms)
   player.resize((79, 19))
-  keys = [enter, up, down, left, right, "\x1b", "1", "6", "c", "g", "x", "d", "n", "r", "q", "l"]
+  keys = [
+    enter,
+    up,
+    down,
+    left,
+    right,
+    "\x1b",
+    "1",
+    "6",
+    "c",
+    "g",
+    "x",
+    "d",
+    "n",
+    "r",
+    "q",
+    "l",
+    "t",
+  ]
   for choice in choices {
     player.press(keys[Int(choice) % keys.size])
     player.wait(200ms)
@@ -697,7 +715,7 @@ test "no key or wait changes any screen of the game while the terminal is too sm
   player.resize((80, 20))
   expect player.app.phase == before.phase and player.app.book == before.book
   expect player.app.road == before.road and not player.session.has_quit()
-  expect player.app.list == before.list
+  expect player.app.list == before.list and player.app.timing == before.timing
   expect player.screen().contains("Paused") == (is_in_menu or stage is not "title" | "results")
 }
 
@@ -1245,4 +1263,87 @@ test "a late call still has all of its notes, at their true distances" {
   player.press("r1")
   expect player.first_cards()
     == ["GRAVEL at 39 m", "LEFT 4 at 49 m", "GRAVEL at 157 m", "RIGHT 3 at 167 m"]
+}
+
+test "a race keeps its timing, and a change in the menu counts from the next" {
+  var player = racing_first_bend(noted: 4, gear: 1)
+  player.press("qt")
+  expect player.screen().contains(" t    Calls in the next race: late ")
+  player.press(escape)
+  expect player.first_cards() == ["LEFT 4 at 58 m"]
+  player.press("qr1")
+  expect player.first_cards() == ["LEFT 4 at 39 m"]
+}
+
+test "t steps through the timings on the title, which still names every key at 80 by 20" {
+  var player = Player((80, 20))
+  player.app.save_problem = each(none, some("the disk is full"))
+  for name in ["late", "early", "usual", "late"] {
+    player.press("t")
+    expect player.screen().contains(" Calls: {name} (press t to change)\n")
+    expect player.screen().contains("T R U S T") and player.screen().contains("race your ghost.")
+    expect player.key_line()
+      == "enter start the daylight drive  r race  n next road  l my roads  q quit"
+  }
+}
+
+test "the menu names every key and the timing at 80 by 20, even when it says why nothing is saved" {
+  var player = Player((80, 20))
+  player.app.save_problem = each(none, some("the disk is full"))
+  player.press("rq")
+  for name in ["late", "early", "usual"] {
+    player.press("t")
+    for entry in [
+      "Esc Carry on",
+      "r Race from the start line now",
+      "t Calls in the next race: {name}",
+      "n Go to the next road",
+      "l List my roads",
+      "q Quit",
+    ] {
+      expect squeezed(player.screen()).contains(" {entry} ")
+    }
+  }
+}
+
+test "the timing holds on the next road, on one from the list, and after forgetting mine" {
+  var player = Player((80, 20))
+  player.press("t")
+  player.press(each("n", "l31{enter}", "{enter}cqlxy{escape}"))
+  expect player.screen().contains("Calls: late")
+  player.press("r")
+  expect player.app.phase is :race(race) and race.codriver.timing is :late
+}
+
+test "t does nothing by daylight, in a race, in the results, in the list or on a small terminal" {
+  var player = each(Player(), on_two_roads(), at_first_call(), after_wild_race())
+  is_on_title = player.app.phase is :title
+  match each("playing", "list", "small") {
+    "playing" => if is_on_title { player.press("r") }
+    "list" => player.press(if is_on_title { "l" } else { "ql" })
+    else => player.resize((60, 16))
+  }
+
+  (before, screen) = (copy player.app, player.screen())
+  player.press("t")
+  expect player.app == before and player.screen() == screen
+}
+
+test "a road has one ghost and one best time, whichever timing set it"
+    with Fs, Disk, FileInfo, FileControl = FakeDisk.new() {
+  var best = Race(Notebook())
+  play_saved((edit player) => {
+    player.use_book(pilot.true_notes(player.app.road))
+    player.press("tt{enter}")
+    best = player.race_as_pilot(daring: 0, swerves: false)
+    expect best.codriver.timing is :early
+  })
+
+  play_saved((edit player) => {
+    player.press("t")
+    expect player.road_line().ends_with("best time {words.stopwatch(best.time)}")
+    player.press("r")
+    expect player.app.phase is :race(race) and race.codriver.timing is :late
+    expect player.app.ghost == best.trail
+  })
 }
