@@ -59,6 +59,9 @@ pub type App {
   // Only forgetting a road lets its damaged save be written over, while the folder stays the same.
   claim every method except [forget, load] { identical(@logbook.damaged, old @logbook.damaged) }
 
+  // The choice of timing holds on every road.
+  claim every method except [next_timing] { @timing == old @timing }
+
 // What the player has to show for a road, whether or not they're on it.
 pub spec fn kept(app: App, number: RoadNumber) -> Progress {
   if number != app.road.number { return app.logbook.entry(number) }
@@ -156,6 +159,7 @@ pub fn App.start_recce(edit self) {
 pub fn App.start_race(edit self) {
   claim identical(@road, old @road) and @book == old @book
   claim @phase is :race(race) and race.codriver.book == @book and race.codriver.called == 0
+  claim @phase is :race(race) and race.codriver.timing == @timing
   claim identical(@ghost, best_run(old self))
 
   @show_results()
@@ -163,8 +167,12 @@ pub fn App.start_race(edit self) {
   @is_paused = false
 }
 
-// A race that's under way keeps the timing that it started with.
-pub fn App.next_timing(edit self) { @timing = timing_after(@timing) }
+pub fn App.next_timing(edit self) {
+  // No note or ghost changes, nor what's due to be saved, nor a race that's under way.
+  claim identical(self, App { ..old self, timing: @timing })
+
+  @timing = timing_after(@timing)
+}
 
 // Goes to a road's title.
 pub fn App.go_to(edit self, number: RoadNumber) {

@@ -39,6 +39,23 @@ fn room_to_stop(speed: Kmh) -> Size {
   (tenths * 972 + tenths * tenths).ceil_div(23328)
 }
 
+pub proof fn timings_are_a_third_apart(speed: Kmh) {
+  spec usual = lead_distance(speed, :usual)
+  spec late = lead_distance(speed, :late)
+  spec early = lead_distance(speed, :early)
+
+  // The usual distance is the one from before there were timings.
+  claim usual == 10 + speed + speed * speed / 600
+  claim late < usual < early
+
+  // The others are within a meter of a third more and, below 100 km/h, a third less.
+  claim -3 < 3 * early - 4 * usual < 3
+  claim if speed < 100 { -3 < 3 * late - 2 * usual < 3 }
+
+  // From there up, a late call leaves under 2 m more than it takes to stop.
+  claim if speed >= 100 { (late - 2) * 23328 < speed * 9720 + speed * speed * 100 }
+}
+
 pub proof fn faster_is_called_earlier(slow: Kmh, fast: Kmh, timing: Timing) {
   require slow < fast
 
@@ -56,6 +73,7 @@ pub type CoDriver {
   pub readonly called: Size = 0,
 }
   claim @called <= @book.notes.size
+  claim every method { @timing == old @timing }
 
 pub fn CoDriver.new(take book: Notebook, timing: Timing) -> CoDriver {
   claim result.book == book and result.timing == timing and result.called == 0

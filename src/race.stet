@@ -64,8 +64,12 @@ pub type Race {
   // The ghost that a race leaves takes exactly the time that was on the clock.
   claim @trail.time() == @time
 
+  // A race keeps the timing that it started with.
+  claim every method { @codriver.timing == old @codriver.timing }
+
 pub fn Race.new(take book: Notebook, timing: Timing = :usual) -> Race {
   claim result.codriver.book == book and result.codriver.called == 0
+  claim result.codriver.timing == timing
 
   Race { codriver: CoDriver(book, timing) }
 }

@@ -17,11 +17,12 @@ const min_rows = 20
 // This runs again after every key or timer, so change the state only inside a handler, such as
 // `if ui.is_pressed(…)` or `if ui.every(…)`.
 pub fn show(edit app: App, ink: Ink, size: (Int, Int)) {
-  // On a small terminal, the cars, the clocks, the notes, the list and its roads stay as they were.
-  // A drive or a race is left paused, and any other screen as it was.
+  // On a small terminal, the cars, the clocks, the notes, the timing, the list and its roads stay
+  // as they were. A drive or a race is left paused, and any other screen as it was.
   claim if size.0 < 80 or size.1 < 20 {
     identical(app.phase, old app.phase)
       and app.book == old app.book
+      and app.timing == old app.timing
       and identical(app.road, old app.road)
       and identical(app.ghost, old app.ghost)
       and identical(app.logbook, old app.logbook)
