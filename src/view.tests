@@ -495,7 +495,7 @@ test "no keys break any screen, at any size" (choices: Choices, columns: u8, row
 }
 
 test "a notebook with every line filled is called in full, and reviewed" {
-  var player = Player(), book = Notebook()
+  var player = Player(timing: each(Timing.all)), book = Notebook()
   road = App(7).road
   for at in 0..=road.length() {
     book.write(Note { at, hazard: :gravel })

@@ -45,6 +45,7 @@ fn main() {
   first.kill()
 
   var second = start_on("Road 7, 2.10 km, 15 notes, best time")
+  second.press("t", "Calls: late")
   second.press("\rg", "GRAVEL  CREST")
   second.close_terminal()
   start_on("Road 7, 2.10 km, 16 notes, best time").expect_exit(0, keys: "q")
