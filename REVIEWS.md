@@ -25,3 +25,25 @@ Each of these was seen, and may be deliberate.
 - **The built program on a terminal:** good and bad options, the largest road number and `n` after it, 80 by 20 and 400 by 110, Ctrl-Z in a race, and 6,000 random keys, clicks, pastes and resizes.
 - **Its saves:** SIGTERM, SIGHUP, SIGINT and SIGQUIT just after a note, 80 kills while notes were being written, a second game, a save cut short, a pipe or a folder in a save's place, and an empty or relative `XDG_DATA_HOME`.
 - A full or failing disk wasn't tried.
+
+## 2027-01-09, at 06dd435
+A second review of the same code, so the two bugs above still stand.
+
+### Bugs
+1. **On a slow disk, closing the terminal or a SIGTERM loses the last notes, and the game doesn't say "Not saved".** It's rare, since the saving that's left has to take over 5 s.
+   - **Input:** start with `--saves` on an empty folder and `--road 7`. Make each sync take 2 s, with `strace -f -o /dev/null -p PID -e trace=fsync -e inject=fsync:delay_enter=2000000`. Press Enter, `c` and `g`, 0.2 s apart, and then close the terminal or send SIGTERM.
+   - **Right answer:** both notes are saved, or else the game says "Not saved". README.md says that every change reaches the disk "on quitting, Ctrl-C or a hangup", and NOTES.md that with something unsaved, "after a signal, the game says so too". The Ctrl-C key on the same disk waits 8 s, and saves both.
+   - **What it did:** it ended by the signal after about 5 s, and road 7 came back with 1 note. With syncs of 6 s it had none, and with syncs of 1 s both. No screen said "Not saved". After SIGTERM it printed "stopped: the grace period after a signal ran out" and a stack trace, 25 lines in all.
+
+### For the owner to decide
+Each of these was seen, and may be deliberate.
+- **If the folder is emptied during a game, and not removed, the other roads are lost even after another change.** With road 7 saved, go to road 8, delete the folder's files and tap a note. The list still has road 7's 11 notes and best time, but only road 8 is saved, and the game exits with 0. Removing the folder itself would have brought them all back.
+- **A crest is named in the view from above well before a tap counts for it.** On road 7 at 80 by 24, "crest ∩" appears at 0.60 km, for the crest at 0.73 km. Tap `c` then, and the notes say CREST, just as for a good tap. The results have two bad notes, one "nothing there" and one "missing". A bend has a prompt once it's in reach, but crests and gravel have none, and README.md's "Playing" doesn't give the 70 m.
+- **Quitting on a slow disk waits without a word, and SIGINT doesn't end it.** That took 15 s with syncs of 4 s. Nothing was lost.
+
+### What else was tried, and found sound
+- **A full or failing disk,** by making the built program's system calls fail: the sync of a save or of its folder, the rename, the lock, the listing, and a limit on a file's size that was then lifted. Each time it saved or said "Not saved", exited with 1 if anything was left, and kept a whole save.
+- **Places for saves:** `.`, `..` in the path, missing parents, a name that isn't UTF-8, links at each level of the usual place, no `HOME`, files whose names are nearly a save's, and a pipe, a folder or a link as `last-road`.
+- **Whole games in the built program,** played from the screen at 80 by 20: noting, racing by the cards, correcting, and racing the ghost after a restart. Also 4,193 notes from keys that were sent all the way, forgetting roads one after another, restoring a save between games, and a terminal whose output is stopped. The race clock kept to real time.
+- **The pictures,** in full color, 256 colors, 16 and none.
+- **Several bad notes at once,** through a caller that isn't committed, with the timings taken in turn. On 6,000 roads with up to 15 missing, misjudged or stray notes, neither test driver was blamed beyond what NOTES.md allows. Nor was one who steers only by the notes, on 3,000 with none stray. One who holds the steering key through each bend was clean on 2,000 roads with true notes.
