@@ -12,6 +12,7 @@ import ./logbook { Progress }
 import ./main
 import ./notes { Note, Notebook }
 import ./pilot
+import ./save_file
 import ./saver { Tray }
 
 const up = "\x1b[A"
@@ -452,6 +453,73 @@ test "a game that had no folder doesn't write in one that another game has opene
     first.press("n", "Not saved: another game is using the saves folder")
     expect first.quit() == 1 and second.quit() == 0
     expect Game.start().listed() == ["7 2 notes"]
+  })
+}
+
+// A save with this many notes, none of them within reach of the start line.
+fn save_with_notes(number: RoadNumber, count: Size) -> List<u8> {
+  var book = Notebook()
+  for i in 0..count { book.write(Note { at: 500 + i, hazard: :crest }) }
+  save_file.encode(number, Progress { book })
+}
+
+const road_7 = "saves/road-7.save"
+
+fn backup() -> List<u8> { save_with_notes(7, 3) }
+
+const changed_warning = "Not saved: this save was changed outside the game; a restart loads it"
+const damaged_warning = "Not saved: this road's save is damaged, or couldn't be read"
+
+test "a save that's copied in during a game is left alone, and a restart loads it" with scenarios {
+  on_machine(() => {
+    (size, warning, line, line_afterward) = each(
+      (backup().size, changed_warning, "7 changed outside the game", "7 3 notes"),
+      (backup().size / 2, damaged_warning, "7 damaged", "7 damaged"),
+    )
+
+    var game = on_road(6)
+    wait(1s)
+    write_file(road_7, backup()[..size])
+    game.press("n\rc", "Not saved")
+    game.press("q", warning)
+    expect game.listed() == [line] and game.quit() == 1
+    expect game.last_words().contains("Not saved: road 7's save")
+    expect game.last_words().contains("a restart loads it") == (warning == changed_warning)
+    expect read_file_bytes(road_7) == backup()[..size]
+    expect Game.start().listed() == [line_afterward]
+  })
+}
+
+// Saves a crest on road 7, and then copies the backup over that.
+fn with_backup_restored() -> Game {
+  var game = on_road(7)
+  game.press("\rc", "Notes:  CREST")
+  wait(1s)
+  write_file(road_7, backup())
+  game
+}
+
+test "a save that's copied over the game's own is neither replaced nor removed" with scenarios {
+  on_machine(() => {
+    (key, exit_code) = each(("g", 1), ("x", 0))  // Erasing leaves no note to lose.
+    game = with_backup_restored()
+    game.process.type_text("{key}qq")
+    expect game.process.wait_for_exit(1s) == exit_code and read_file_bytes(road_7) == backup()
+  })
+}
+
+test "forgetting a road removes a save that was copied in, and then it's saved as usual"
+    with scenarios {
+  on_machine(() => {
+    var game = with_backup_restored()
+    game.press("g", "Not saved")
+    game.press("qlxy", "No roads yet")
+    wait(1s)
+    expect read_file_bytes(road_7) is none
+    game.press("7\r\rgq", "Paused")
+    wait(1s)
+    expect not game.screen().contains("Not saved") and game.quit() == 0
+    expect Game.start().listed() == ["7 1 note"]
   })
 }
 
