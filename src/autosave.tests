@@ -523,6 +523,20 @@ test "forgetting a road removes a save that was copied in, and then it's saved a
   })
 }
 
+test "on a slow disk, a backup survives whenever it arrives during a save" with scenarios {
+  on_machine(() => {
+    write_file(road_7, save_file.encode(7, logbook.crest_at(0)))
+    game = on_road(7)
+    wait(1s)
+    set_disk_fault(:slow(2s), optional: true)
+    game.process.type_text("\r{each("g", "x")}")
+    wait(each(10ms, 1s, 3s, 5s))
+    write_file(road_7, backup())
+    game.process.type_text("qq")
+    expect game.process.wait_for_exit(1m) is not none and read_file_bytes(road_7) == backup()
+  })
+}
+
 test "whatever fails while a road is changed, its save is as it was before or after"
     with scenarios {
   set_time_limit(120s)

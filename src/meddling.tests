@@ -1,0 +1,126 @@
+// Plays generated games while something else, such as a sync or a restore, changes the saves.
+import system { FakeDisk }
+import tasks
+import ./app { App }
+import ./autosave { Autosave }
+import ./logbook { Progress, crest_at }
+import ./notes { Note }
+import ./road { RoadNumber }
+import ./save_file
+import ./saver { Desk, Job, Tray }
+
+with Fs, Disk, FileInfo, FileControl = FakeDisk.new()
+
+type FewRoads = Int where 0 <= it <= 1
+
+type Step =
+  | write_crest
+  | write_gravel
+  | erase
+  | go_to(FewRoads)
+  | forget(FewRoads)
+  | copy_in(FewRoads, is_whole: Bool)
+
+// How long the game runs after a step. A frame leaves a job's report unread.
+table Pause | frames: Int {
+  no_time   | 0
+  a_frame   | 1
+  a_second  | 25
+}
+
+type Turns = List<(Step, Pause)> where it.size <= 20
+
+// A save from outside. It has one note, which no other has and no step can erase.
+data Stranger { saved: List<u8>, note: Note }
+
+type World {
+  app: App = App(0),
+  saving: Autosave = Autosave(),
+  strangers: Map<RoadNumber, Stranger> = Map(),  // those that the player hasn't given up
+  forgetting: Set<RoadNumber> = Set(),           // what the saver may not have caught up with
+  copies: Size = 0,
+}
+
+fn save_name(number: RoadNumber) -> Text { "saves/road-{number}.save" }
+
+fn on_disk(number: RoadNumber) -> List<u8>? { Fs.files.get(save_name(number)) }
+
+fn World.progress(self, number: RoadNumber) -> Progress {
+  if number == @app.road.number { @app.progress() } else { @app.logbook.get(number) }
+}
+
+fn World.take_step(edit self, step: Step) {
+  @app.start_recce()
+  match step {
+    :write_crest => @app.tap(:crest)
+    :write_gravel => @app.tap(:gravel)
+    :erase => @app.erase()
+    :go_to(number) => @app.go_to(number)
+    :forget(number) => {
+      @app.forget(number)
+      @strangers.swap_remove(number)
+      @forgetting.add(number)
+    }
+    :copy_in(number, is_whole) => if not @forgetting.has(number) {
+      @copies += 1
+      progress = crest_at(500 + @copies)
+      var saved = save_file.encode(number, progress)
+      if not is_whole { saved.truncate(saved.size / 2) }
+      Fs.write_file(save_name(number), saved)
+      @strangers[number] = Stranger { saved, note: progress.book.notes[0] }
+    }
+  }
+}
+
+fn World.wait(edit self, pause: Pause) {
+  for _ in 0..pause.frames {
+    @saving.step(edit @app)
+    _ = tasks.sleep(40ms)
+  }
+
+  if pause is :a_second { @forgetting = Set() }
+}
+
+// Takes the turns and quits. `check` gets the world, and the reasons for any "Not saved".
+fn play(turns: Turns, check: fn(World, [Text])) {
+  with Desk = Tray() {
+    tasks.cancel_when(
+      () => {
+        var world = World {}
+        Desk.post(Job {})
+        world.saving.accept(edit world.app, saver.wait_for_report())
+        for (step, pause) in turns {
+          world.take_step(step)
+          world.wait(pause)
+        }
+
+        world.saving.finish(edit world.app)
+        check(world, world.saving.losses(world.app))
+      },
+      () => saver.serve("saves"),
+    )
+  }
+}
+
+test "until its road is forgotten, a save that the game didn't load or write is never destroyed" (
+  turns: Turns,
+) {
+  play(turns, (world, _) => {
+    for number, stranger in world.strangers {
+      was_loaded = world.progress(number).book.notes.has(stranger.note)
+      expect was_loaded or on_disk(number) == stranger.saved
+    }
+  })
+}
+
+test "a road with nothing in its way is saved as it was left, with no warning" (turns: Turns) {
+  play(turns, (world, losses) => {
+    for number in 0..=1 {
+      if world.strangers.has(number) { continue }
+      progress = world.progress(number)
+      expect not losses.any(reason => reason.contains("road {number}"))
+      expect on_disk(number)
+        == if progress.is_empty() { none } else { some(save_file.encode(number, progress)) }
+    }
+  })
+}
