@@ -20,6 +20,7 @@
 14. With the usual timing, every call comes exactly where it did before there were timings.
 15. A timing changes when I hear a note, and never what it says or its order.
 16. Choosing a timing changes no note, ghost or save.
+17. Until I forget a road, the game never destroys a save that it didn't load or write.
 
 ## Other rules
 - A road has ten bends, with at least one of each severity, two crests and two patches of gravel. Gravel covers a bend of severity 2 to 5, and the 10 m before it.
@@ -49,9 +50,11 @@
 - Going to a road from the list, even the one that I'm on, ends any drive, race or results. Nothing moves while the list is open, and it never says whether a note is right.
 - In the list, a number that I've typed stays until I take it back, and `x` is still about the selected road. The key that declines to forget does nothing else, unless it's Ctrl-C.
 - After a failure, saving is tried again at the next change or on quitting, and not before. Going to another road is a change.
-- A damaged road says "Not saved" only while I'm on it. It makes quitting exit with 1 only if I've left a note or a ghost on it.
+- A road whose save is damaged, or was changed outside the game, says "Not saved" only while I'm on it. It makes quitting exit with 1 only if I've left a note or a ghost on it.
+- A save that's copied in is noticed when its road next changes. After that it's looked at again at each change on any road, and on quitting. If it has gone by then, or is once more what the game last loaded or wrote, the road is saved as usual.
+- Forgetting a road removes whatever save it has when the game gets to it, and none that comes after that.
 - The road that I'm on counts as something to save, so quitting with a folder that never worked exits with 1, even if I wrote no note.
 - With something unsaved, Ctrl-C exits with 1, as quitting does. After a signal, the game says so too, and still ends by that signal.
 - Saves are read when the folder is opened, and not again. If the folder is removed during a game, the next change makes it again, with every road.
-- If the folder only becomes usable during a game, its saves are loaded then, and never written over. One for a road that I've already noted or raced counts as damaged until the game ends, so what I did on that road isn't saved.
+- If the folder only becomes usable during a game, its saves are loaded then, and never written over. One for a road that I've already noted or raced counts as changed outside the game, unless it has just the same notes and ghost, so what I did on that road isn't saved.
 - If the record of the road that I was last on can't be read, the game opens on a random one.

@@ -2,7 +2,7 @@
 import ./car { tick }
 import ./codriver { Timing, timing_after }
 import ./ghost { Ghost }
-import ./logbook { Logbook, Progress, Roads }
+import ./logbook { Logbook, Obstacles, Progress, Roads }
 import ./notes { Note, Notebook, differ_in_one_note, is_erased, is_written }
 import ./race { Race }
 import ./recce { Recce, Tap, is_as_tapped }
@@ -56,8 +56,10 @@ pub type App {
     }
   }
 
-  // Only forgetting a road lets its damaged save be written over, while the folder stays the same.
-  claim every method except [forget, load] { identical(@logbook.damaged, old @logbook.damaged) }
+  // Only forgetting a road, or a fresh look at the folder, clears what's in the way of its save.
+  claim every method except [forget, load, set_obstacles] {
+    identical(@logbook.obstacles, old @logbook.obstacles)
+  }
 
   // The choice of timing holds on every road.
   claim every method except [next_timing] { @timing == old @timing }
@@ -119,7 +121,7 @@ pub fn App.progress(self) -> Progress {
 fn App.log_progress(edit self) { @logbook.put(@road.number, @progress()) }
 
 // Takes in the saves of a folder that has just been opened.
-pub fn App.load(edit self, saves: Roads, take damaged: Set<RoadNumber>) {
+pub fn App.load(edit self, saves: Roads, damaged: Set<RoadNumber>) {
   // A road with nothing on it yet gets exactly its save, and any other road stays as it is.
   claim every number: RoadNumber {
     if kept(old self, number).is_empty() and saves.get(number) is some(saved) {
@@ -137,11 +139,19 @@ pub fn App.load(edit self, saves: Roads, take damaged: Set<RoadNumber>) {
   }
 }
 
+pub fn App.set_obstacles(edit self, take obstacles: Obstacles) { @logbook.set_obstacles(obstacles) }
+
+// Whether any road has changed since the last `take_changes`, even one that's held back.
+pub fn App.has_changes(edit self) -> Bool {
+  @log_progress()
+  not @logbook.changed.is_empty()
+}
+
 // The roads that have to be saved because of what's happened since the last call.
 pub fn App.take_changes(edit self) -> Roads {
-  // Each is as the player has it now, and has no damaged save.
+  // Each is as the player has it now, and has no obstacle.
   claim every number, progress in result {
-    identical(progress.value, kept(self, number)) and not @logbook.damaged.has(number)
+    identical(progress.value, kept(self, number)) and not @logbook.obstacles.has(number)
   }
 
   @log_progress()
@@ -195,13 +205,13 @@ pub fn App.open_list(edit self) {
 
 // Forgetting the road that the player is on leaves them at its title.
 pub fn App.forget(edit self, number: RoadNumber) {
-  claim kept(self, number).is_empty() and not @logbook.damaged.has(number)
+  claim kept(self, number).is_empty() and not @logbook.obstacles.has(number)
 
   // No other road changes, and nor does a drive or a race on one.
   claim every other: RoadNumber {
     other == number
       or (identical(@logbook.entry(other), (old @logbook).entry(other))
-        and @logbook.damaged.has(other) == (old @logbook).damaged.has(other))
+        and @logbook.obstacles.get(other) == (old @logbook).obstacles.get(other))
   }
 
   claim identical(@road, old @road)

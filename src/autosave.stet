@@ -8,6 +8,7 @@ pub type Autosave {
   unsaved: Job = Job {},
   road: RoadNumber? = none,  // the last road, as it's saved or is due to be
   problem: Problem? = none,  // what went wrong with the latest job
+  is_due: Bool = false,      // whether there's cause for another job
   is_waiting: Bool = false,  // for the report on `unsaved`
 }
 
@@ -18,34 +19,41 @@ pub fn Autosave.new() -> Autosave { Autosave {} }
 pub fn Autosave.step(edit self, edit app: App) {
   if @is_waiting {
     if Desk.report() is some(report) { @accept(edit app, report) }
-  } else if @gather(edit app) {
-    Desk.post(@unsaved)
-    @is_waiting = true
+  } else {
+    @gather(edit app)
+    if @is_due { @post(app) }
   }
 }
 
 // Tries everything that's unsaved once more, and waits for that.
 pub fn Autosave.finish(edit self, edit app: App) {
   if @is_waiting { @accept(edit app, saver.wait_for_report()) }
-  _ = @gather(edit app)
+  @gather(edit app)
+  @is_due = true
 
-  // It takes a second job if the first only opens the folder.
-  while not @unsaved.is_empty() {
-    Desk.post(@unsaved)
+  // It takes a second job if the first only opens the folder, or finds that an obstacle has gone.
+  while @is_due {
+    @post(app)
     @accept(edit app, saver.wait_for_report())
-    if not @gather(edit app) { return }
+    @gather(edit app)
   }
 }
 
 pub fn Autosave.accept(edit self, edit app: App, report: Report) {
-  (@is_waiting, @problem) = (false, none)
-  match report {
+  (@is_waiting, @unsaved, @problem) = (false, report.left, none)
+  match report.outcome {
     :opened(contents) => {
       app.load(contents.roads, contents.damaged)  // That works out afresh which roads are due.
       (@unsaved, @road) = (Job {}, contents.last_road)
     }
-    :saved => @unsaved = Job {}
-    :failed(left, problem) => (@unsaved, @problem) = (left, problem)
+    :tried(obstacles, problem) => {
+      // What's in the way of a road that has been forgotten meanwhile is about to go.
+      forgotten = @unsaved.forgotten.union(app.logbook.forgotten)
+      app.set_obstacles(obstacles.filter((number, _) => not forgotten.has(number)))
+      @unsaved.roads.retain((number, _) => not app.logbook.obstacles.has(number))
+      (@problem, @is_due) = (problem, problem is none and not @unsaved.is_empty())
+    }
+    :failed(problem) => @problem = problem
   }
 
   app.save_problem = @problem?.summary()
@@ -53,23 +61,27 @@ pub fn Autosave.accept(edit self, edit app: App, report: Report) {
 
 // Why each thing that's left after `finish` isn't saved.
 pub fn Autosave.losses(self, app: App) -> List<Text> {
-  var reasons = app.logbook.held_back().map(number => "road {number}'s save {words.is_damaged}")
-  if not @unsaved.is_empty() {
-    reasons.push(@problem?.details() else panic("only a job that fails leaves anything"))
-  }
+  var reasons = app.logbook.held_back()
+    .map(((number, obstacle)) => { "road {number}'s save {words.what_happened(obstacle)}" })
 
+  if @problem is some(problem) { reasons.push(problem.details()) }
   reasons
 }
 
-// Returns whether anything has changed since the last call.
-fn Autosave.gather(edit self, edit app: App) -> Bool {
-  changes = app.take_changes()
-  for number, progress in changes { @unsaved.roads[number] = progress }
-
-  has_moved = @road != app.road.number
-  if has_moved {
-    (@road, @unsaved.last_road) = (app.road.number, app.road.number)
+// Adds whatever has changed since the last call to the next job.
+fn Autosave.gather(edit self, edit app: App) {
+  if app.has_changes() {
+    @unsaved.forgotten.add_all(app.logbook.forgotten)
+    for number, progress in app.take_changes() { @unsaved.roads[number] = progress }
+    @is_due = true
   }
 
-  has_moved or not changes.is_empty()
+  if @road != app.road.number {
+    (@road, @unsaved.last_road, @is_due) = (app.road.number, app.road.number, true)
+  }
+}
+
+fn Autosave.post(edit self, app: App) {
+  Desk.post(Job { ..@unsaved, held: Set.of(app.logbook.obstacles.keys()) })
+  (@is_due, @is_waiting) = (false, true)
 }

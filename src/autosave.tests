@@ -437,7 +437,7 @@ test "saves that turn up during a game are loaded, and none is written over" wit
     wait(1s)
     bring_folder_back()
     game.press("n", "km, 2 notes\n")
-    expect game.listed() == ["7 damaged", "8 2 notes"] and game.quit() == 1
+    expect game.listed() == ["7 changed outside the game", "8 2 notes"] and game.quit() == 1
     expect read_file_bytes("saves/road-7.save") == before
     expect Game.start().listed() == ["7 1 note", "8 2 notes"]
   })
@@ -520,6 +520,51 @@ test "forgetting a road removes a save that was copied in, and then it's saved a
     wait(1s)
     expect not game.screen().contains("Not saved") and game.quit() == 0
     expect Game.start().listed() == ["7 1 note"]
+  })
+}
+
+test "a road is saved again at the next change, once what was in its way has gone" with scenarios {
+  on_machine(() => {
+    var game = with_backup_restored()
+    game.press("gq", changed_warning)
+    if each(false, true) {
+      remove_file(road_7)
+    } else {
+      write_file(road_7, save_file.encode(7, logbook.crest_at(0)))  // as the game last wrote it
+    }
+
+    game.press("n", "Road 8,")
+    wait(1s)
+    game.kill()
+    expect Game.start().listed() == ["7 2 notes"]
+  })
+}
+
+test "a save that was damaged only while it was being copied in isn't called that afterward"
+    with scenarios {
+  on_machine(() => {
+    write_file(road_7, backup()[..10])
+    var game = on_road(7)
+    game.press("", damaged_warning)
+    wait(1s)
+    write_file(road_7, backup())
+    game.press("\rcq", changed_warning)
+    expect game.quit() == 1 and read_file_bytes(road_7) == backup()
+  })
+}
+
+test "forgetting a road doesn't give up a save that's copied in afterward" with scenarios {
+  on_machine(() => {
+    write_file(road_7, backup())
+    var game = on_road(7)
+    wait(1s)
+    set_disk_fault(each(:ok, :error), optional: true)
+    game.press("lxy", "No roads yet")
+    wait(1s)
+    set_disk_fault(:ok)
+    write_file(road_7, backup())
+    game.press("7\r\rcq", changed_warning)
+    expect game.quit() == 1 and read_file_bytes(road_7) == backup()
   })
 }
 
@@ -615,7 +660,7 @@ test "game after game, every road comes back as a plain model has it" (first: St
         () => {
           Desk.post(Job {})
           opening = saver.wait_for_report()
-          expect opening is :opened(contents) and contents.last_road == last_road
+          expect opening.outcome is :opened(contents) and contents.last_road == last_road
           var app = App(last_road else 0), saving = Autosave()
           saving.accept(edit app, opening)
           for number, progress in model { expect app.logbook.get(number) == progress }

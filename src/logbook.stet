@@ -10,10 +10,15 @@ pub fn Progress.is_empty(self) -> Bool { @book.notes.is_empty() and @ghost is no
 // Each is frozen because the whole logbook is copied for each event.
 pub type Roads = Map<RoadNumber, Frozen<Progress>>
 
+// Why a road's save mustn't be replaced or removed. One that can't be read counts as damaged.
+pub type Obstacle = damaged | changed_outside
+pub type Obstacles = Map<RoadNumber, Obstacle>
+
 pub type Logbook {
   roads: Roads = Map(),
-  pub readonly damaged: Set<RoadNumber> = Set(),  // those whose saves mustn't be written over
-  changed: Set<RoadNumber> = Set(),               // since the last `take_changes`
+  pub readonly obstacles: Obstacles = Map(),
+  pub readonly changed: Set<RoadNumber> = Set(),    // since the last `take_changes`
+  pub readonly forgotten: Set<RoadNumber> = Set(),  // likewise
 }
   claim every _, progress in @roads { not progress.is_empty() }
 
@@ -42,13 +47,23 @@ pub fn Logbook.put(edit self, number: RoadNumber, take progress: Progress) {
 
 pub fn Logbook.forget(edit self, number: RoadNumber) {
   _ = @roads.swap_remove(number)
-  @damaged.swap_remove(number)
+  @obstacles.swap_remove(number)
   @changed.add(number)
+  @forgotten.add(number)
+}
+
+// Takes in all that's now in the way. A road whose obstacle has gone is due to be saved.
+pub fn Logbook.set_obstacles(edit self, take obstacles: Obstacles) {
+  for number, _ in @obstacles {
+    if not obstacles.has(number) { @changed.add(number) }
+  }
+
+  @obstacles = obstacles
 }
 
 // Takes in the saves of a folder that has just been opened. If that's during a game, a road may
 // have been played without its save, and then neither version replaces the other.
-pub fn Logbook.load(edit self, saves: Roads, take damaged: Set<RoadNumber>) {
+pub fn Logbook.load(edit self, saves: Roads, damaged: Set<RoadNumber>) {
   claim every number: RoadNumber {
     if not (old @roads).has(number) and saves.get(number) is some(saved) {
       identical(@entry(number), saved.value)
@@ -58,17 +73,18 @@ pub fn Logbook.load(edit self, saves: Roads, take damaged: Set<RoadNumber>) {
   }
 
   // No save that's there is due to be written, and one that differs from the logbook never will be.
-  claim every number in damaged { @damaged.has(number) }
+  claim every number in damaged { @obstacles.has(number) }
   claim every number, saved in saves {
     not @changed.has(number)
-      and if (old @roads).get(number) is some(mine) and mine != saved { @damaged.has(number) }
+      and if (old @roads).get(number) is some(mine) and mine != saved { @obstacles.has(number) }
   }
 
-  @damaged = damaged
+  @obstacles = Map.of(damaged.keys(), number => (number, Obstacle.damaged))
+  @forgotten = Set()
   @changed = Set.of(@roads.keys().filter(number => not saves.has(number)))
   for number, saved in saves {
     if @roads.has(number) {
-      if @roads[number] != saved { @damaged.add(number) }
+      if @roads[number] != saved { @obstacles[number] = :changed_outside }
     } else if not saved.is_empty() {
       @roads[number] = saved
     }
@@ -78,28 +94,28 @@ pub fn Logbook.load(edit self, saves: Roads, take damaged: Set<RoadNumber>) {
 // The roads to save, as they are now.
 pub fn Logbook.take_changes(edit self) -> Roads {
   claim every number: RoadNumber {
-    result.has(number) == ((old @changed).has(number) and not @damaged.has(number))
+    result.has(number) == ((old @changed).has(number) and not @obstacles.has(number))
   }
 
   claim every number, progress in result { identical(progress.value, @entry(number)) }
 
   var changes: Roads = Map()
   for number in @changed {
-    if not @damaged.has(number) { changes[number] = Frozen.of(@get(number)) }
+    if not @obstacles.has(number) { changes[number] = Frozen.of(@get(number)) }
   }
 
-  @changed = Set()
+  (@changed, @forgotten) = (Set(), Set())
   changes
 }
 
-// The roads that have something to save, and a damaged save in the way.
-pub fn Logbook.held_back(self) -> List<RoadNumber> {
-  @damaged.filter(number => @roads.has(number)).keys().sorted()
+// The roads that have something to save, and what's in the way of each.
+pub fn Logbook.held_back(self) -> List<(RoadNumber, Obstacle)> {
+  @obstacles.filter((number, _) => @roads.has(number)).into_list().sorted_by(held => held.0)
 }
 
-// The roads that have a note, a ghost or a damaged save, in order.
+// The roads that have a note, a ghost or an obstacle, in order.
 pub fn Logbook.listed(self) -> List<RoadNumber> {
-  Set.of(@roads.keys()).union(@damaged).keys().sorted()
+  Set.of(@roads.keys() + @obstacles.keys()).keys().sorted()
 }
 
 pub fn Logbook.note_count(self, number: RoadNumber) -> Size {

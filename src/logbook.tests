@@ -28,6 +28,7 @@ test "saves that turn up late are taken in, and never replaced by a road that wa
   logbook.forget(5)
   logbook.load(roads_of([(1, 10), (2, 20), (5, 50)]), Set.of<RoadNumber>([3]))
   expect logbook.roads == roads_of([(1, 10), (2, 10), (3, 10), (4, 10), (5, 50)])
-  expect logbook.damaged.keys().sorted() == [2, 3]
+  expect logbook.held_back() == [(2, :changed_outside), (3, :damaged)]
+    and logbook.obstacles.size == 2
   expect logbook.take_changes() == roads_of([(4, 10)])
 }

@@ -61,11 +61,11 @@ fn default_folder() -> Path? {
 fn play(wanted: RoadNumber?, timing: Timing) -> u8 {
   Desk.post(Job {})
   opening = saver.wait_for_report()
-  if opening is :failed(_, :in_use) {
+  if opening.outcome is :failed(:in_use) {
     return io.report(1, "pacenotes: another game is using the saves folder")
   }
 
-  last_road = if opening is :opened(contents) { contents.last_road } else { none }
+  last_road = if opening.outcome is :opened(contents) { contents.last_road } else { none }
   var game = Game { app: App(wanted else last_road else (1 + Random.below(9999)), timing) }
   game.autosave.accept(edit game.app, take opening)
 

@@ -8,7 +8,7 @@ import ./words
 
 const columns = [
   ui.TableColumn { title: "Road", width: :fixed(20) },
-  ui.TableColumn { title: "Notes", width: :fixed(14) },
+  ui.TableColumn { title: "Notes", width: :fixed(26) },
   ui.TableColumn { title: "Best time", width: :fill },
 ]
 
@@ -47,8 +47,8 @@ pub fn ask_to_forget(number: RoadNumber) {
 fn cell(logbook: Logbook, number: RoadNumber, column: Size) -> Text {
   match column {
     0 => "{number}"
-    1 if logbook.damaged.has(number) => "damaged"
-    _ if logbook.damaged.has(number) => ""
+    1 if logbook.obstacles.get(number) is some(obstacle) => words.obstacle_name(obstacle)
+    _ if logbook.obstacles.has(number) => ""
     1 => words.note_count(logbook.note_count(number))
     else => if logbook.best_time(number) is some(time) { words.stopwatch(time) } else { "" }
   }

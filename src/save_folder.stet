@@ -1,16 +1,40 @@
 // The folder that has a save for each road, and the number of the road that the player was last on.
+import file_changes
 import io
-import ./logbook { Progress, Roads }
+import xxh
+import ./logbook { Obstacle, Obstacles, Progress, Roads }
 import ./road { RoadNumber }
 import ./save_file
 
 const last_road_name = "last-road"
 
 // No other game can open the folder until this is dropped.
-pub type SaveFolder { folder: io.Folder, lock: io.Lock }
+pub type SaveFolder { path: Path, folder: io.Folder, lock: io.Lock }
+
+// Stands for a save's bytes, since those of 500 roads come to 100 MB. SHA-256 would double the
+// time that they take to load.
+type Digest = u64
+
+// Knows the game's own saves, which it last loaded or wrote, and so may replace or remove.
+pub type Ledger {
+  own: Map<RoadNumber, Digest> = Map(),
+  offered: Map<RoadNumber, Digest> = Map(),  // by `read`, until the game says what it has loaded
+}
+
+pub fn Ledger.new() -> Ledger { Ledger {} }
+
+// The game has loaded each save that it was offered, unless it holds that road back.
+pub fn Ledger.confirm_loaded(edit self, held: Set<RoadNumber>) {
+  for number, digest in replace(edit @offered, Map()) {
+    if not held.has(number) { @own[number] = digest }
+  }
+}
 
 // Another game has the folder open.
 pub data InUse {}
+
+// A road's save isn't the game's own.
+pub data InTheWay {}
 
 pub data Contents {
   roads: Roads = Map(),
@@ -26,32 +50,55 @@ pub fn SaveFolder.open(path: Path) -> SaveFolder {
   }
 
   lock = folder.lock(wait: 0s) catch io.Error { reason: :busy, .. } { fail InUse {} }
-  SaveFolder { folder, lock }
+  SaveFolder { path, folder, lock }
 }
 
-// False once the folder has been removed, or moved away from `path`.
-pub fn SaveFolder.is_at(self, path: Path) -> Bool {
-  (some(mine), some(there)) = (@folder.stat(), io.stat(path)) else return false
+// False once the folder has been removed, or moved away from its path.
+pub fn SaveFolder.is_in_place(self) -> Bool {
+  (some(mine), some(there)) = (@folder.stat(), io.stat(@path)) else return false
   mine.is_same_file(there)
 }
 
-pub fn SaveFolder.read(self) -> Contents {
+pub fn SaveFolder.read(self, edit ledger: Ledger) -> Contents {
   var contents = Contents { last_road: @read_last_road() }
   for name in @folder.list_names() {
     number = road_saved_in(name) else continue
-    if @read_road(number) is some(progress) {
-      contents.roads[number] = Frozen.of(progress)
-    } else {
-      contents.damaged.add(number)
+    match @look_at(number, ledger) {
+      :healthy(progress, digest) => {
+        contents.roads[number] = Frozen.of(progress)
+        ledger.offered[number] = digest
+      }
+      :damaged => contents.damaged.add(number)
+      :missing | :own => {}
     }
   }
 
   contents
 }
 
-fn SaveFolder.read_road(self, number: RoadNumber) -> Progress? {
-  saved = @folder.read(save_name(number)) catch _ { return none }
-  save_file.decode(number, saved)
+type Sight = missing | own | healthy(Progress, Digest) | damaged
+
+fn SaveFolder.look_at(self, number: RoadNumber, ledger: Ledger) -> Sight {
+  saved = @folder.read(save_name(number)) catch e {
+    return if e.reason is :missing { :missing } else { :damaged }
+  }
+
+  digest = xxh.xxh64(saved)
+  if ledger.own.get(number) == digest { return :own }
+  :healthy(save_file.decode(number, saved) else return :damaged, digest)
+}
+
+// Why the road's save has to be left alone, as things stand now.
+fn SaveFolder.obstacle(self, number: RoadNumber, ledger: Ledger) -> Obstacle? {
+  match @look_at(number, ledger) {
+    :missing | :own => none
+    :healthy(_, _) => :changed_outside
+    :damaged => :damaged
+  }
+}
+
+pub fn SaveFolder.obstacles(self, numbers: Set<RoadNumber>, ledger: Ledger) -> Obstacles {
+  Map.of_pairs(numbers.filter_map(number => (number, try @obstacle(number, ledger))))
 }
 
 // The game can do without this, so it doesn't matter why it can't be read.
@@ -61,12 +108,43 @@ fn SaveFolder.read_last_road(self) -> RoadNumber? {
 }
 
 // Whatever goes wrong, this leaves the old save or the new one. A road with nothing has no save.
-pub fn SaveFolder.save_road(self, number: RoadNumber, progress: Progress) {
+pub fn SaveFolder.save_road(self, number: RoadNumber, progress: Progress, edit ledger: Ledger) {
+  if @obstacle(number, ledger) is not none { fail InTheWay {} }
   if progress.is_empty() {
-    @folder.remove(save_name(number))
+    @remove(number, edit ledger)
   } else {
-    @folder.save(save_name(number), save_file.encode(number, progress))
+    saved = save_file.encode(number, progress)
+    @replace(number, saved, ledger)
+    ledger.own[number] = xxh.xxh64(saved)
   }
+
+  // This comes last so that the ledger is right even if it fails. It goes by the path because a
+  // handle whose sync has failed never syncs again.
+  io.sync(@path)
+}
+
+// A slow disk takes seconds to sync, so this looks at the old save again between that and the
+// rename.
+fn SaveFolder.replace(self, number: RoadNumber, saved: [u8], ledger: Ledger) {
+  name = save_name(number)
+  options = file_changes.SaveOptions { mode: 0o666 }
+  file_changes.with_uncommitted_file_in(@folder, name, options, draft => {
+    {
+      draft.file.write_at(0, saved)
+      draft.file.sync()
+    } catch reason {
+      fail @folder.error(name, reason)
+    }
+
+    if @obstacle(number, ledger) is not none { fail InTheWay {} }
+    draft.commit_unsynced()
+  })
+}
+
+// Removes whatever the road has. That isn't durable until the road is next saved.
+pub fn SaveFolder.remove(self, number: RoadNumber, edit ledger: Ledger) {
+  @folder.remove(save_name(number), durable: false)
+  ledger.own.swap_remove(number)
 }
 
 pub fn SaveFolder.save_last_road(self, number: RoadNumber) {

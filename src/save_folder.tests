@@ -5,12 +5,25 @@ with Fs, Disk, FileInfo, FileControl = FakeDisk.new()
 
 fn save_two_roads() {
   folder = SaveFolder.open("a/saves")
-  folder.save_road(7, crest_at(70))
-  folder.save_road(8, crest_at(80))
+  var ledger = Ledger()
+  folder.save_road(7, crest_at(70), edit ledger)
+  folder.save_road(8, crest_at(80), edit ledger)
   folder.save_last_road(8)
 }
 
-fn read_back() -> Contents { SaveFolder.open("a/saves").read() }
+fn read_back() -> Contents {
+  var ledger = Ledger()
+  SaveFolder.open("a/saves").read(edit ledger)
+}
+
+// Saves road 7 in a game that has loaded the folder.
+fn change_road_7(progress: Progress) {
+  folder = SaveFolder.open("a/saves")
+  var ledger = Ledger()
+  _ = folder.read(edit ledger)
+  ledger.confirm_loaded(held: Set())
+  folder.save_road(7, progress, edit ledger)
+}
 
 test "a new folder is empty, and gives back what's saved in it" {
   expect read_back() == Contents {}
@@ -23,7 +36,7 @@ test "a new folder is empty, and gives back what's saved in it" {
 
 test "a road with nothing left has no save" {
   save_two_roads()
-  SaveFolder.open("a/saves").save_road(7, Progress {})
+  change_road_7(Progress {})
   expect io.list_names("a/saves") == ["last-road", "road-8.save"]
 }
 
@@ -71,7 +84,7 @@ test "a power cut or a failure at any step leaves a save as it was before or aft
   if each(false, true) { Disk.power_loss_after = steps } else { Fs.failing_changes = [steps] }
 
   var is_saved = true
-  SaveFolder.open("a/saves").save_road(7, after) catch _ { is_saved = false }
+  change_road_7(after) catch _ { is_saved = false }
   Fs.failing_changes = []
   Disk.restart(each(0..10))
 
@@ -79,4 +92,20 @@ test "a power cut or a failure at any step leaves a save as it was before or aft
   left = contents.roads.get(7)?.value else Progress {}
   expect left == after or (left == crest_at(70) and not is_saved)
   expect contents.damaged.is_empty() and contents.roads.get(8)?.value == crest_at(80)
+}
+
+test "a save whose last sync failed is still the game's own" {
+  folder = SaveFolder.open("a/saves")
+  var ledger = Ledger()
+  Fs.syncs_before_failure = 1
+  expect folder.save_road(7, crest_at(70), edit ledger) fails io.Error { .. }
+  Fs.syncs_before_failure = none
+  expect folder.save_road(7, crest_at(71), edit ledger) succeeds
+}
+
+test "saving works on a disk that can't sync a folder" {
+  Fs.can_sync_folders = false
+  save_two_roads()
+  change_road_7(Progress {})
+  expect read_back().roads.keys() == [8]
 }

@@ -3,11 +3,16 @@
 import cores
 import io
 import tasks
-import ./logbook { Roads }
+import ./logbook { Obstacles, Roads }
 import ./road { RoadNumber }
-import ./save_folder { Contents, InUse, SaveFolder }
+import ./save_folder { Contents, InTheWay, InUse, Ledger, SaveFolder }
 
-pub data Job { roads: Roads = Map(), last_road: RoadNumber? = none }
+pub data Job {
+  roads: Roads = Map(),
+  forgotten: Set<RoadNumber> = Set(),  // those of `roads` whose saves go, whoever wrote them
+  held: Set<RoadNumber> = Set(),       // those that had an obstacle, which may have gone since
+  last_road: RoadNumber? = none,
+}
 
 pub fn Job.is_empty(self) -> Bool { @roads.is_empty() and @last_road is none }
 
@@ -31,10 +36,13 @@ pub fn Problem.details(self) -> Text {
   }
 }
 
-pub type Report =
-  | opened(Contents)  // Nothing has been written, since the game has to see what's there first.
-  | saved
-  | failed(left: Job, Problem)
+pub type Outcome =
+  | opened(Contents)  // Nothing is written there until the game has seen what it has.
+  | tried(Obstacles, Problem?)
+  | failed(Problem)
+
+// `left` is the part of the job that wasn't done.
+pub data Report { outcome: Outcome, left: Job }
 
 pub type Stage = idle | posted(Job) | working | done(Report)
 
@@ -75,57 +83,79 @@ pub fn wait_for_report() -> Report {
 
 // Does each job that's posted, until it's canceled. `path` is none if the user has no home folder.
 pub fn serve(path: Path?) {
-  var folder: SaveFolder? = none, is_first = true
+  var folder: SaveFolder? = none, ledger = Ledger(), is_first = true
   while desk_changed.wait_for_item(() => Desk.pick_up()) is :ok(job) {
-    report = carry_out(job, path, edit folder, is_first) catch e {
+    var left = job
+    outcome = carry_out(edit left, path, edit folder, edit ledger, is_first) catch e {
       match e {
-        InUse(_) => Report.failed(job, :in_use)
-        io.Error(error) => Report.failed(job, :cant_open(error))
+        InUse(_) => Outcome.failed(:in_use)
+        io.Error(error) => Outcome.failed(:cant_open(error))
         cores.Interrupted(_) => return
       }
     }
 
-    Desk.put_down(report)
+    Desk.put_down(Report { outcome, left })
     is_first = false
   }
 }
 
-fn carry_out(job: Job, place: Path?, edit folder: SaveFolder?, is_first: Bool) -> Report {
-  path = place else return :failed(job, :no_home)
-  if folder is some(open) and cores.without_blocking(() => open.is_at(path)) {
-    return cores.without_blocking(() => write(job, open))
+// Takes each thing out of the job as it's done.
+fn carry_out(
+  edit job: Job,
+  place: Path?,
+  edit folder: SaveFolder?,
+  edit ledger: Ledger,
+  is_first: Bool,
+) -> Outcome {
+  path = place else return :failed(:no_home)
+  ledger.confirm_loaded(job.held)
+  if folder is some(open) and cores.without_blocking(() => open.is_in_place()) {
+    (left, updated, problem) = cores.without_blocking(() => write(job, open, ledger))
+    (job, ledger) = (left, updated)
+    return :tried(cores.without_blocking(() => open.obstacles(job.held, ledger)), problem)
   }
 
   // At the start there's no game to hold up, and many saves are read much sooner on this thread.
-  (opened, contents) = if is_first {
-    open_and_read(path)
+  (opened, contents, updated) = if is_first {
+    open_and_read(path, ledger)
   } else {
-    cores.without_blocking(() => open_and_read(path))
+    cores.without_blocking(() => open_and_read(path, Ledger()))
   }
 
-  folder = opened
+  (folder, ledger) = (opened, updated)
   :opened(contents)
 }
 
-fn open_and_read(path: Path) -> (SaveFolder, Contents) {
+fn open_and_read(path: Path, take ledger: Ledger) -> (SaveFolder, Contents, Ledger) {
   folder = SaveFolder.open(path)
-  contents = folder.read()
-  (folder, contents)
+  contents = folder.read(edit ledger)
+  (folder, contents, ledger)
 }
 
-// One file that can't be written doesn't hold up the others.
-fn write(job: Job, folder: SaveFolder) -> Report {
-  var left = Job {}, failure: io.Error? = none
-  for number, progress in job.roads {
-    folder.save_road(number, progress) catch e {
-      left.roads[number] = progress
-      failure = e
+// Returns what's left of the job. One file that can't be written doesn't hold up the others.
+fn write(take job: Job, folder: SaveFolder, take ledger: Ledger) -> (Job, Ledger, Problem?) {
+  var problem: Problem? = none
+  for number, progress in copy job.roads {
+    {
+      if job.forgotten.has(number) {
+        folder.remove(number, edit ledger)
+        job.forgotten.swap_remove(number)  // A second try mustn't remove a save that came since.
+      }
+
+      folder.save_road(number, progress, edit ledger)
+      job.roads.swap_remove(number)
+    } catch e {
+      match e {
+        InTheWay(_) => job.held.add(number)
+        io.Error(error) => problem = :cant_write(error)
+      }
     }
   }
 
   if job.last_road is some(number) {
-    folder.save_last_road(number) catch e { (left.last_road, failure) = (number, e) }
+    job.last_road = none
+    folder.save_last_road(number) catch e { (job.last_road, problem) = (number, :cant_write(e)) }
   }
 
-  if failure is some(error) { :failed(left, :cant_write(error)) } else { :saved }
+  (job, ledger, problem)
 }

@@ -51,8 +51,11 @@ pub fn show(edit app: App, ink: Ink, size: (Int, Int)) {
 }
 
 fn why_not_saved(app: App) -> Text? {
-  if app.logbook.damaged.has(app.road.number) { return "this road's save {words.is_damaged}" }
-  app.save_problem
+  obstacle = app.logbook.obstacles.get(app.road.number) else return app.save_problem
+
+  // The longer reason only just fits on its line of the menu.
+  subject = if obstacle is :damaged { "this road's save" } else { "this save" }
+  "{subject} {words.what_happened(obstacle)}"
 }
 
 fn show_notice(columns: Int, rows: Int) {

@@ -1,5 +1,6 @@
 // How notes, places and times are written for the player.
 import extra/tui { Color }
+import ./logbook { Obstacle }
 import ./road { Hazard, Severity }
 
 pub table nickname(severity: Severity) -> Str {
@@ -36,7 +37,15 @@ pub fn hazard_color(hazard: Hazard) -> Color {
   }
 }
 
-pub const is_damaged = "is damaged, or couldn't be read"
+pub table obstacle_name(obstacle: Obstacle) -> Str {
+  :damaged         => "damaged"
+  :changed_outside => "changed outside the game"
+}
+
+pub table what_happened(obstacle: Obstacle) -> Str {
+  :damaged         => "is damaged, or couldn't be read"
+  :changed_outside => "was changed outside the game; a restart loads it"
+}
 
 pub fn note_count(count: Size) -> Text {
   if count == 0 { "no notes" } else { count.with_noun("note", "notes") }
