@@ -582,6 +582,63 @@ test "on a slow disk, a backup survives whenever it arrives during a save" with 
   })
 }
 
+// Starts on road 8, with three notes there already on road 7 and one on road 8.
+fn with_my_folder() -> Game {
+  write_file(road_7, backup())
+  write_file("saves/road-8.save", save_with_notes(8, 1))
+  game = on_road(8)
+  wait(1s)
+  game
+}
+
+fn empty_folder() {
+  meanwhile(() => {
+    for name in io.list_names("saves") { io.remove("saves/{name}") }
+  })
+}
+
+test "quitting saves again whatever has gone, even with no change" with scenarios {
+  on_machine(() => {
+    var game = with_my_folder()
+    match each("the folder", "its files", "one save") {
+      "the folder" => meanwhile(() => io.remove_tree("saves"))
+      "its files" => empty_folder()
+      else => remove_file(road_7)
+    }
+
+    expect game.quit() == 0
+    game = Game.start()
+    expect game.screen().contains("Road 8,") and game.listed() == ["7 3 notes", "8 1 note"]
+  })
+}
+
+test "a change on one road saves the others again, if the folder was emptied" with scenarios {
+  on_machine(() => {
+    game = with_my_folder()
+    empty_folder()
+    game.process.type_text("\rg")
+    wait(1s)
+    game.kill()
+    expect Game.start().listed() == ["7 3 notes", "8 2 notes"]
+  })
+}
+
+test "quitting says Not saved if a save has gone and can't be made again" with scenarios {
+  on_machine(() => {
+    game = with_my_folder()
+    match each("a file for the folder", "a full disk", "a damaged save") {
+      "a file for the folder" => hide_folder()
+      "a full disk" => {
+        remove_file(road_7)
+        set_disk_fault(:full)
+      }
+      else => write_file(road_7, "")
+    }
+
+    expect game.quit() == 1 and game.last_words().contains("Not saved")
+  })
+}
+
 test "whatever fails while a road is changed, its save is as it was before or after"
     with scenarios {
   set_time_limit(120s)
