@@ -1,4 +1,5 @@
 // Plays generated games while something else, such as a sync or a restore, changes the saves.
+import io
 import system { FakeDisk }
 import tasks
 import ./app { App }
@@ -20,6 +21,9 @@ type Step =
   | go_to(FewRoads)
   | forget(FewRoads)
   | copy_in(FewRoads, is_whole: Bool)
+  | remove_save(FewRoads)
+  | remove_folder
+  | set_disk(is_full: Bool)
 
 // How long the game runs after a step. A frame leaves a job's report unread.
 table Pause | frames: Int {
@@ -36,9 +40,10 @@ data Stranger { saved: List<u8>, note: Note }
 type World {
   app: App = App(0),
   saving: Autosave = Autosave(),
-  strangers: Map<RoadNumber, Stranger> = Map(),  // those that the player hasn't given up
+  strangers: Map<RoadNumber, Stranger> = Map(),  // those that the player hasn't removed
   forgetting: Set<RoadNumber> = Set(),           // what the saver may not have caught up with
   copies: Size = 0,
+  is_disk_full: Bool = false,
 }
 
 fn save_name(number: RoadNumber) -> Text { "saves/road-{number}.save" }
@@ -69,6 +74,18 @@ fn World.take_step(edit self, step: Step) {
       Fs.write_file(save_name(number), saved)
       @strangers[number] = Stranger { saved, note: progress.book.notes[0] }
     }
+    :remove_save(number) => {
+      io.remove("saves/road-{number}.save") catch e { panic("{e}") }
+      @strangers.swap_remove(number)
+    }
+    :remove_folder => {
+      io.remove_tree("saves") catch e { panic("{e}") }
+      @strangers = Map()
+    }
+    :set_disk(is_full) => {
+      Fs.free_bytes = if is_full { 0 } else { 1 << 30 }
+      @is_disk_full = is_full
+    }
   }
 }
 
@@ -78,11 +95,11 @@ fn World.wait(edit self, pause: Pause) {
     _ = tasks.sleep(40ms)
   }
 
-  if pause is :a_second { @forgetting = Set() }
+  if pause is :a_second and not @is_disk_full { @forgetting = Set() }
 }
 
 // Takes the turns and quits. `check` gets the world, and the reasons for any "Not saved".
-fn play(turns: Turns, check: fn(World, [Text])) {
+fn play(turns: [(Step, Pause)], check: fn(World, [Text])) {
   with Desk = Tray() {
     tasks.cancel_when(
       () => {
@@ -114,13 +131,22 @@ test "until its road is forgotten, a save that the game didn't load or write is 
 }
 
 test "a road with nothing in its way is saved as it was left, with no warning" (turns: Turns) {
-  play(turns, (world, losses) => {
+  play(turns + [(Step.set_disk(false), Pause.no_time)], (world, losses) => {
     for number in 0..=1 {
       if world.strangers.has(number) { continue }
       progress = world.progress(number)
       expect not losses.any(reason => reason.contains("road {number}"))
       expect on_disk(number)
         == if progress.is_empty() { none } else { some(save_file.encode(number, progress)) }
+    }
+  })
+}
+
+test "unless quitting says Not saved, every road with a note has a save that loads" (turns: Turns) {
+  play(turns, (world, losses) => {
+    for number in 0..=1 {
+      if not losses.is_empty() or world.progress(number).is_empty() { continue }
+      expect on_disk(number) is some(saved) and save_file.decode(number, saved) is not none
     }
   })
 }
