@@ -21,6 +21,7 @@
 15. A timing changes when I hear a note, and never what it says or its order.
 16. Choosing a timing changes no note, ghost or save.
 17. Until I forget a road, the game never destroys a save that it didn't load or write.
+18. If quitting exits with 0, every road that had notes or a ghost has a save.
 
 ## Other rules
 - A road has ten bends, with at least one of each severity, two crests and two patches of gravel. Gravel covers a bend of severity 2 to 5, and the 10 m before it.
@@ -55,6 +56,6 @@
 - Forgetting a road removes whatever save it has when the game gets to it, and none that comes after that.
 - The road that I'm on counts as something to save, so quitting with a folder that never worked exits with 1, even if I wrote no note.
 - With something unsaved, Ctrl-C exits with 1, as quitting does. After a signal, the game says so too, and still ends by that signal.
-- Saves are read when the folder is opened, and not again. If the folder is removed during a game, the next change makes it again, with every road.
+- Quitting reads every save. One that has been damaged since counts as not saved, even if I haven't changed its road. A healthy one that was put in its place doesn't, unless I have.
 - If the folder only becomes usable during a game, its saves are loaded then, and never written over. One for a road that I've already noted or raced counts as changed outside the game, unless it has just the same notes and ghost, so what I did on that road isn't saved.
 - If the record of the road that I was last on can't be read, the game opens on a random one.

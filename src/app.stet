@@ -141,6 +141,8 @@ pub fn App.load(edit self, saves: Roads, damaged: Set<RoadNumber>) {
 
 pub fn App.set_obstacles(edit self, take obstacles: Obstacles) { @logbook.set_obstacles(obstacles) }
 
+pub fn App.save_again(edit self, numbers: Set<RoadNumber>) { @logbook.save_again(numbers) }
+
 // Whether any road has changed since the last `take_changes`, even one that's held back.
 pub fn App.has_changes(edit self) -> Bool {
   @log_progress()

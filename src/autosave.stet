@@ -1,6 +1,7 @@
 // Passes the game's changes to the saver, and holds on to them until they're saved.
 import ./app { App }
 import ./road { RoadNumber }
+import ./save_folder { Survey }
 import ./saver { Desk, Job, Problem, Report }
 import ./words
 
@@ -21,19 +22,19 @@ pub fn Autosave.step(edit self, edit app: App) {
     if Desk.report() is some(report) { @accept(edit app, report) }
   } else {
     @gather(edit app)
-    if @is_due { @post(app) }
+    if @is_due { @post(app, is_quitting: false) }
   }
 }
 
-// Tries everything that's unsaved once more, and waits for that.
+// Tries everything that's unsaved once more, makes sure of what's saved, and waits for that.
 pub fn Autosave.finish(edit self, edit app: App) {
   if @is_waiting { @accept(edit app, saver.wait_for_report()) }
   @gather(edit app)
   @is_due = true
 
-  // It takes a second job if the first only opens the folder, or finds that an obstacle has gone.
+  // It takes a second job if the first only opens the folder, or finds that a file has gone.
   while @is_due {
-    @post(app)
+    @post(app, is_quitting: true)
     @accept(edit app, saver.wait_for_report())
     @gather(edit app)
   }
@@ -46,17 +47,25 @@ pub fn Autosave.accept(edit self, edit app: App, report: Report) {
       app.load(contents.roads, contents.damaged)  // That works out afresh which roads are due.
       (@unsaved, @road) = (Job {}, contents.last_road)
     }
-    :tried(obstacles, problem) => {
-      // What's in the way of a road that has been forgotten meanwhile is about to go.
-      forgotten = @unsaved.forgotten.union(app.logbook.forgotten)
-      app.set_obstacles(obstacles.filter((number, _) => not forgotten.has(number)))
-      @unsaved.roads.retain((number, _) => not app.logbook.obstacles.has(number))
+    :tried(survey, problem) => {
+      @take_in(edit app, survey)
       (@problem, @is_due) = (problem, problem is none and not @unsaved.is_empty())
     }
     :failed(problem) => @problem = problem
   }
 
   app.save_problem = @problem?.summary()
+}
+
+fn Autosave.take_in(edit self, edit app: App, survey: Survey) {
+  // What's in the way of a road that has been forgotten meanwhile is about to go.
+  forgotten = @unsaved.forgotten.union(app.logbook.forgotten)
+  app.set_obstacles(survey.obstacles.filter((number, _) => not forgotten.has(number)))
+  @unsaved.roads.retain((number, _) => not app.logbook.obstacles.has(number))
+
+  // Whatever has gone is saved again at once, unless that's what has just failed.
+  app.save_again(survey.gone.filter(number => not @unsaved.roads.has(number)))
+  if not survey.has_last_road and @unsaved.last_road is none { @road = none }
 }
 
 // Why each thing that's left after `finish` isn't saved.
@@ -81,7 +90,7 @@ fn Autosave.gather(edit self, edit app: App) {
   }
 }
 
-fn Autosave.post(edit self, app: App) {
-  Desk.post(Job { ..@unsaved, held: Set.of(app.logbook.obstacles.keys()) })
+fn Autosave.post(edit self, app: App, is_quitting: Bool) {
+  Desk.post(Job { ..@unsaved, held: Set.of(app.logbook.obstacles.keys()), is_quitting })
   (@is_due, @is_waiting) = (false, true)
 }

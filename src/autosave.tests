@@ -623,6 +623,32 @@ test "a change on one road saves the others again, if the folder was emptied" wi
   })
 }
 
+test "a forgotten road isn't among those that are saved again" with scenarios {
+  on_machine(() => {
+    var game = with_my_folder()
+    empty_folder()
+    game.press("lxy", "MY ROADS")
+    wait(each(0s, 1s))
+    expect game.screen().contains("3 notes")
+    game.press("7\r", "Road 7,")
+    expect game.quit() == 0 and Game.start().listed() == ["7 3 notes"]
+  })
+}
+
+test "a save that can't be made again isn't tried over and over" with scenarios {
+  on_machine(() => {
+    var game = with_my_folder()
+    empty_folder()
+    set_disk_fault(:full)
+    game.press("n", "Not saved")
+    wait(1s)
+    set_disk_fault(:ok)
+    wait(1s)
+    expect read_file_bytes(road_7) is none
+    expect game.quit() == 0 and read_file_bytes(road_7) == backup()
+  })
+}
+
 test "quitting says Not saved if a save has gone and can't be made again" with scenarios {
   on_machine(() => {
     game = with_my_folder()

@@ -61,6 +61,8 @@ pub fn Logbook.set_obstacles(edit self, take obstacles: Obstacles) {
   @obstacles = obstacles
 }
 
+pub fn Logbook.save_again(edit self, numbers: Set<RoadNumber>) { @changed.add_all(numbers) }
+
 // Takes in the saves of a folder that has just been opened. If that's during a game, a road may
 // have been played without its save, and then neither version replaces the other.
 pub fn Logbook.load(edit self, saves: Roads, damaged: Set<RoadNumber>) {

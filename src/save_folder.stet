@@ -2,7 +2,7 @@
 import file_changes
 import io
 import xxh
-import ./logbook { Obstacle, Obstacles, Progress, Roads }
+import ./logbook { Obstacles, Progress, Roads }
 import ./road { RoadNumber }
 import ./save_file
 
@@ -40,6 +40,12 @@ pub data Contents {
   roads: Roads = Map(),
   damaged: Set<RoadNumber> = Set(),  // those whose saves are damaged, or can't be read
   last_road: RoadNumber? = none,
+}
+
+pub data Survey {
+  obstacles: Obstacles = Map(),
+  gone: Set<RoadNumber> = Set(),  // those that had a save, and now have none
+  has_last_road: Bool,
 }
 
 // Makes the folder if it's missing.
@@ -88,17 +94,26 @@ fn SaveFolder.look_at(self, number: RoadNumber, ledger: Ledger) -> Sight {
   :healthy(save_file.decode(number, saved) else return :damaged, digest)
 }
 
-// Why the road's save has to be left alone, as things stand now.
-fn SaveFolder.obstacle(self, number: RoadNumber, ledger: Ledger) -> Obstacle? {
-  match @look_at(number, ledger) {
-    :missing | :own => none
-    :healthy(_, _) => :changed_outside
-    :damaged => :damaged
-  }
+fn SaveFolder.is_in_the_way(self, number: RoadNumber, ledger: Ledger) -> Bool {
+  @look_at(number, ledger) is not (:missing | :own)
 }
 
-pub fn SaveFolder.obstacles(self, numbers: Set<RoadNumber>, ledger: Ledger) -> Obstacles {
-  Map.of_pairs(numbers.filter_map(number => (number, try @obstacle(number, ledger))))
+// Looks again at the saves of the roads that are held back, and sees which of the game's own have
+// gone. It takes `reads_all` to see that one of those has been damaged where it lies.
+pub fn SaveFolder.survey(self, held: Set<RoadNumber>, reads_all: Bool, ledger: Ledger) -> Survey {
+  listed = Set.of(@folder.list_names().filter_map(road_saved_in))
+  in_doubt = ledger.own.keys().filter(number => reads_all or not listed.has(number))
+  var survey = Survey { has_last_road: @folder.exists(last_road_name) }
+  for number in held.union(Set.of(in_doubt)) {
+    match @look_at(number, ledger) {
+      :missing => survey.gone.add(number)
+      :own => {}
+      :healthy(_, _) => if held.has(number) { survey.obstacles[number] = :changed_outside }
+      :damaged => survey.obstacles[number] = :damaged
+    }
+  }
+
+  survey
 }
 
 // The game can do without this, so it doesn't matter why it can't be read.
@@ -109,7 +124,7 @@ fn SaveFolder.read_last_road(self) -> RoadNumber? {
 
 // Whatever goes wrong, this leaves the old save or the new one. A road with nothing has no save.
 pub fn SaveFolder.save_road(self, number: RoadNumber, progress: Progress, edit ledger: Ledger) {
-  if @obstacle(number, ledger) is not none { fail InTheWay {} }
+  if @is_in_the_way(number, ledger) { fail InTheWay {} }
   if progress.is_empty() {
     @remove(number, edit ledger)
   } else {
@@ -136,7 +151,7 @@ fn SaveFolder.replace(self, number: RoadNumber, saved: [u8], ledger: Ledger) {
       fail @folder.error(name, reason)
     }
 
-    if @obstacle(number, ledger) is not none { fail InTheWay {} }
+    if @is_in_the_way(number, ledger) { fail InTheWay {} }
     draft.commit_unsynced()
   })
 }

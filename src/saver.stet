@@ -3,15 +3,16 @@
 import cores
 import io
 import tasks
-import ./logbook { Obstacles, Roads }
+import ./logbook { Roads }
 import ./road { RoadNumber }
-import ./save_folder { Contents, InTheWay, InUse, Ledger, SaveFolder }
+import ./save_folder { Contents, InTheWay, InUse, Ledger, SaveFolder, Survey }
 
 pub data Job {
   roads: Roads = Map(),
   forgotten: Set<RoadNumber> = Set(),  // those of `roads` whose saves go, whoever wrote them
   held: Set<RoadNumber> = Set(),       // those that had an obstacle, which may have gone since
   last_road: RoadNumber? = none,
+  is_quitting: Bool = false,  // Every save is then read, to be sure of it.
 }
 
 pub fn Job.is_empty(self) -> Bool { @roads.is_empty() and @last_road is none }
@@ -38,7 +39,7 @@ pub fn Problem.details(self) -> Text {
 
 pub type Outcome =
   | opened(Contents)  // Nothing is written there until the game has seen what it has.
-  | tried(Obstacles, Problem?)
+  | tried(Survey, Problem?)
   | failed(Problem)
 
 // `left` is the part of the job that wasn't done.
@@ -112,7 +113,8 @@ fn carry_out(
   if folder is some(open) and cores.without_blocking(() => open.is_in_place()) {
     (left, updated, problem) = cores.without_blocking(() => write(job, open, ledger))
     (job, ledger) = (left, updated)
-    return :tried(cores.without_blocking(() => open.obstacles(job.held, ledger)), problem)
+    survey = cores.without_blocking(() => open.survey(job.held, job.is_quitting, ledger))
+    return :tried(survey, problem)
   }
 
   // At the start there's no game to hold up, and many saves are read much sooner on this thread.
