@@ -2,6 +2,7 @@
 import io
 import system { FakeDisk }
 import tasks
+import unix { SignalKind }
 import extra/tui
 import server/scenarios {
   HostProcess, becomes_true, main_host, read_file, read_file_bytes, remove_file, set_disk_fault,
@@ -382,6 +383,40 @@ test "the car drives on while the disk hangs, and the notes are saved when it's 
     set_disk_fault(:ok)
     expect game.process.wait_for_exit(1s) == 130
     expect Game.start().listed() == ["7 2 notes"]
+  })
+}
+
+// Starts road 7 with an empty folder, and taps two notes while the disk has the fault.
+fn with_two_notes(fault: scenarios.DiskFault) -> Game {
+  game = on_road(7)
+  wait(1s)
+  set_disk_fault(fault)
+  for key in ["\r", "c", "g"] {
+    game.process.type_text(key)
+    wait(200ms)
+  }
+
+  game
+}
+
+test "on a slow disk, closing the terminal or SIGTERM loses no note" with scenarios {
+  on_machine(() => {
+    game = with_two_notes(:slow(2s))
+    signal = each(SignalKind.hup, :term)
+    game.process.signal(signal)
+    expect game.process.wait_for_exit(10s) == Int(signal.exit_code()) and game.last_words() == ""
+    set_disk_fault(:ok)
+    expect Game.start().listed() == ["7 2 notes"]
+  })
+}
+
+test "if the disk never answers, SIGTERM ends the game with Not saved, and nothing else"
+    with scenarios {
+  on_machine(() => {
+    game = with_two_notes(:stalled("saves"))
+    game.process.signal(:term)
+    expect game.process.wait_for_exit(35s) == 143
+    expect game.last_words() == "pacenotes: Not saved: the disk didn't answer in time"
   })
 }
 
