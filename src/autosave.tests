@@ -420,6 +420,32 @@ test "if the disk never answers, SIGTERM ends the game with Not saved, and nothi
   })
 }
 
+test "whenever a signal comes, saving has 30 s, and then the game ends by it and says what's lost"
+    with scenarios {
+  set_time_limit(120s)
+  on_machine(() => {
+    game = with_two_notes(:stalled("saves"))
+    if each(false, true) {
+      game.process.type_text("qq")
+      wait(40s)  // Quitting has no limit of its own.
+    }
+
+    signal = each(SignalKind.hup, :term, :int, :quit)
+    game.process.signal(signal)
+    wait(1s)
+    game.process.signal(signal)  // An impatient second one changes nothing.
+    is_back_in_time = each(false, true)
+    expect game.process.wait_for_exit(28s) is none
+    if is_back_in_time { set_disk_fault(:ok) }
+    expect game.process.wait_for_exit(if is_back_in_time { 100ms } else { 2s })
+      == Int(signal.exit_code())
+
+    expect game.last_words().contains("Not saved") == not is_back_in_time
+    set_disk_fault(:ok)
+    expect Game.start().listed() == if is_back_in_time { ["7 2 notes"] } else { [] }
+  })
+}
+
 // Changes the machine's files from outside the game.
 fn meanwhile(change: fn() fails io.Error) {
   main_host().run_function(() => change() catch e { panic("{e}") })
