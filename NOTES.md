@@ -55,7 +55,7 @@
 - A save that's copied in is noticed when its road next changes. After that it's looked at again at each change on any road, and on quitting. If it has gone by then, or is once more what the game last loaded or wrote, the road is saved as usual.
 - Forgetting a road removes whatever save it has when the game gets to it, and none that comes after that.
 - The road that I'm on counts as something to save, so quitting with a folder that never worked exits with 1, even if I wrote no note.
-- With something unsaved, Ctrl-C exits with 1, as quitting does. After a signal, the game says so too, and still ends by that signal.
+- With something unsaved, Ctrl-C exits with 1, as quitting does. Quitting waits for as long as the disk takes. A signal, even during that wait, gives saving 30 s more, and a second one changes nothing. The game ends by that signal as soon as it has saved, or else says "Not saved" first.
 - Quitting reads every save. One that has been damaged since counts as not saved, even if I haven't changed its road. A healthy one that was put in its place doesn't, unless I have.
 - If the folder only becomes usable during a game, its saves are loaded then, and never written over. One for a road that I've already noted or raced counts as changed outside the game, unless it has just the same notes and ghost, so what I did on that road isn't saved.
 - If the record of the road that I was last on can't be read, the game opens on a random one.

@@ -26,16 +26,17 @@ pub fn Autosave.step(edit self, edit app: App) {
   }
 }
 
-// Tries everything that's unsaved once more, makes sure of what's saved, and waits for that.
+// Tries everything that's unsaved once more, makes sure of what's saved, and waits for that. If the
+// wait is cut short, another call carries on.
 pub fn Autosave.finish(edit self, edit app: App) {
-  if @is_waiting { @accept(edit app, saver.wait_for_report()) }
+  if @is_waiting { @accept(edit app, saver.wait_for_report() else return) }
   @gather(edit app)
   @is_due = true
 
   // It takes a second job if the first only opens the folder, or finds that a file has gone.
   while @is_due {
     @post(app, is_quitting: true)
-    @accept(edit app, saver.wait_for_report())
+    @accept(edit app, saver.wait_for_report() else return)
     @gather(edit app)
   }
 }
@@ -74,6 +75,7 @@ pub fn Autosave.losses(self, app: App) -> List<Text> {
     .map(((number, obstacle)) => { "road {number}'s save {words.what_happened(obstacle)}" })
 
   if @problem is some(problem) { reasons.push(problem.details()) }
+  if @is_waiting { reasons.push("the disk didn't answer in time") }
   reasons
 }
 

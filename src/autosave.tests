@@ -386,11 +386,11 @@ test "the car drives on while the disk hangs, and the notes are saved when it's 
   })
 }
 
-// Starts road 7 with an empty folder, and taps two notes while the disk has the fault.
-fn with_two_notes(fault: scenarios.DiskFault) -> Game {
+// Starts road 7 with an empty folder, and taps two notes while the disk hangs.
+fn with_two_notes() -> Game {
   game = on_road(7)
   wait(1s)
-  set_disk_fault(fault)
+  set_disk_fault(:stalled("saves"))
   for key in ["\r", "c", "g"] {
     game.process.type_text(key)
     wait(200ms)
@@ -401,7 +401,8 @@ fn with_two_notes(fault: scenarios.DiskFault) -> Game {
 
 test "on a slow disk, closing the terminal or SIGTERM loses no note" with scenarios {
   on_machine(() => {
-    game = with_two_notes(:slow(2s))
+    game = with_two_notes()
+    set_disk_fault(:slow(2s))  // Unlike a real one, this would have held up the keys too.
     signal = each(SignalKind.hup, :term)
     game.process.signal(signal)
     expect game.process.wait_for_exit(10s) == Int(signal.exit_code()) and game.last_words() == ""
@@ -413,7 +414,7 @@ test "on a slow disk, closing the terminal or SIGTERM loses no note" with scenar
 test "if the disk never answers, SIGTERM ends the game with Not saved, and nothing else"
     with scenarios {
   on_machine(() => {
-    game = with_two_notes(:stalled("saves"))
+    game = with_two_notes()
     game.process.signal(:term)
     expect game.process.wait_for_exit(35s) == 143
     expect game.last_words() == "pacenotes: Not saved: the disk didn't answer in time"
@@ -424,7 +425,7 @@ test "whenever a signal comes, saving has 30 s, and then the game ends by it and
     with scenarios {
   set_time_limit(120s)
   on_machine(() => {
-    game = with_two_notes(:stalled("saves"))
+    game = with_two_notes()
     if each(false, true) {
       game.process.type_text("qq")
       wait(40s)  // Quitting has no limit of its own.
@@ -802,8 +803,7 @@ test "game after game, every road comes back as a plain model has it" (first: St
     with Desk = Tray() {
       tasks.cancel_when(
         () => {
-          Desk.post(Job {})
-          opening = saver.wait_for_report()
+          opening = saver.open_folder()
           expect opening.outcome is :opened(contents) and contents.last_road == last_road
           var app = App(last_road else 0), saving = Autosave()
           saving.accept(edit app, opening)

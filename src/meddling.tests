@@ -8,7 +8,7 @@ import ./logbook { Progress, crest_at }
 import ./notes { Note }
 import ./road { RoadNumber }
 import ./save_file
-import ./saver { Desk, Job, Tray }
+import ./saver { Desk, Tray }
 
 with Fs, Disk, FileInfo, FileControl = FakeDisk.new()
 
@@ -104,8 +104,7 @@ fn play(turns: [(Step, Pause)], check: fn(World, [Text])) {
     tasks.cancel_when(
       () => {
         var world = World {}
-        Desk.post(Job {})
-        world.saving.accept(edit world.app, saver.wait_for_report())
+        world.saving.accept(edit world.app, saver.open_folder())
         for (step, pause) in turns {
           world.take_step(step)
           world.wait(pause)

@@ -77,9 +77,16 @@ fn Tray.report(self) -> Report? {
   if @stage is :done(report) { report } else { none }
 }
 
-pub fn wait_for_report() -> Report {
+// Returns none if this task is canceled first, or runs out of time.
+pub fn wait_for_report() -> Report? {
   _ = desk_changed.wait_until(forever, () => Desk.report() is not none)
-  Desk.report() else panic("nothing cancels the game's own task")
+  Desk.report()
+}
+
+// Asks for the saves, at the start.
+pub fn open_folder() -> Report {
+  Desk.post(Job {})
+  wait_for_report() else panic("nothing cancels the game's task before it starts")
 }
 
 // Does each job that's posted, until it's canceled. `path` is none if the user has no home folder.

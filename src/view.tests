@@ -13,7 +13,7 @@ import ./pilot
 import ./race { Race }
 import ./recce { Tap }
 import ./road { Hazard, Kind, Road, RoadNumber, Severity }
-import ./saver { Desk, Job, Tray }
+import ./saver { Desk, Tray }
 import ./scene
 import ./words
 
@@ -1176,8 +1176,7 @@ fn play_saved(script: fn(edit Player)) {
     tasks.cancel_when(
       () => {
         var player = Player(road: 31), saving = Autosave()
-        Desk.post(Job {})
-        saving.accept(edit player.app, saver.wait_for_report())
+        saving.accept(edit player.app, saver.open_folder())
         script(edit player)
         for _ in 0..25 {
           saving.step(edit player.app)
