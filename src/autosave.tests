@@ -727,6 +727,39 @@ test "quitting says Not saved if a save has gone and can't be made again" with s
   })
 }
 
+// Swaps the folder for an exact copy, as a sync might.
+fn swap_folder() {
+  meanwhile(() => {
+    io.make_folders("copy")
+    for name in io.list_names("saves") { io.copy_file("saves/{name}", "copy/{name}") }
+    io.rename("saves", "old")
+    io.rename("copy", "saves")
+  })
+}
+
+test "a note is saved as usual after the folder is swapped for an exact copy" with scenarios {
+  on_machine(() => {
+    var game = with_my_folder()
+    swap_folder()
+    game.press("\rgq", "Paused")
+    wait(1s)
+    expect not game.screen().contains("Not saved") and game.quit() == 0
+    expect Game.start().listed() == ["7 3 notes", "8 2 notes"]
+  })
+}
+
+test "a road that's forgotten just after such a swap stays gone" with scenarios {
+  on_machine(() => {
+    var game = with_my_folder()
+    swap_folder()
+    game.press("l{up}xy", "MY ROADS")
+    wait(1s)
+    expect not game.screen().contains("3 notes")
+    game.press("\r", "Road 8,")
+    expect game.quit() == 0 and Game.start().listed() == ["8 1 note"]
+  })
+}
+
 test "whatever fails while a road is changed, its save is as it was before or after"
     with scenarios {
   set_time_limit(120s)
