@@ -760,6 +760,21 @@ test "a road that's forgotten just after such a swap stays gone" with scenarios 
   })
 }
 
+test "on a slow disk, a swap does no harm whenever it comes during a save" with scenarios {
+  on_machine(() => {
+    game = with_my_folder()
+    set_disk_fault(:slow(2s))
+    game.process.type_text("\rg{each("", "qq")}")
+    wait(each(1s, 3s))
+    set_disk_fault(:ok)
+    swap_folder()
+    wait(5s)
+    game.process.type_text("qq")
+    expect game.process.wait_for_exit(1s) == 0
+    expect Game.start().listed() == ["7 3 notes", "8 2 notes"]
+  })
+}
+
 test "whatever fails while a road is changed, its save is as it was before or after"
     with scenarios {
   set_time_limit(120s)

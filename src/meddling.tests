@@ -23,6 +23,7 @@ type Step =
   | copy_in(FewRoads, is_whole: Bool)
   | remove_save(FewRoads)
   | remove_folder
+  | swap_for_a_copy
   | set_disk(is_full: Bool)
 
 // How long the game runs after a step. A frame leaves a job's report unread.
@@ -49,6 +50,14 @@ type World {
 fn save_name(number: RoadNumber) -> Text { "saves/road-{number}.save" }
 
 fn on_disk(number: RoadNumber) -> List<u8>? { Fs.files.get(save_name(number)) }
+
+fn swap_folder() {
+  if not io.exists("saves") { return }
+  files = io.list_names("saves").map(name => ("saves/{name}", io.read("saves/{name}")))
+  io.remove_tree("saves")
+  io.make_folders("saves")
+  for (name, saved) in files { Fs.write_file(name, saved) }
+}
 
 fn World.progress(self, number: RoadNumber) -> Progress {
   if number == @app.road.number { @app.progress() } else { @app.logbook.get(number) }
@@ -82,6 +91,7 @@ fn World.take_step(edit self, step: Step) {
       io.remove_tree("saves") catch e { panic("{e}") }
       @strangers = Map()
     }
+    :swap_for_a_copy => swap_folder() catch e { panic("{e}") }
     :set_disk(is_full) => {
       Fs.free_bytes = if is_full { 0 } else { 1 << 30 }
       @is_disk_full = is_full
@@ -148,4 +158,24 @@ test "unless quitting says Not saved, every road with a note has a save that loa
       expect on_disk(number) is some(saved) and save_file.decode(number, saved) is not none
     }
   })
+}
+
+// Each road's notes and save once the game has quit, and whether it quit with no warning.
+fn ending_of(turns: [(Step, Pause)]) -> List<(Progress, List<u8>?, Bool)> {
+  io.remove_tree("saves") catch e { panic("{e}") }
+  var ending = List<(Progress, List<u8>?, Bool)>()
+  play(turns, (world, losses) => {
+    for number in 0..=1 {
+      ending.push((world.progress(number), on_disk(number), losses.is_empty()))
+    }
+  })
+
+  ending
+}
+
+test "a game ends just the same with or without swaps for an exact copy" (turns: Turns) {
+  // Opening the folder again would rightly load a save from outside.
+  with_swaps = turns.filter(((step, _)) => step is not (:copy_in(_, _) | :set_disk(_)))
+  without = with_swaps.filter(((step, _)) => step is not :swap_for_a_copy)
+  expect ending_of(with_swaps) == ending_of(without)
 }
