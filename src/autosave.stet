@@ -1,7 +1,7 @@
 // Passes the game's changes to the saver, and holds on to them until they're saved.
 import ./app { App }
 import ./road { RoadNumber }
-import ./save_folder { Survey }
+import ./save_folder { Contents, Survey }
 import ./saver { Desk, Job, Problem, Report }
 import ./words
 
@@ -9,6 +9,7 @@ pub type Autosave {
   unsaved: Job = Job {},
   road: RoadNumber? = none,  // the last road, as it's saved or is due to be
   problem: Problem? = none,  // what went wrong with the latest job
+  has_loaded: Bool = false,
   is_due: Bool = false,      // whether there's cause for another job
   is_waiting: Bool = false,  // for the report on `unsaved`
 }
@@ -43,26 +44,34 @@ pub fn Autosave.finish(edit self, edit app: App) {
 
 pub fn Autosave.accept(edit self, edit app: App, report: Report) {
   (@is_waiting, @unsaved, @problem) = (false, report.left, none)
+  @gather(edit app)  // A road may have been forgotten while the saver was at work.
   match report.outcome {
-    :opened(contents) => {
-      app.load(contents.roads, contents.damaged)  // That works out afresh which roads are due.
-      (@unsaved, @road) = (Job {}, contents.last_road)
-    }
+    :opened(contents) => @load(edit app, contents)
     :tried(survey, problem) => {
       @take_in(edit app, survey)
-      (@problem, @is_due) = (problem, problem is none and not @unsaved.is_empty())
+      @problem = problem
     }
     :failed(problem) => @problem = problem
   }
 
+  @unsaved.roads.retain((number, _) => not app.logbook.obstacles.has(number))
+  if @problem is none and not @unsaved.is_empty() { @is_due = true }
   app.save_problem = @problem?.summary()
 }
 
+fn Autosave.load(edit self, edit app: App, contents: Contents) {
+  // The player can't have meant to forget a save in a folder that had never been read.
+  if not @has_loaded { @unsaved.forgotten = Set() }
+
+  saves = contents.roads.filter((number, _) => not @unsaved.forgotten.has(number))
+  app.load(saves, contents.damaged.difference(@unsaved.forgotten))
+  @unsaved.roads.retain((number, _) => not saves.has(number))
+  (@road, @unsaved.last_road) = (contents.last_road, none)
+  (@has_loaded, @is_due) = (true, true)  // The next job's survey finds what the folder lacks.
+}
+
 fn Autosave.take_in(edit self, edit app: App, survey: Survey) {
-  // What's in the way of a road that has been forgotten meanwhile is about to go.
-  forgotten = @unsaved.forgotten.union(app.logbook.forgotten)
-  app.set_obstacles(survey.obstacles.filter((number, _) => not forgotten.has(number)))
-  @unsaved.roads.retain((number, _) => not app.logbook.obstacles.has(number))
+  app.set_obstacles(survey.obstacles.filter((number, _) => not @unsaved.forgotten.has(number)))
 
   // Whatever has gone is saved again at once, unless that's what has just failed.
   app.save_again(survey.gone.filter(number => not @unsaved.roads.has(number)))

@@ -505,6 +505,23 @@ test "saves that turn up during a game are loaded, and none is written over" wit
   })
 }
 
+test "forgetting a road while the folder is away removes its save, if the game has ever read that folder"
+    with scenarios {
+  on_machine(() => {
+    save_two_roads()
+    was_read = each(false, true)
+    if not was_read { hide_folder() }
+    var game = on_road(7)
+    if was_read { hide_folder() }
+    game.press("\rgqlxy7\r", "no notes")
+    wait(1s)
+    bring_folder_back()
+    if each(false, true) { swap_folder() }
+    expect game.quit() == 0
+    expect Game.start().listed() == if was_read { ["8 2 notes"] } else { ["7 1 note", "8 2 notes"] }
+  })
+}
+
 test "a game that had no folder doesn't write in one that another game has opened since"
     with scenarios {
   on_machine(() => {

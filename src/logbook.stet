@@ -63,8 +63,9 @@ pub fn Logbook.set_obstacles(edit self, take obstacles: Obstacles) {
 
 pub fn Logbook.save_again(edit self, numbers: Set<RoadNumber>) { @changed.add_all(numbers) }
 
-// Takes in the saves of a folder that has just been opened. If that's during a game, a road may
-// have been played without its save, and then neither version replaces the other.
+// Takes in the saves of a folder that has just been opened, apart from the game's own. If that's
+// during a game, a road may have been played without its save, and then neither version replaces
+// the other.
 pub fn Logbook.load(edit self, saves: Roads, damaged: Set<RoadNumber>) {
   claim every number: RoadNumber {
     if not (old @roads).has(number) and saves.get(number) is some(saved) {
@@ -81,9 +82,8 @@ pub fn Logbook.load(edit self, saves: Roads, damaged: Set<RoadNumber>) {
       and if (old @roads).get(number) is some(mine) and mine != saved { @obstacles.has(number) }
   }
 
-  @obstacles = Map.of(damaged.keys(), number => (number, Obstacle.damaged))
-  @forgotten = Set()
-  @changed = Set.of(@roads.keys().filter(number => not saves.has(number)))
+  @set_obstacles(Map.of(damaged.keys(), number => (number, Obstacle.damaged)))
+  @changed.retain(number => not saves.has(number))
   for number, saved in saves {
     if @roads.has(number) {
       if @roads[number] != saved { @obstacles[number] = :changed_outside }

@@ -15,7 +15,8 @@ pub type SaveFolder { path: Path, folder: io.Folder, lock: io.Lock }
 // time that they take to load.
 type Digest = u64
 
-// Knows the game's own saves, which it last loaded or wrote, and so may replace or remove.
+// Knows the game's own saves, which it last loaded or wrote, and so may replace or remove. It
+// outlasts the folder, since an exact copy of a save is the same save.
 pub type Ledger {
   own: Map<RoadNumber, Digest> = Map(),
   offered: Map<RoadNumber, Digest> = Map(),  // by `read`, until the game says what it has loaded
@@ -37,7 +38,7 @@ pub data InUse {}
 pub data InTheWay {}
 
 pub data Contents {
-  roads: Roads = Map(),
+  roads: Roads = Map(),              // apart from the game's own
   damaged: Set<RoadNumber> = Set(),  // those whose saves are damaged, or can't be read
   last_road: RoadNumber? = none,
 }
@@ -63,6 +64,11 @@ pub fn SaveFolder.open(path: Path) -> SaveFolder {
 pub fn SaveFolder.is_in_place(self) -> Bool {
   (some(mine), some(there)) = (@folder.stat(), io.stat(@path)) else return false
   mine.is_same_file(there)
+}
+
+// A change to a folder that has been swapped for a copy would leave the ledger ahead of that copy.
+fn SaveFolder.fail_if_moved(self) {
+  if not @is_in_place() { fail io.error(@path, :changed) }
 }
 
 pub fn SaveFolder.read(self, edit ledger: Ledger) -> Contents {
@@ -151,6 +157,7 @@ fn SaveFolder.replace(self, number: RoadNumber, saved: [u8], ledger: Ledger) {
       fail @folder.error(name, reason)
     }
 
+    @fail_if_moved()
     if @is_in_the_way(number, ledger) { fail InTheWay {} }
     draft.commit_unsynced()
   })
@@ -158,6 +165,7 @@ fn SaveFolder.replace(self, number: RoadNumber, saved: [u8], ledger: Ledger) {
 
 // Removes whatever the road has. That isn't durable until the road is next saved.
 pub fn SaveFolder.remove(self, number: RoadNumber, edit ledger: Ledger) {
+  @fail_if_moved()
   @folder.remove(save_name(number), durable: false)
   ledger.own.swap_remove(number)
 }

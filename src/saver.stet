@@ -120,15 +120,19 @@ fn carry_out(
   if folder is some(open) and cores.without_blocking(() => open.is_in_place()) {
     (left, updated, problem) = cores.without_blocking(() => write(job, open, ledger))
     (job, ledger) = (left, updated)
-    survey = cores.without_blocking(() => open.survey(job.held, job.is_quitting, ledger))
-    return :tried(survey, problem)
+
+    // On a slow disk, there has been time for the folder to be removed or swapped.
+    if cores.without_blocking(() => open.is_in_place()) {
+      survey = cores.without_blocking(() => open.survey(job.held, job.is_quitting, ledger))
+      return :tried(survey, problem)
+    }
   }
 
   // At the start there's no game to hold up, and many saves are read much sooner on this thread.
   (opened, contents, updated) = if is_first {
     open_and_read(path, ledger)
   } else {
-    cores.without_blocking(() => open_and_read(path, Ledger()))
+    cores.without_blocking(() => open_and_read(path, ledger))
   }
 
   (folder, ledger) = (opened, updated)
