@@ -931,6 +931,61 @@ test "by daylight, the view from above names the gravel or the crest ahead, note
   expect ahead.contains(shown) and not ahead.contains(absent)
 }
 
+// Starts the daylight drive at 80 by 20, and goes this far.
+fn by_daylight(number: RoadNumber, at: Int) -> Player {
+  var player = Player((80, 20), road: number)
+  player.press(enter)
+  player.drive_to(at)
+  player
+}
+
+// The line above the notes.
+fn Player.prompt_line(edit self) -> Text { @screen().lines()[16].trim() }
+
+test "by daylight, a prompt says where c or g will go, and there's none with nothing in reach" {
+  (at, key, prompt, noted_at): (Int, Str, Str?, Int) = each(
+    (600, "c", none, 600),
+    (660, "c", none, 660),
+    (680, "c", "Crest in 54 m.", 734),
+    (740, "c", "Crest reached.", 734),
+    (790, "c", none, 790),
+    (140, "g", "Gravel reached.", 110),
+    (180, "g", "Gravel in 48 m.", 228),
+  )
+
+  var player = by_daylight(7, at)
+  line = player.prompt_line()
+  expect if prompt is some(text) { line.contains(text) } else { not line.contains("Crest") }
+  player.press(key)
+  expect player.app.book.notes.map(note => note.at) == [noted_at]
+}
+
+test "all three prompts fit at 80 by 20, with my notes and the keys" {
+  var player = by_daylight(31, 935)
+  player.press("cg")
+  expect player.screen().lines()[16..].map(squeezed) == [
+    "Crest reached. Gravel in 50 m. The bend in 60 m: how tight is it? Tap 1 to 6.",
+    "Notes: CREST GRAVEL",
+    "1 hairpin 2 tight 3 square 4 medium 5 fast 6 kink",
+    "up faster down slower c crest g gravel x erase q menu",
+  ]
+}
+
+test "the race and the results have no prompts" {
+  var player = Player((80, 20), road: 31)
+  player.press("r")
+  if each(false, true) {
+    player.race_until(race => race.car.at() >= 935)
+  } else {
+    _ = player.race_as_pilot(daring: 0, swerves: false)
+    player.press(enter)
+  }
+
+  for text in ["reached", "Crest in", "Gravel in", "how tight"] {
+    expect not player.screen().contains(text)
+  }
+}
+
 // The line of the title that's about the road.
 fn Player.road_line(edit self) -> Text {
   (@screen().lines().first_where(line => line.contains(" km, ")) else panic("no title")).trim()
