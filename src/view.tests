@@ -960,6 +960,54 @@ test "by daylight, a prompt says where c or g will go, and there's none with not
   expect player.app.book.notes.map(note => note.at) == [noted_at]
 }
 
+// How far ahead the line says that a feature starts, which is 0 once it has been reached.
+fn prompted_meters(line: Str, kind: Kind) -> Int? {
+  (ahead, reached) = match kind {
+    :crest => ("Crest in ", "Crest reached.")
+    :gravel => ("Gravel in ", "Gravel reached.")
+    :bend => ("The bend in ", "This bend")
+  }
+
+  if line.contains(reached) { return 0 }
+  rest = try line.cut_text(ahead).1
+  meters = rest.cut_text(" m").0.to_int() else panic("no distance in {line}")
+  expect meters > 0
+  meters
+}
+
+test "each key has a prompt just when it would note a real feature, and notes the one that's named" (
+  number: RoadNumber,
+  which: u8,
+  offset: i8,
+) {
+  features = Road(number).features
+  near = features[Int(which) % features.size]
+  places = [
+    near.at + Int(offset),
+    near.at - 71,
+    near.at - 70,
+    near.at,
+    near.end + 20,
+    near.end + 21,
+  ]
+  var player = by_daylight(number, 0)
+  for at in places.map(place => place.clamp(0, player.app.road.length())).sorted() {
+    player.drive_to(at)
+    line = player.prompt_line()
+    expect line.ends_with(".")  // It isn't cut off.
+    for key in ["c", "g", "3"] {
+      player.press(key)
+      [note] = copy player.app.book.notes else panic("not one note")
+      player.use_book(Notebook())
+      is_real = features.any(
+        feature => feature.at == note.at and feature.hazard.kind() == note.hazard.kind()
+      )
+      expect prompted_meters(line, note.hazard.kind())
+        == if is_real { some(max(note.at - at, 0)) } else { none }
+    }
+  }
+}
+
 test "all three prompts fit at 80 by 20, with my notes and the keys" {
   var player = by_daylight(31, 935)
   player.press("cg")
