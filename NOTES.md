@@ -22,11 +22,12 @@
 16. Choosing a timing changes no note, ghost or save.
 17. Until I forget a road, the game never destroys a save that it didn't load or write.
 18. If quitting exits with 0, every road that had notes or a ghost has a save.
+19. A prompt always names the feature that its key would note.
 
 ## Other rules
 - A road has ten bends, with at least one of each severity, two crests and two patches of gravel. Gravel covers a bend of severity 2 to 5, and the 10 m before it.
 - By daylight I set the pace, and the car steers itself. I tap only a bend's severity, and its side and place are filled in.
-- A tap from 70 m before a feature to 20 m after it is noted at that feature's start. Of two in reach, it goes to the one that starts nearer. A second tap replaces the first.
+- A second tap for a feature replaces the first. The prompt for a crest or gravel stays the same once it's noted.
 - A tap with nothing in reach is noted where the car is, and is called like any other. A stray bend takes the direction of the nearest real one.
 - Calls go by whole meters, so with the late timing it can take 2 km/h more to make one earlier.
 - The menu shows the timing of the next race, and not that of the one under way.

@@ -11,7 +11,7 @@ import ./picture { Ink }
 import ./plan
 import ./race { Race }
 import ./recce { Recce }
-import ./road { Feature, Pose, Road }
+import ./road { Feature, Kind, Pose, Road }
 import ./scene
 import ./words
 
@@ -111,7 +111,7 @@ pub fn recce(ink: Ink, road: Road, drive: Recce, book: Notebook) {
     plan_panel(road, drive.distance, drive.target(road, :bend), width: :percent(36), full_rows: 17)
   })
 
-  ui.label(" {recce_prompt(road, drive, book)}", style: bold)
+  prompt_line(road, drive, book)
   notebook_line(drive, book)
   severity_key()
 }
@@ -123,8 +123,26 @@ pub fn plan_panel(road: Road, distance: F64, marked: Feature?, width: ui.Length,
   })
 }
 
-fn recce_prompt(road: Road, drive: Recce, book: Notebook) -> Text {
-  bend = drive.target(road, :bend) else return "Watch for bends, crests and loose gravel."
+// Says what each key would note. The three prompts together only just fit in 80 columns.
+fn prompt_line(road: Road, drive: Recce, book: Notebook) {
+  var runs = List<Run>()
+  for (kind, name) in [(Kind.crest, "Crest"), (Kind.gravel, "Gravel")] {
+    feature = drive.target(road, kind) else continue
+    place = if feature.at > drive.at() { "in {feature.at - drive.at()} m" } else { "reached" }
+    style = Style { color: words.hazard_color(feature.hazard), bold: true }
+    runs.push(Run { text: " {name} {place}.", style })
+  }
+
+  if drive.target(road, :bend) is some(bend) {
+    runs.push(Run { text: " {bend_prompt(bend, drive, book)}", style: bold })
+  } else if runs.is_empty() {
+    runs.push(Run { text: " Watch for bends, crests and loose gravel.", style: bold })
+  }
+
+  ui.styled_text(runs, wraps: false)
+}
+
+fn bend_prompt(bend: Feature, drive: Recce, book: Notebook) -> Text {
   place = if bend.at > drive.at() { "The bend in {bend.at - drive.at()} m" } else { "This bend" }
   note = book.find(bend.at, :bend) else return "{place}: how tight is it? Tap 1 to 6."
   "{place} is noted as {words.hazard_name(note.hazard)}."
