@@ -1,7 +1,7 @@
 # Notes
 
 ## Open questions
-- **Should a late call be a full third nearer at high speed, even with no room to brake?** Rule 2 has always meant room to go on for 1.5 s and then stop. Above about 100 km/h, a third nearer is less than that: 132 m in sixth gear, where it takes 159 m. The ticket doesn't name rule 2, so here it wins, and late calls in gears 4, 5 and 6 come at 92, 120 and 160 m, and not at 89, 108 and 132 m.
+- **Should forgetting a road remove a save that the game has never been able to read?** A road that I've forgotten stays gone. But if the folder has been unusable since the start, I've only seen this game's notes, and the save may have a ghost that I never meant to give up. So that save is still loaded when the folder turns up.
 
 ## Rules that must always hold
 1. My notes are called in road order, each one once, exactly as I recorded them, even when they're wrong.
@@ -28,7 +28,8 @@
 - A road has ten bends, with at least one of each severity, two crests and two patches of gravel. Gravel covers a bend of severity 2 to 5, and the 10 m before it.
 - By daylight I set the pace, and the car steers itself. I tap only a bend's severity, and its side and place are filled in.
 - A second tap for a feature replaces the first. The prompt for a crest or gravel stays the same once it's noted.
-- A tap with nothing in reach is noted where the car is, and is called like any other. A stray bend takes the direction of the nearest real one.
+- A tap with nothing in reach is noted where the car is, and is called like any other. A stray bend takes the side of the real one whose start is nearest, even if another ends nearer.
+- Late calls keep their room to brake, which is to go on for 1.5 s and then stop, even where that makes them less than a third nearer.
 - Calls go by whole meters, so with the late timing it can take 2 km/h more to make one earlier.
 - The menu shows the timing of the next race, and not that of the one under way.
 - Crests and gravel join a call just as bends do. Calls that don't fit in the row of large cards get small ones underneath, after a clear row and the word "then", and move up as earlier ones are passed.
@@ -60,5 +61,4 @@
 - Quitting reads every save. One that has been damaged since counts as not saved, even if I haven't changed its road. A healthy one that was put in its place doesn't, unless I have.
 - If the folder only becomes usable during a game, its saves are loaded then, and never written over. One for a road that I've already noted or raced counts as changed outside the game, unless it has just the same notes and ghost, so what I did on that road isn't saved.
 - If the folder is swapped during a game, the new one is opened at the next change or on quitting. An exact copy of a save is the same save, and any other is treated as in the line above.
-- Forgetting a road before the folder has ever been usable forgets only what I did in this game, and its save is still loaded.
 - If the record of the road that I was last on can't be read, the game opens on a random one.
