@@ -61,6 +61,11 @@ pub type App {
     identical(@logbook.obstacles, old @logbook.obstacles)
   }
 
+  // Nothing else gives the saver leave to remove a save that isn't the game's own.
+  claim every method except [forget] {
+    every number in @logbook.forgotten { (old @logbook).forgotten.has(number) }
+  }
+
   // The choice of timing holds on every road.
   claim every method except [next_timing] { @timing == old @timing }
 
@@ -213,7 +218,8 @@ pub fn App.forget(edit self, number: RoadNumber) {
   claim every other: RoadNumber {
     other == number
       or (identical(@logbook.entry(other), (old @logbook).entry(other))
-        and @logbook.obstacles.get(other) == (old @logbook).obstacles.get(other))
+        and @logbook.obstacles.get(other) == (old @logbook).obstacles.get(other)
+        and @logbook.forgotten.has(other) == (old @logbook).forgotten.has(other))
   }
 
   claim identical(@road, old @road)

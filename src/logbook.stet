@@ -54,6 +54,13 @@ pub fn Logbook.forget(edit self, number: RoadNumber) {
 
 // Takes in all that's now in the way. A road whose obstacle has gone is due to be saved.
 pub fn Logbook.set_obstacles(edit self, take obstacles: Obstacles) {
+  claim identical(self, Logbook { ..old self, obstacles: old obstacles, changed: @changed })
+  claim every number: RoadNumber {
+    @changed.has(number)
+      == ((old @changed).has(number)
+        or ((old @obstacles).has(number) and not @obstacles.has(number)))
+  }
+
   for number, _ in @obstacles {
     if not obstacles.has(number) { @changed.add(number) }
   }

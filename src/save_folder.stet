@@ -130,6 +130,16 @@ fn SaveFolder.read_last_road(self) -> RoadNumber? {
 
 // Whatever goes wrong, this leaves the old save or the new one. A road with nothing has no save.
 pub fn SaveFolder.save_road(self, number: RoadNumber, progress: Progress, edit ledger: Ledger) {
+  // The road's save is only removed or replaced if the latest look found it the game's own, or
+  // gone.
+  claim before io.Folder.remove(_, _, _) {
+    last SaveFolder.is_in_the_way(number: number) returned false
+  }
+
+  claim before file_changes.PendingFile.commit_unsynced(_) {
+    last SaveFolder.is_in_the_way(number: number) returned false
+  }
+
   if @is_in_the_way(number, ledger) { fail InTheWay {} }
   if progress.is_empty() {
     @remove(number, edit ledger)
