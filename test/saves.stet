@@ -1,4 +1,5 @@
-// Starts the built program on 500 saved roads, and ends it in the ways that mustn't lose a note.
+// Starts the built program on 500 saved roads, ends it in the ways that mustn't lose a note, and
+// changes its saves from outside.
 import io
 import tasks
 import ../src/logbook { Progress }
@@ -48,5 +49,14 @@ fn main() {
   second.press("t", "Calls: late")
   second.press("\rg", "GRAVEL  CREST")
   second.close_terminal()
-  start_on("Road 7, 2.10 km, 16 notes, best time").expect_exit(0, keys: "q")
+
+  // One save goes, and a backup is copied over another.
+  var third = start_on("Road 7, 2.10 km, 16 notes, best time")
+  (lost, backup) = (io.read("{saves}/road-500.save"), save_file.encode(7, Progress {}))
+  io.remove("{saves}/road-500.save")
+  io.save("{saves}/road-7.save", backup)
+  third.press("\rxq", "changed outside the game")
+  third.expect_exit(1, keys: "q")
+  if io.read("{saves}/road-500.save") != lost { panic("road 500 wasn't saved again") }
+  if io.read("{saves}/road-7.save") != backup { panic("the backup was written over") }
 }
