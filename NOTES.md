@@ -59,6 +59,6 @@
 - The road that I'm on counts as something to save, so quitting with a folder that never worked exits with 1, even if I wrote no note.
 - With something unsaved, Ctrl-C exits with 1, as quitting does. Quitting waits for as long as the disk takes. A signal, even during that wait, gives saving 30 s more, and a second one changes nothing. The game ends by that signal as soon as it has saved, or else says "Not saved" first.
 - Quitting reads every save. One that has been damaged since counts as not saved, even if I haven't changed its road. A healthy one that was put in its place doesn't, unless I have.
-- If the folder only becomes usable during a game, its saves are loaded then, and never written over. One for a road that I've already noted or raced counts as changed outside the game, unless it has just the same notes and ghost, so what I did on that road isn't saved.
+- If the folder only becomes usable during a game, its saves are loaded then, and never written over. One for a road that I've already noted or raced counts as changed outside the game, so what I did on that road isn't saved. One with just the same notes and ghost counts as mine.
 - If the folder is swapped during a game, the new one is opened at the next change or on quitting. An exact copy of a save is the same save, and any other is treated as in the line above.
 - If the record of the road that I was last on can't be read, the game opens on a random one.

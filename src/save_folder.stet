@@ -130,8 +130,7 @@ fn SaveFolder.read_last_road(self) -> RoadNumber? {
 
 // Whatever goes wrong, this leaves the old save or the new one. A road with nothing has no save.
 pub fn SaveFolder.save_road(self, number: RoadNumber, progress: Progress, edit ledger: Ledger) {
-  // The road's save is only removed or replaced if the latest look found it the game's own, or
-  // gone.
+  // The old save only goes if the latest look found that it's the game's own.
   claim before io.Folder.remove(_, _, _) {
     last SaveFolder.is_in_the_way(number: number) returned false
   }
