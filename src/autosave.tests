@@ -192,6 +192,36 @@ test "without --saves, they're in the usual place for a user's data" with scenar
   })
 }
 
+// Whether there's a file or a folder there on the machine.
+fn is_on_disk(path: Path) -> Bool {
+  main_host().run_function(() => io.exists(path) catch e { panic("{e}") })
+}
+
+test "LOCALAPPDATA comes before HOME, and XDG_DATA_HOME before both" with scenarios {
+  (setting, folder) = each(("XDG_STATE_HOME=/state", "/local"), ("XDG_DATA_HOME=/data", "/data"))
+  settings = ["HOME=/home/ann", "LOCALAPPDATA=/local", setting]
+  scenarios.run(main.main, autostart: false, settings: settings, () => {
+    var game = Game.start("--road 7")
+    game.write_note()
+    expect game.quit() == 0
+    expect read_file_bytes("{folder}/pacenotes/road-7.save")
+      == save_file.encode(7, logbook.crest_at(0))
+
+    expect not is_on_disk("/home/ann") and is_on_disk("/local") == (folder == "/local")
+  })
+}
+
+test "with NO_COLOR, the road is drawn in characters, by daylight and in the fog" with scenarios {
+  (setting, has_color) = each(("NO_COLOR=1", false), ("NO_COLOR=", true))
+  scenarios.run(main.main, autostart: false, settings: ["HOME=/home/ann", setting], () => {
+    var game = on_road(7)
+    for (keys, shown) in [("\r", "DAYLIGHT DRIVE"), ("qr", "Ready")] {
+      game.press(keys, shown)
+      expect game.screen().contains("#") != has_color and game.screen().contains("▄") == has_color
+    }
+  })
+}
+
 // Leaves road 31 with one note, a LEFT 4 on its first bend.
 fn save_first_bend() {
   var game = on_road(31)
@@ -688,6 +718,17 @@ test "quitting saves again whatever has gone, even with no change" with scenario
     expect game.quit() == 0
     game = Game.start()
     expect game.screen().contains("Road 8,") and game.listed() == ["7 3 notes", "8 1 note"]
+  })
+}
+
+test "a healthy save that's copied over a road that I haven't changed is left, without a word"
+    with scenarios {
+  on_machine(() => {
+    game = with_my_folder()
+    write_file(road_7, save_with_notes(7, 1))
+    expect game.quit() == 0 and game.last_words() == ""
+    expect read_file_bytes(road_7) == save_with_notes(7, 1)
+    expect Game.start().listed() == ["7 1 note", "8 1 note"]
   })
 }
 

@@ -1449,3 +1449,72 @@ test "a road has one ghost and one best time, whichever timing set it"
     expect player.app.ghost == best.trail
   })
 }
+
+// How many cells of the view from above are highlighted.
+fn Player.highlighted_cells(edit self) -> Size {
+  runs = plan_rows(@frame()).flat_map(row => row.filter(run => run.style.color is :yellow))
+  runs.sum(run => run.text.char_count())
+}
+
+test "only a bend that's in reach is highlighted from above" {
+  var player = by_daylight(7, 0)
+  expect player.highlighted_cells() == 0
+  player.drive_to(45)
+  expect player.prompt_line() == "Gravel in 65 m." and player.highlighted_cells() == 0
+  player.drive_to(80)
+  expect player.prompt_line().contains("The bend in 40 m") and player.highlighted_cells() > 0
+
+  // That bend starts 10 m into the gravel, so nothing nearer than the gravel is highlighted.
+  rows = plan_rows(player.frame())
+  gravel = rows.find_where(row => row.any(run => run.text.contains("▒"))) else panic("no gravel")
+  expect not rows[gravel + 1..].any(row => has_dots(row, :yellow))
+}
+
+test "the view from above and the advice follow the selected line of the results" {
+  var player = Player()
+  player.press("r")
+  road = App(7).road
+  player.race_until(race => race.is_finished(road))
+  player.press(enter)
+
+  // The car's mark hides the sign of what it's on, and leaves the name.
+  expect player.selected_line().km == "0.11" and player.screen().contains("▲ gravel")
+  expect player.screen().contains("\n This gravel had no note. Tap g to add one.\n")
+
+  player.press(down)
+  expect player.screen().cut_text("▲").1?.contains("▒ gravel") == true
+  expect player.screen().contains("\n This bend had no note. Tap 1 to 6 to add one.\n")
+
+  player.press(down.repeat(5))
+  expect player.selected_line().km == "0.73" and player.screen().contains("▲ crest")
+  from_above = player.screen().lines().filter_map(line => line.cut_text("│").1).join("\n")
+  expect from_above.contains("▲") and not from_above.contains("gravel")
+  expect player.screen().contains("\n This crest had no note. Tap c to add one.\n")
+}
+
+test "the dashboard marks the gear that's chosen, and no other" {
+  var player = Player()
+  player.press("r")
+  for (key, marked) in [("3", " 3 "), (up, " 4 "), ("1", " 1 ")] {
+    player.press(key)
+    dashboard = copy player.frame().runs()[22]
+    expect dashboard.filter(run => run.style.reverse).map(run => run.text) == [marked]
+  }
+}
+
+test "two cards are joined by » only if their notes are called together" {
+  (second, meters, is_joined) = each((195, 115, true), (196, 116, false))
+  var player = Player(), book = Notebook()
+  for at in [60, second] { book.write(Note { at, hazard: :crest }) }
+  player.use_book(book)
+  player.press("r")
+  player.race_until(race => race.car.at() >= 80)
+  expect cards.read_cards(player.screen()).map(card => card.at) == [0, meters]
+  expect player.screen().contains("CREST     now") and player.screen().contains("»") == is_joined
+}
+
+test "the road after the last one is road 0" {
+  var player = Player(road: 9223372036854775807)
+  player.press("n")
+  expect player.road_line().starts_with("Road 0,")
+}
