@@ -2,11 +2,11 @@
 import ./app { App }
 import ./road { RoadNumber }
 import ./save_folder { Contents, Survey }
-import ./saver { Desk, Job, Problem, Report }
+import ./saver { Changes, Desk, Job, Problem, Report }
 import ./words
 
 pub type Autosave {
-  unsaved: Job = Job {},
+  unsaved: Changes = Changes {},
   road: RoadNumber? = none,  // the last road, as it's saved or is due to be
   problem: Problem? = none,  // what went wrong with the latest job
   has_loaded: Bool = false,
@@ -43,7 +43,7 @@ pub fn Autosave.finish(edit self, edit app: App) {
 }
 
 pub fn Autosave.accept(edit self, edit app: App, report: Report) {
-  (@is_waiting, @unsaved, @problem) = (false, report.left, none)
+  (@is_waiting, @unsaved, @problem) = (false, report.unsaved, none)
   @gather(edit app)  // A road may have been forgotten while the saver was at work.
   match report.outcome {
     :opened(contents) => @load(edit app, contents)
@@ -102,6 +102,6 @@ fn Autosave.gather(edit self, edit app: App) {
 }
 
 fn Autosave.post(edit self, app: App, is_quitting: Bool) {
-  Desk.post(Job { ..@unsaved, held: Set.of(app.logbook.obstacles.keys()), is_quitting })
+  Desk.post(Job { changes: @unsaved, held: Set.of(app.logbook.obstacles.keys()), is_quitting })
   (@is_due, @is_waiting) = (false, true)
 }

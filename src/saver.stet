@@ -7,15 +7,21 @@ import ./logbook { Roads }
 import ./road { RoadNumber }
 import ./save_folder { Contents, InTheWay, InUse, Ledger, SaveFolder, Survey }
 
-pub data Job {
+// What the game has to have saved.
+pub data Changes {
   roads: Roads = Map(),
   forgotten: Set<RoadNumber> = Set(),  // those of `roads` whose saves go, whoever wrote them
-  held: Set<RoadNumber> = Set(),       // those that had an obstacle, which may have gone since
   last_road: RoadNumber? = none,
-  is_quitting: Bool = false,  // Every save is then read, to be sure of it.
 }
 
-pub fn Job.is_empty(self) -> Bool { @roads.is_empty() and @last_road is none }
+pub fn Changes.is_empty(self) -> Bool { @roads.is_empty() and @last_road is none }
+
+// What the game asks of the saver.
+pub data Job {
+  changes: Changes = Changes {},
+  held: Set<RoadNumber> = Set(),  // the roads that had an obstacle, which may have gone since
+  is_quitting: Bool = false,      // Every save is then read, to be sure of it.
+}
 
 pub type Problem = no_home | in_use | cant_open(io.Error) | cant_write(io.Error)
 
@@ -42,8 +48,8 @@ pub type Outcome =
   | tried(Survey, Problem?)
   | failed(Problem)
 
-// `left` is the part of the job that wasn't done.
-pub data Report { outcome: Outcome, left: Job }
+// The saver's answer. `unsaved` has those of the job's changes that it didn't save.
+pub data Report { outcome: Outcome, unsaved: Changes }
 
 pub type Stage = idle | posted(Job) | working | done(Report)
 
@@ -93,8 +99,8 @@ pub fn open_folder() -> Report {
 pub fn serve(path: Path?) {
   var folder: SaveFolder? = none, ledger = Ledger(), is_first = true
   while desk_changed.wait_for_item(() => Desk.pick_up()) is :ok(job) {
-    var left = job
-    outcome = carry_out(edit left, path, edit folder, edit ledger, is_first) catch e {
+    var unsaved = job.changes
+    outcome = carry_out(job, edit unsaved, path, edit folder, edit ledger, is_first) catch e {
       match e {
         InUse(_) => Outcome.failed(:in_use)
         io.Error(error) => Outcome.failed(:cant_open(error))
@@ -102,14 +108,15 @@ pub fn serve(path: Path?) {
       }
     }
 
-    Desk.put_down(Report { outcome, left })
+    Desk.put_down(Report { outcome, unsaved })
     is_first = false
   }
 }
 
-// Takes each thing out of the job as it's done.
+// Takes each of the job's changes out of `unsaved` as it's saved.
 fn carry_out(
-  edit job: Job,
+  job: Job,
+  edit unsaved: Changes,
   place: Path?,
   edit folder: SaveFolder?,
   edit ledger: Ledger,
@@ -118,13 +125,14 @@ fn carry_out(
   path = place else return :failed(:no_home)
   ledger.confirm_loaded(job.held)
   if folder is some(open) and cores.without_blocking(() => open.is_in_place()) {
-    (left, updated, problem) = cores.without_blocking(() => write(job, open, ledger))
-    (job, ledger) = (left, updated)
+    attempt = cores.without_blocking(() => write(job.changes, open, ledger))
+    (unsaved, ledger) = (attempt.unsaved, attempt.ledger)
 
     // On a slow disk, there has been time for the folder to be removed or swapped.
     if cores.without_blocking(() => open.is_in_place()) {
-      survey = cores.without_blocking(() => open.survey(job.held, job.is_quitting, ledger))
-      return :tried(survey, problem)
+      held = job.held.union(attempt.blocked)
+      survey = cores.without_blocking(() => open.survey(held, job.is_quitting, ledger))
+      return :tried(survey, attempt.problem)
     }
   }
 
@@ -145,30 +153,44 @@ fn open_and_read(path: Path, take ledger: Ledger) -> (SaveFolder, Contents, Ledg
   (folder, contents, ledger)
 }
 
-// Returns what's left of the job. One file that can't be written doesn't hold up the others.
-fn write(take job: Job, folder: SaveFolder, take ledger: Ledger) -> (Job, Ledger, Problem?) {
-  var problem: Problem? = none
-  for number, progress in copy job.roads {
+// What came of writing a job's changes.
+data Attempt {
+  unsaved: Changes,
+  ledger: Ledger,
+  blocked: Set<RoadNumber>,  // the roads that turned out to have another save in their way
+  problem: Problem?,
+}
+
+// One file that can't be written doesn't hold up the others.
+fn write(changes: Changes, folder: SaveFolder, take ledger: Ledger) -> Attempt {
+  var unsaved = changes, blocked = Set<RoadNumber>(), problem: Problem? = none
+  for number, progress in changes.roads {
     {
-      if job.forgotten.has(number) {
+      if changes.forgotten.has(number) {
         folder.remove(number, edit ledger)
-        job.forgotten.swap_remove(number)  // A second try mustn't remove a save that came since.
+
+        // A second try mustn't remove a save that came since.
+        unsaved.forgotten.swap_remove(number)
       }
 
       folder.save_road(number, progress, edit ledger)
-      job.roads.swap_remove(number)
+      unsaved.roads.swap_remove(number)
     } catch e {
       match e {
-        InTheWay(_) => job.held.add(number)
+        InTheWay(_) => blocked.add(number)
         io.Error(error) => problem = :cant_write(error)
       }
     }
   }
 
-  if job.last_road is some(number) {
-    job.last_road = none
-    folder.save_last_road(number) catch e { (job.last_road, problem) = (number, :cant_write(e)) }
+  if changes.last_road is some(number) {
+    {
+      folder.save_last_road(number)
+      unsaved.last_road = none
+    } catch e {
+      problem = :cant_write(e)
+    }
   }
 
-  (job, ledger, problem)
+  Attempt { unsaved, ledger, blocked, problem }
 }
