@@ -95,12 +95,19 @@ pub fn open_folder() -> Report {
   wait_for_report() else panic("nothing cancels the game's task before it starts")
 }
 
+type Saver {
+  path: Path?,
+  folder: SaveFolder? = none,  // once it has been opened
+  ledger: Ledger = Ledger(),
+  is_first_job: Bool = true,
+}
+
 // Does each job that's posted, until it's canceled. `path` is none if the user has no home folder.
 pub fn serve(path: Path?) {
-  var folder: SaveFolder? = none, ledger = Ledger(), is_first = true
+  var saver = Saver { path }
   while desk_changed.wait_for_item(() => Desk.pick_up()) is :ok(job) {
     var unsaved = job.changes
-    outcome = carry_out(job, edit unsaved, path, edit folder, edit ledger, is_first) catch e {
+    outcome = saver.carry_out(job, edit unsaved) catch e {
       match e {
         InUse(_) => Outcome.failed(:in_use)
         io.Error(error) => Outcome.failed(:cant_open(error))
@@ -109,41 +116,39 @@ pub fn serve(path: Path?) {
     }
 
     Desk.put_down(Report { outcome, unsaved })
-    is_first = false
+    saver.is_first_job = false
   }
 }
 
-// Takes each of the job's changes out of `unsaved` as it's saved.
-fn carry_out(
-  job: Job,
-  edit unsaved: Changes,
-  place: Path?,
-  edit folder: SaveFolder?,
-  edit ledger: Ledger,
-  is_first: Bool,
-) -> Outcome {
-  path = place else return :failed(:no_home)
-  ledger.confirm_loaded(job.held)
-  if folder is some(open) and cores.without_blocking(() => open.is_in_place()) {
-    attempt = cores.without_blocking(() => write(job.changes, open, ledger))
-    (unsaved, ledger) = (attempt.unsaved, attempt.ledger)
+// Saves the job's changes, and takes them out of `unsaved`. With no folder to save them in, it
+// opens one instead.
+fn Saver.carry_out(edit self, job: Job, edit unsaved: Changes) -> Outcome {
+  @ledger.confirm_loaded(job.held)
+  folder = @folder else return @open()
+  if has_moved(folder) { return @open() }
 
-    // On a slow disk, there has been time for the folder to be removed or swapped.
-    if cores.without_blocking(() => open.is_in_place()) {
-      held = job.held.union(attempt.blocked)
-      survey = cores.without_blocking(() => open.survey(held, job.is_quitting, ledger))
-      return :tried(survey, attempt.problem)
-    }
-  }
+  attempt = cores.without_blocking(() => write(job.changes, folder, @ledger))
+  (unsaved, @ledger) = (attempt.unsaved, attempt.ledger)
+
+  // On a slow disk, there has been time for the folder to be removed or swapped.
+  if has_moved(folder) { return @open() }
+  :tried(survey_after(job, attempt, folder), attempt.problem)
+}
+
+fn has_moved(folder: SaveFolder) -> Bool { not cores.without_blocking(() => folder.is_in_place()) }
+
+// Opens whichever folder is now at the path, and reads its saves.
+fn Saver.open(edit self) -> Outcome {
+  path = @path else return :failed(:no_home)
 
   // At the start there's no game to hold up, and many saves are read much sooner on this thread.
-  (opened, contents, updated) = if is_first {
-    open_and_read(path, ledger)
+  (folder, contents, ledger) = if @is_first_job {
+    open_and_read(path, @ledger)
   } else {
-    cores.without_blocking(() => open_and_read(path, ledger))
+    cores.without_blocking(() => open_and_read(path, @ledger))
   }
 
-  (folder, ledger) = (opened, updated)
+  (@folder, @ledger) = (folder, ledger)
   :opened(contents)
 }
 
@@ -193,4 +198,11 @@ fn write(changes: Changes, folder: SaveFolder, take ledger: Ledger) -> Attempt {
   }
 
   Attempt { unsaved, ledger, blocked, problem }
+}
+
+// Sees what has gone, and what's in the way of each road that was held back or has just been
+// blocked.
+fn survey_after(job: Job, attempt: Attempt, folder: SaveFolder) -> Survey {
+  held = job.held.union(attempt.blocked)
+  cores.without_blocking(() => folder.survey(held, job.is_quitting, attempt.ledger))
 }
