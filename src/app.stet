@@ -126,7 +126,7 @@ pub fn App.progress(self) -> Progress {
 fn App.log_progress(edit self) { @logbook.put(@road.number, @progress()) }
 
 // Takes in the saves of a folder that has just been opened.
-pub fn App.load(edit self, saves: Roads, damaged: Set<RoadNumber>) {
+pub fn App.load(edit self, saves: Roads, obstacles: Obstacles) {
   // A road with nothing on it yet gets exactly its save, and any other road stays as it is.
   claim every number: RoadNumber {
     if kept(old self, number).is_empty() and saves.get(number) is some(saved) {
@@ -137,7 +137,7 @@ pub fn App.load(edit self, saves: Roads, damaged: Set<RoadNumber>) {
   }
 
   @log_progress()
-  @logbook.load(saves, damaged)
+  @logbook.load(saves, obstacles)
   if @progress().is_empty() {
     Progress { book, ghost } = @logbook.get(@road.number)
     (@book, @ghost) = (book, ghost)

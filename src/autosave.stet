@@ -63,19 +63,24 @@ fn Autosave.load(edit self, edit app: App, contents: Contents) {
   // The player can't have meant to forget a save in a folder that had never been read.
   if not @has_loaded { @unsaved.forgotten = Set() }
 
-  saves = contents.roads.filter((number, _) => not @unsaved.forgotten.has(number))
-  app.load(saves, contents.damaged.difference(@unsaved.forgotten))
+  saves = @unless_forgotten(contents.roads)
+  app.load(saves, @unless_forgotten(contents.obstacles))
   @unsaved.roads.retain((number, _) => not saves.has(number))
   (@road, @unsaved.last_road) = (contents.last_road, none)
   (@has_loaded, @is_due) = (true, true)  // The next job's survey finds what the folder lacks.
 }
 
 fn Autosave.take_in(edit self, edit app: App, survey: Survey) {
-  app.set_obstacles(survey.obstacles.filter((number, _) => not @unsaved.forgotten.has(number)))
+  app.set_obstacles(@unless_forgotten(survey.obstacles))
 
   // Whatever has gone is saved again at once, unless that's what has just failed.
   app.save_again(survey.gone.filter(number => not @unsaved.roads.has(number)))
   if not survey.has_last_road and @unsaved.last_road is none { @road = none }
+}
+
+// Leaves out what the saver saw of roads whose saves it has yet to remove.
+fn Autosave.unless_forgotten<T: Copy>(self, seen: Map<RoadNumber, T>) -> Map<RoadNumber, T> {
+  seen.filter((number, _) => not @unsaved.forgotten.has(number))
 }
 
 // Why each thing that's left after `finish` isn't saved.

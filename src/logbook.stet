@@ -73,7 +73,7 @@ pub fn Logbook.save_again(edit self, numbers: Set<RoadNumber>) { @changed.add_al
 // Takes in the saves of a folder that has just been opened, apart from the game's own. If that's
 // during a game, a road may have been played without its save, and then neither version replaces
 // the other.
-pub fn Logbook.load(edit self, saves: Roads, damaged: Set<RoadNumber>) {
+pub fn Logbook.load(edit self, saves: Roads, obstacles: Obstacles) {
   claim every number: RoadNumber {
     if not (old @roads).has(number) and saves.get(number) is some(saved) {
       identical(@entry(number), saved.value)
@@ -83,13 +83,13 @@ pub fn Logbook.load(edit self, saves: Roads, damaged: Set<RoadNumber>) {
   }
 
   // No save that's there is due to be written, and one that differs from the logbook never will be.
-  claim every number in damaged { @obstacles.has(number) }
+  claim every number, _ in obstacles { @obstacles.has(number) }
   claim every number, saved in saves {
     not @changed.has(number)
       and if (old @roads).get(number) is some(mine) and mine != saved { @obstacles.has(number) }
   }
 
-  @set_obstacles(Map.of(damaged.keys(), number => (number, Obstacle.damaged)))
+  @set_obstacles(obstacles)
   @changed.retain(number => not saves.has(number))
   for number, saved in saves {
     if @roads.has(number) {

@@ -6,6 +6,8 @@ pub fn crest_at(at: Size) -> Progress {
   Progress { book }
 }
 
+pub fn damaged(number: RoadNumber) -> Obstacles { Map.of_pairs([(number, Obstacle.damaged)]) }
+
 // Each pair is a road, and the place of its one note.
 fn roads_of(crests: [(RoadNumber, Size)]) -> Roads {
   Map.of(crests, ((number, at)) => (number, Frozen.of(crest_at(at))))
@@ -13,7 +15,7 @@ fn roads_of(crests: [(RoadNumber, Size)]) -> Roads {
 
 test "a road is due to be saved once for each change, and not for being looked at" {
   var logbook = Logbook()
-  logbook.load(roads_of([(7, 70), (8, 80)]), Set())
+  logbook.load(roads_of([(7, 70), (8, 80)]), Map())
   logbook.put(7, crest_at(70))
   logbook.put(9, Progress {})
   expect logbook.take_changes().is_empty()
@@ -26,7 +28,7 @@ test "saves that turn up late are taken in, and never replaced by a road that wa
   var logbook = Logbook()
   for number in 1..=4 { logbook.put(number, crest_at(10)) }
   logbook.forget(5)
-  logbook.load(roads_of([(1, 10), (2, 20), (5, 50)]), Set.of<RoadNumber>([3]))
+  logbook.load(roads_of([(1, 10), (2, 20), (5, 50)]), damaged(3))
   expect logbook.roads == roads_of([(1, 10), (2, 10), (3, 10), (4, 10), (5, 50)])
   expect logbook.held_back() == [(2, :changed_outside), (3, :damaged)]
     and logbook.obstacles.size == 2

@@ -37,12 +37,14 @@ pub data InUse {}
 // A road's save isn't the game's own.
 pub data InTheWay {}
 
+// What a folder has when it's opened.
 pub data Contents {
-  roads: Roads = Map(),              // apart from the game's own
-  damaged: Set<RoadNumber> = Set(),  // those whose saves are damaged, or can't be read
+  roads: Roads = Map(),  // apart from the game's own
+  obstacles: Obstacles = Map(),
   last_road: RoadNumber? = none,
 }
 
+// How the folder stands after a job.
 pub data Survey {
   obstacles: Obstacles = Map(),
   gone: Set<RoadNumber> = Set(),  // those that had a save, and now have none
@@ -80,7 +82,7 @@ pub fn SaveFolder.read(self, edit ledger: Ledger) -> Contents {
         contents.roads[number] = Frozen.of(progress)
         ledger.offered[number] = digest
       }
-      :damaged => contents.damaged.add(number)
+      :damaged => contents.obstacles[number] = :damaged
       :missing | :own => {}
     }
   }

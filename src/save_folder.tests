@@ -1,5 +1,5 @@
 import system { FakeDisk }
-import ./logbook { crest_at }
+import ./logbook { crest_at, damaged }
 
 with Fs, Disk, FileInfo, FileControl = FakeDisk.new()
 
@@ -52,7 +52,7 @@ test "a save that's damaged or can't be read doesn't affect another" {
   }
 
   contents = read_back()
-  expect contents.damaged.keys() == [7] and contents.roads.keys() == [8]
+  expect contents.obstacles == damaged(7) and contents.roads.keys() == [8]
 }
 
 test "other files are no road's save" {
@@ -91,7 +91,7 @@ test "a power cut or a failure at any step leaves a save as it was before or aft
   contents = read_back()
   left = contents.roads.get(7)?.value else Progress {}
   expect left == after or (left == crest_at(70) and not is_saved)
-  expect contents.damaged.is_empty() and contents.roads.get(8)?.value == crest_at(80)
+  expect contents.obstacles.is_empty() and contents.roads.get(8)?.value == crest_at(80)
 }
 
 test "a save whose last sync failed is still the game's own" {

@@ -1222,7 +1222,7 @@ test "on a small terminal the list ignores its keys, even if it was asking" {
 
 test "a damaged road is listed as that, and plays from nothing until it's forgotten" {
   var player = Player((80, 20))
-  player.app.load(Map(), Set.of<RoadNumber>([7]))
+  player.app.load(Map(), logbook.damaged(7))
   expect player.road_line() == "Road 7, 2.10 km, no notes"
   player.press("{enter}cql")
   expect player.listed() == ["7 damaged"] and player.app.take_changes().is_empty()
@@ -1331,7 +1331,7 @@ test "with 500 roads at 80 by 20, the down arrow reaches each in turn" {
   ghost = pilot.drive(player.app.road, book).trail
   progress = Frozen.of(Progress { book, ghost })
   for number in reverse 1..=500 { saves[number] = progress }
-  player.app.load(saves, Set())
+  player.app.load(saves, Map())
   player.press("l")
   for number in 1..=500 {
     expect player.selected_road().starts_with("{number} 14 notes {words.stopwatch(ghost.time())}")
