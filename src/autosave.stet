@@ -1,4 +1,24 @@
 // Passes the game's changes to the saver, and holds on to them until they're saved.
+//
+// This is how a note gets from its key to the disk:
+// 1. The key changes the App's notebook. At the next frame, `gather` asks the App which roads have
+//    changed, and adds them to `unsaved`. A road with an obstacle, such as a damaged save, is held
+//    back in the App's logbook instead.
+// 2. `post` leaves a Job on the Desk, with a copy of `unsaved`. There's one job at a time, so any
+//    later changes wait in the logbook.
+// 3. The saver's task (saver.stet) picks the job up, and has its SaveFolder (save_folder.stet)
+//    write each road. That only replaces a save which the Ledger knows as the game's own. The saver
+//    then surveys the folder for obstacles and for saves that have gone, and leaves a Report on the
+//    Desk.
+// 4. At a later frame, `accept` takes back what wasn't saved, and tells the App what the survey
+//    found. Anything that has gone makes another job due at once. Anything that failed waits for
+//    the next change, or for `finish`.
+//
+// At the start, or if the folder has been removed or swapped, the saver opens it in step 3, and
+// reports its saves. The App loads each one unless the player has already played that road without
+// it, in which case the road is held back. The saver can't know which, and mustn't write over a
+// save that was turned down. So those that it has read wait in `Ledger.offered` until the next job,
+// whose `held` names the roads that are held back. The rest then become the game's own.
 import ./app { App }
 import ./road { RoadNumber }
 import ./save_folder { Contents, Survey }
@@ -7,8 +27,8 @@ import ./words
 
 pub type Autosave {
   unsaved: Changes = Changes {},
-  road: RoadNumber? = none,  // the last road, as it's saved or is due to be
-  problem: Problem? = none,  // what went wrong with the latest job
+  last_road: RoadNumber? = none,  // as the folder has it, or is due to
+  problem: Problem? = none,       // what went wrong with the latest job
   has_loaded: Bool = false,
   is_due: Bool = false,      // whether there's cause for another job
   is_waiting: Bool = false,  // for the report on `unsaved`
@@ -66,7 +86,7 @@ fn Autosave.load(edit self, edit app: App, contents: Contents) {
   saves = @unless_forgotten(contents.roads)
   app.load(saves, @unless_forgotten(contents.obstacles))
   @unsaved.roads.retain((number, _) => not saves.has(number))
-  (@road, @unsaved.last_road) = (contents.last_road, none)
+  (@last_road, @unsaved.last_road) = (contents.last_road, none)
   (@has_loaded, @is_due) = (true, true)  // The next job's survey finds what the folder lacks.
 }
 
@@ -75,7 +95,7 @@ fn Autosave.take_in(edit self, edit app: App, survey: Survey) {
 
   // Whatever has gone is saved again at once, unless that's what has just failed.
   app.save_again(survey.gone.filter(number => not @unsaved.roads.has(number)))
-  if not survey.has_last_road and @unsaved.last_road is none { @road = none }
+  if not survey.has_last_road and @unsaved.last_road is none { @queue_last_road(app.road.number) }
 }
 
 // Leaves out what the saver saw of roads whose saves it has yet to remove.
@@ -101,9 +121,12 @@ fn Autosave.gather(edit self, edit app: App) {
     @is_due = true
   }
 
-  if @road != app.road.number {
-    (@road, @unsaved.last_road, @is_due) = (app.road.number, app.road.number, true)
-  }
+  if @last_road != app.road.number { @queue_last_road(app.road.number) }
+}
+
+// Has the next job record this as the road to open on.
+fn Autosave.queue_last_road(edit self, number: RoadNumber) {
+  (@last_road, @unsaved.last_road, @is_due) = (number, number, true)
 }
 
 fn Autosave.post(edit self, app: App, is_quitting: Bool) {

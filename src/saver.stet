@@ -1,5 +1,5 @@
 // The task that has the folder of saves, so that the game never waits for the disk. It does one job
-// at a time.
+// at a time. autosave.stet tells the whole handover.
 import cores
 import io
 import tasks
