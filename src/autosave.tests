@@ -101,10 +101,7 @@ test "wrong notes come back as they were, and are raced, corrected and saved aga
     game.press("r", "Ready")
     var called = List<Text>()
     while not game.screen().contains("Finished in") {
-      for card in cards.read_cards(game.screen()) {
-        called.push_unique(words.hazard_name(card.hazard))
-      }
-
+      for name in cards.card_names(game.screen()) { called.push_unique(name) }
       wait(1s)
     }
 

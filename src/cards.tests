@@ -45,6 +45,10 @@ pub fn read_cards(screen: Str) -> List<Note> {
   notes
 }
 
+pub fn card_names(screen: Str) -> List<Text> {
+  read_cards(screen).map(card => words.hazard_name(card.hazard))
+}
+
 fn number_in(word: Str) -> Int {
   word.trim_suffix("m").to_int() else panic("{word} isn't a number")
 }

@@ -5,7 +5,7 @@ import extra/tui { Color, Frame, Run, Style }
 import ./app { with_book }
 import ./autosave { Autosave }
 import ./car { Gear }
-import ./cards
+import ./cards { card_names }
 import ./codriver { Timing }
 import ./logbook { Progress, Roads }
 import ./notes { Note, Notebook }
@@ -48,6 +48,8 @@ fn Player.screen(edit self) -> Text { @frame().text() }
 
 fn Player.use_book(edit self, take book: Notebook) { @app = with_book(@app, book) }
 
+fn Player.use_true_notes(edit self) { @use_book(pilot.true_notes(@app.road)) }
+
 fn Player.press(edit self, keys: Str) {
   @session.send_keys(keys)
   _ = @screen()
@@ -69,6 +71,15 @@ fn Player.wait(edit self, time: Duration) {
 // Goes on with the daylight drive until the car has come this far.
 fn Player.drive_to(edit self, at: Int) {
   while edit @app.phase is :recce(recce) and recce.at() < at { recce.advance(@app.road, 20ms) }
+}
+
+fn Player.wait_for_a_card(edit self) {
+  while cards.read_cards(@screen()).is_empty() { @wait(200ms) }
+}
+
+// Goes straight to the end of a race that the pilot has driven with these notes.
+fn Player.skip_to_finish(edit self, take book: Notebook, daring: Int = 0) {
+  @app.phase = :race(pilot.drive(@app.road, book, daring))
 }
 
 // Drives the race that has started by pressing keys, and goes on to the results. To save time, it
@@ -157,7 +168,7 @@ fn model_of(book: Notebook) -> Model {
   Map.of(book.notes, note => ((note.at, Int(note.hazard.kind())), note.hazard))
 }
 
-// What NOTES.md says that a key does by daylight. Of two things that are as near, it's the first.
+// What README.md says that a key does by daylight. Of two things that are as near, it's the first.
 fn press_in_model(edit model: Model, road: Road, at: Int, key: NoteKey) {
   nearest_first = road.features.sorted_by(feature => (feature.at - at).abs())
   in_reach = nearest_first.filter(feature => feature.at - 70 <= at <= feature.end + 20)
@@ -193,9 +204,8 @@ test "each key on the daylight drive writes or erases the note that a plain mode
   number: RoadNumber,
   presses: Presses,
 ) {
-  var player = Player(road: number), model = Model(), at = 0
+  var player = by_daylight(number, 0), model = Model(), at = 0
   player.session.resize((4, 4))  // as in `finish_race`
-  player.press(enter)
   for press in presses {
     at = min(at + Int(press.meters_on) % 100, player.app.road.length())
     player.drive_to(at)
@@ -212,7 +222,7 @@ test "a key in the results changes only the selected line's note, and only if it
   book.write(Note { at: 120, hazard: :crest })  // in the same place as a bend
   var player = Player()
   player.use_book(book)
-  player.app.phase = :race(pilot.drive(road, book))
+  player.skip_to_finish(book)
   player.press(enter)
 
   // The list starts on the first bad note, which is that crest.
@@ -285,16 +295,15 @@ test "the race starts from the end of the daylight drive, and calls what was tap
 }
 
 test "four stray crests don't keep a hairpin's card off the screen" {
-  var player = Player(road: 42)
+  var player = by_daylight(42, 0, size: (80, 24))
   hairpin = player.app.road.features[0]
-  player.press(enter)
   for meters in [24, 20, 16, 12] {
     player.drive_to(hairpin.at - meters)
     player.press("c")
   }
 
   player.press("1qr")
-  while cards.read_cards(player.screen()).is_empty() { player.wait(200ms) }
+  player.wait_for_a_card()
   seen = cards.read_cards(player.screen())
   expect seen.map(card => card.hazard) == [:crest, :crest, :crest, :crest, :bend(:left, 1)]
   expect seen[4].at > 90
@@ -374,7 +383,7 @@ test "a second attempt races the ghost on the same road, and replaces it by bein
   expect player.screen().contains("now the ghost to beat")
   first = player.app.ghost?.time() else panic("no ghost")
 
-  player.use_book(pilot.true_notes(player.app.road))
+  player.use_true_notes()
   player.press(enter)
   expect player.screen().contains("Level with the ghost") and player.app.road == App(7).road
   player.finish_race()
@@ -397,7 +406,7 @@ fn Player.race_as_pilot(edit self, daring: Int, swerves: Bool) -> Race {
 
 test "the ghost is the best run so far, and a slower or a tied one leaves it" {
   var player = Player()
-  player.use_book(pilot.true_notes(player.app.road))
+  player.use_true_notes()
   player.press(enter)
   leave = each(enter, "qr")  // A finished race counts whether or not its results are looked at.
 
@@ -443,7 +452,7 @@ test "the menu stops the clock and takes the keys, until it's closed" {
   player.wait(5s)
   expect player.screen().contains("Paused") and player.app.phase == before
 
-  player.press("\x1b")
+  player.press(escape)
   player.wait(1s)
   expect player.screen().contains("0:02.00")
 }
@@ -470,7 +479,7 @@ test "restarting leaves a ghost only if the race was finished" {
   player.press("qr")
   expect player.app.ghost is none
 
-  player.app.phase = :race(pilot.drive(player.app.road, Notebook()))
+  player.skip_to_finish(Notebook())
   player.press("qr")
   expect player.app.ghost is not none and player.screen().contains("Ready")
 }
@@ -481,9 +490,7 @@ test "no keys break any screen, at any size" (choices: Choices, columns: u8, row
   set_time_limit(120s)
   small = (Int(columns) / 2, Int(rows) / 8)
   var player = Player(each(small, (80 + small.0 / 2, 20 + small.1 / 2)))
-  if each(false, true) {
-    player.app.phase = :race(pilot.drive(player.app.road, Notebook()))
-  }
+  if each(false, true) { player.skip_to_finish(Notebook()) }
 
   _ = player.screen()
   for choice in choices {
@@ -508,7 +515,7 @@ test "a notebook with every line filled is called in full, and reviewed" {
   player.wait(4s)
   expect player.screen().contains("LEFT 1")
   player.press("6")
-  while edit player.app.phase is :race(race) and not race.is_finished(road) { race.advance(road) }
+  player.race_until(race => race.is_finished(road))
   expect player.app.phase is :race(race) and race.codriver.called == book.notes.size
   player.press(enter)
   expect player.screen().contains("nothing there")
@@ -523,7 +530,7 @@ test "a driver who never touched the wheel isn't told that they did as the notes
 
   player.app.start_race()
   player.press("5")  // as the cards say, for a 6 on gravel
-  while edit player.app.phase is :race(race) and race.car.footing is :rolling { race.advance(road) }
+  player.race_until(race => race.car.footing is not :rolling)
   player.finish_race()
   expect player.screen().contains("1 bad note, causing 1 mishap    1 driving mistake")
   expect player.screen().contains("you didn't turn for the bend")
@@ -532,9 +539,9 @@ test "a driver who never touched the wheel isn't told that they did as the notes
 // Starts a race with true notes, and waits for its first call.
 fn at_first_call() -> Player {
   var player = Player()
-  player.use_book(pilot.true_notes(player.app.road))
+  player.use_true_notes()
   player.app.start_race()
-  while cards.read_cards(player.screen()).is_empty() { player.wait(200ms) }
+  player.wait_for_a_card()
   player
 }
 
@@ -543,7 +550,7 @@ fn after_wild_race() -> Player {
   var player = Player()
   book = pilot.true_notes(player.app.road)
   player.use_book(book)
-  player.app.phase = :race(pilot.drive(player.app.road, book, daring: 2))
+  player.skip_to_finish(book, daring: 2)
   player.press(enter)
   player
 }
@@ -583,9 +590,10 @@ test "at any size, a race shows every call that's ahead, or else only the notice
   var player = Player(size, number)
   var book = pilot.true_notes(player.app.road)
   for note in cards.longest_call() { book.write(note) }
-  var race = Race(book)
-  while race.car.at() < 20 + Int(meters) { race.advance(player.app.road) }
-  player.app.phase = :race(race)
+  player.use_book(book)
+  player.app.start_race()
+  player.race_until(race => race.car.at() >= 20 + Int(meters))
+  :race(race) = copy player.app.phase else panic("no race")
 
   if is_too_small(size) {
     expect is_notice(player.screen(), size)
@@ -638,10 +646,9 @@ test "a race stands still on a small terminal, and comes back paused with the sa
   player.wait(1s)
   expect player.screen().contains("Paused") and player.app.phase == before
 
-  player.press("\x1b")
+  player.press(escape)
   expect player.screen() == screen
-  expect cards.read_cards(screen).map(card => words.hazard_name(card.hazard))
-    == ["GRAVEL", "LEFT 4", "GRAVEL", "RIGHT 3"]
+  expect card_names(screen) == ["GRAVEL", "LEFT 4", "GRAVEL", "RIGHT 3"]
 }
 
 test "the results ignore their keys on a small terminal, and come back on the same line" {
@@ -670,7 +677,7 @@ test "no key or wait changes any screen of the game while the terminal is too sm
   choices: Choices,
 ) {
   var player = Player()
-  player.use_book(pilot.true_notes(player.app.road))
+  player.use_true_notes()
   stage = each("title", "daylight", "countdown", "race", "results")
   match stage {
     "daylight" => player.app.start_recce()
@@ -693,7 +700,7 @@ test "no key or wait changes any screen of the game while the terminal is too sm
     down,
     left,
     right,
-    "\x1b",
+    escape,
     "1",
     "6",
     "c",
@@ -724,10 +731,6 @@ fn bare_scene(road: Road, race: Race) -> Frame {
   var frame = Frame.new((80, 17))
   scene.draw(edit frame, :color, road, :fog, race.car.pose())
   frame
-}
-
-fn card_names(line: Str) -> List<Text> {
-  cards.read_cards(line).map(card => words.hazard_name(card.hazard))
 }
 
 test "small cards come after the large ones, touch none of them, and leave the car in sight" {
@@ -761,7 +764,7 @@ test "no number of cards hides the race's message, and it hides none of them" (
   for note in cards.longest_call().first_items(each(4, 5, 9, 13, 26)) { book.write(note) }
   player.use_book(book)
   player.app.start_race()
-  while edit player.app.phase is :race(race) and race.car.at() < 2 { race.advance(player.app.road) }
+  player.race_until(race => race.car.at() >= 2)
   expect player.screen().contains("GO!")
   expect cards.read_cards(player.screen()).size == book.notes.size
 }
@@ -797,10 +800,9 @@ test "a marked bend that fits the view from above on 24 rows also fits it on 20 
   road = App(number).road
   if each(false, true) {
     bend = road.features.filter(each => each.hazard is :bend(_, _))[Int(pick) % 10]
-    player.press(enter)
-    player.drive_to(bend.at - Int(meters_before) % 70)
+    player = by_daylight(number, bend.at - Int(meters_before) % 70)
   } else {
-    player.app.phase = :race(pilot.drive(road, pilot.true_notes(road)))
+    player.skip_to_finish(pilot.true_notes(road))
     player.press("{enter}{down.repeat(Int(pick) % road.features.size)}")
   }
 
@@ -836,7 +838,7 @@ test "the race's key line names each control once, while it works" {
   var player = Player((80, 20))
   player.app.start_race()
   expect player.key_line() == "left/right steer  up/down or 1 to 6 gear  q menu"
-  player.app.phase = :race(pilot.drive(player.app.road, Notebook()))
+  player.skip_to_finish(Notebook())
   expect player.key_line() == "left/right steer  up/down or 1 to 6 gear  enter results  q menu"
   player.press("q")
   expect player.key_line() == ""
@@ -923,17 +925,15 @@ test "the race says whether I'm behind the ghost or ahead of it, and by how much
 
 test "by daylight, the view from above names the gravel or the crest ahead, noted or not" {
   (at, shown, absent) = each((80, "▒ gravel", "∩"), (700, "∩ crest", "▒"))
-  var player = Player((80, 20))
-  if each(false, true) { player.use_book(pilot.true_notes(player.app.road)) }
-  player.press(enter)
-  player.drive_to(at)
+  var player = by_daylight(7, at)
+  if each(false, true) { player.use_true_notes() }
   ahead = player.screen().cut_text("▲").0
   expect ahead.contains(shown) and not ahead.contains(absent)
 }
 
-// Starts the daylight drive at 80 by 20, and goes this far.
-fn by_daylight(number: RoadNumber, at: Int) -> Player {
-  var player = Player((80, 20), road: number)
+// Starts the daylight drive, and goes this far.
+fn by_daylight(number: RoadNumber, at: Int, size: (Int, Int) = (80, 20)) -> Player {
+  var player = Player(size, road: number)
   player.press(enter)
   player.drive_to(at)
   player
@@ -1146,7 +1146,7 @@ test "nothing moves while the list is open, its keys change no note, and Esc goe
 test "the list has a time once the car has crossed the line, and the results still have the old ghost" {
   var player = after_race(Notebook())
   old_time = player.app.ghost?.time() else panic("no ghost")
-  player.use_book(pilot.true_notes(player.app.road))
+  player.use_true_notes()
   race = player.race_as_pilot(daring: 0, swerves: false)
   player.press("ql")
   expect player.listed() == ["7 14 notes {words.stopwatch(race.time)}"]
@@ -1234,12 +1234,9 @@ test "every screen says Not saved and hides nothing for it, and the title and th
   var player = Player()
   stage = each("title", "daylight", "race", "finish", "results", "list", "question")
   match stage {
-    "daylight" => {
-      player.press(enter)
-      player.drive_to(player.app.road.length())  // where the key line is longest
-    }
+    "daylight" => player = by_daylight(7, Road(7).length())  // where the key line is longest
     "race" => player = at_first_call()
-    "finish" => player.app.phase = :race(pilot.drive(player.app.road, Notebook()))
+    "finish" => player.skip_to_finish(Notebook())
     "results" => player = after_wild_race()
     "list" | "question" => player.press("{enter}cql{if stage == "list" { "" } else { "x" }}")
     else => {}
@@ -1295,7 +1292,7 @@ test "a best run is saved from the line, comes back as the ghost, and gives way 
     with Fs, Disk, FileInfo, FileControl = FakeDisk.new() {
   var first = Race(Notebook()), best = Race(Notebook())
   play_saved((edit player) => {
-    player.use_book(pilot.true_notes(player.app.road))
+    player.use_true_notes()
     player.press(enter)
     first = player.race_as_pilot(daring: -1, swerves: false)
   })
@@ -1361,7 +1358,7 @@ test "a card first shows at the distance for its timing and the gear" {
 
 test "a late call still has all of its notes, at their true distances" {
   var player = Player(timing: :late)
-  player.use_book(pilot.true_notes(player.app.road))
+  player.use_true_notes()
   player.press("r1")
   expect player.first_cards()
     == ["GRAVEL at 39 m", "LEFT 4 at 49 m", "GRAVEL at 157 m", "RIGHT 3 at 167 m"]
@@ -1435,7 +1432,7 @@ test "a road has one ghost and one best time, whichever timing set it"
     with Fs, Disk, FileInfo, FileControl = FakeDisk.new() {
   var best = Race(Notebook())
   play_saved((edit player) => {
-    player.use_book(pilot.true_notes(player.app.road))
+    player.use_true_notes()
     player.press("tt{enter}")
     best = player.race_as_pilot(daring: 0, swerves: false)
     expect best.codriver.timing is :early
