@@ -1,139 +1,26 @@
 // These play the game through its keys, in a Session, which runs the view with no terminal.
 import system { FakeDisk }
 import tasks
-import extra/tui { Color, Frame, Run, Style }
-import ./app { with_book }
+import extra/tui { Frame }
 import ./autosave { Autosave }
 import ./car { Gear }
 import ./cards { card_names }
 import ./codriver { Timing }
+import ./keys { backspace, down, enter, escape, home, left, right, up }
 import ./logbook { Progress, Roads }
 import ./notes { Note, Notebook }
 import ./pilot
+import ./player {
+  Line, Model, Player, after_race, after_wild_race, at_first_call, by_daylight, has_dots,
+  has_even_bar, is_notice, model_of, on_two_roads, plan_rows, racing_first_bend,
+}
 import ./race { Race }
 import ./recce { Tap }
-import ./road { Hazard, Kind, Road, RoadNumber, Severity }
+import ./road { Hazard, Kind, Road, RoadNumber }
 import ./saver { Desk, Tray }
 import ./scene
+import ./screen_text { squeezed }
 import ./words
-
-const up = "\x1b[A"
-const down = "\x1b[B"
-const right = "\x1b[C"
-const left = "\x1b[D"
-const home = "\x1b[H"
-const enter = "\r"
-const escape = "\x1b"
-const backspace = "\x7f"
-
-type Player { app: App, session: ui.Session, size: (Int, Int) }
-
-fn Player.new(
-  size: (Int, Int) = (80, 24),
-  road: RoadNumber = 7,
-  timing: Timing = :usual,
-) -> Player {
-  var player = Player { app: App(road, timing), session: ui.Session.new(size), size }
-  _ = player.screen()
-  player
-}
-
-fn Player.frame(edit self) -> Frame {
-  @session.render((edit provider) => with ui.View = edit provider {
-    show(edit @app, :color, @size)
-  })
-}
-
-fn Player.screen(edit self) -> Text { @frame().text() }
-
-fn Player.use_book(edit self, take book: Notebook) { @app = with_book(@app, book) }
-
-fn Player.use_true_notes(edit self) { @use_book(pilot.true_notes(@app.road)) }
-
-fn Player.press(edit self, keys: Str) {
-  @session.send_keys(keys)
-  _ = @screen()
-}
-
-fn Player.resize(edit self, size: (Int, Int)) {
-  @size = size
-  @session.resize(size)
-  _ = @screen()
-}
-
-fn Player.wait(edit self, time: Duration) {
-  for _ in 0..time.ms() / 200 {
-    @session.advance(200ms)
-    _ = @screen()
-  }
-}
-
-// Goes on with the daylight drive until the car has come this far.
-fn Player.drive_to(edit self, at: Int) {
-  while edit @app.phase is :recce(recce) and recce.at() < at { recce.advance(@app.road, 20ms) }
-}
-
-fn Player.wait_for_a_card(edit self) {
-  while cards.read_cards(@screen()).is_empty() { @wait(200ms) }
-}
-
-// Goes straight to the end of a race that the pilot has driven with these notes.
-fn Player.skip_to_finish(edit self, take book: Notebook, daring: Int = 0) {
-  @app.phase = :race(pilot.drive(@app.road, book, daring))
-}
-
-// Drives the race that has started by pressing keys, and goes on to the results. To save time, it
-// tells the view that there's room, and draws on a tiny screen.
-fn Player.finish_race(edit self) {
-  @session.resize((4, 4))
-  while @app.phase is :race(race) and not race.is_finished(@app.road) {
-    var keys = "{pilot.chosen_gear(race, @app.road)}"
-    if pilot.chosen_side(race, @app.road) is some(side) and race.car.wheel != side {
-      keys.add(if side is :left { left } else { right })
-    }
-
-    @session.send_keys(keys)
-    @session.advance(80ms)
-    _ = @screen()
-  }
-
-  @session.resize(@size)
-  @press(enter)
-}
-
-data Line { km: Text, bad_note: Text, driving: Text }
-
-// Reads the highlighted line of the results, by what's under each heading.
-fn Player.selected_line(edit self) -> Line {
-  frame = @frame()
-  headings = frame.text().lines()[3]
-  cells = " {ui.highlighted_text(frame)}".pad_end(frame.columns).char_list()
-  starts = ["km", "Your note", "Bad notes", "Driving"].map(title => {
-    headings.find_bytes(title) else panic("{title} isn't in {headings}")
-  })
-
-  Line {
-    km: trimmed(cells[starts[0]..starts[1]]),
-    bad_note: trimmed(cells[starts[2]..starts[3]]),
-    driving: trimmed(cells[starts[3]..]),
-  }
-}
-
-// Whether all that's highlighted is one plain run, across the whole table at 80 columns.
-fn has_even_bar(frame: Frame) -> Bool {
-  [bar] = frame.runs().flat_map(row => row.filter(run => run.style.reverse)) else return false
-  bar.style == Style { reverse: true } and bar.text.char_count() >= 54
-}
-
-fn trimmed(chars: [Char]) -> Text { chars.map(char => "{char}").join("").trim() }
-
-fn after_race(take book: Notebook) -> Player {
-  var player = Player()
-  player.use_book(book)
-  player.app.start_race()
-  player.finish_race()
-  player
-}
 
 test "the title names the road and the keys" {
   var player = Player()
@@ -159,13 +46,6 @@ table key_text(key: NoteKey) -> Text {
   :tap(:crest)              => "c"
   :tap(:gravel)             => "g"
   :erase                    => "x"
-}
-
-// A plain notebook, which has what's written for each kind of hazard at each place.
-type Model = Map<(Int, Int), Hazard>
-
-fn model_of(book: Notebook) -> Model {
-  Map.of(book.notes, note => ((note.at, Int(note.hazard.kind())), note.hazard))
 }
 
 // What README.md says that a key does by daylight. Of two things that are as near, it's the first.
@@ -391,19 +271,6 @@ test "a second attempt races the ghost on the same road, and replaces it by bein
   expect player.app.ghost is some(ghost) and ghost.time() < first
 }
 
-// Lets the pilot drive a whole race, and returns it. A swerve at the line costs no time.
-fn Player.race_as_pilot(edit self, daring: Int, swerves: Bool) -> Race {
-  @press("qr")
-  :race(race) = edit @app.phase else panic("no race")
-  while not race.is_finished(@app.road) {
-    pilot.work_controls(edit race, @app.road, daring)
-    if swerves and race.car.at() + 5 > @app.road.length() { race.car.steer(:left) }
-    race.advance(@app.road)
-  }
-
-  copy race
-}
-
 test "the ghost is the best run so far, and a slower or a tied one leaves it" {
   var player = Player()
   player.use_true_notes()
@@ -536,25 +403,6 @@ test "a driver who never touched the wheel isn't told that they did as the notes
   expect player.screen().contains("you didn't turn for the bend")
 }
 
-// Starts a race with true notes, and waits for its first call.
-fn at_first_call() -> Player {
-  var player = Player()
-  player.use_true_notes()
-  player.app.start_race()
-  player.wait_for_a_card()
-  player
-}
-
-// The results of a race with true notes, in which every bend was taken too fast.
-fn after_wild_race() -> Player {
-  var player = Player()
-  book = pilot.true_notes(player.app.road)
-  player.use_book(book)
-  player.skip_to_finish(book, daring: 2)
-  player.press(enter)
-  player
-}
-
 test "a terminal with no room for the Driving column says so" {
   var player = after_wild_race()
   player.resize((60, 16))
@@ -571,14 +419,6 @@ type Columns = Int where 1 <= it <= 160
 type Rows = Int where 1 <= it <= 40
 
 fn is_too_small(size: (Int, Int)) -> Bool { size.0 < 80 or size.1 < 20 }
-
-// Whether the screen has the notice and nothing else. A tiny one may have only the start of it.
-fn is_notice(screen: Str, size: (Int, Int)) -> Bool {
-  whole = "Needs80by20.Thisis{size.0}by{size.1}."
-  shown = screen.replace("\n", "").replace(" ", "")
-  has_room = size.0 >= 40 or (size.0 >= 5 and size.1 >= 9)
-  shown == whole or (not has_room and whole.starts_with(shown.trim_suffix("…")))
-}
 
 test "at any size, a race shows every call that's ahead, or else only the notice" (
   number: RoadNumber,
@@ -769,18 +609,6 @@ test "no number of cards hides the race's message, and it hides none of them" (
   expect cards.read_cards(player.screen()).size == book.notes.size
 }
 
-// The rows of the view from above, between its top and bottom borders.
-fn plan_rows(frame: Frame) -> List<List<Run>> {
-  text = frame.text()
-  top = text.lines().find_where(line => line.contains("╭")) else panic("no view from above")
-  bottom = text.lines().find_where(line => line.contains("╰")) else panic("no view from above")
-  copy frame.runs()[top + 1..bottom]
-}
-
-fn has_dots(runs: [Run], color: Color) -> Bool {
-  runs.any(run => run.style.color == color and run.text.char_list().any(char => char is '⠁'..='⣿'))
-}
-
 test "the results show the end of a long bend from above, at 80 by 20 as at 80 by 24" {
   var player = after_wild_race()
   player.press(down)
@@ -832,8 +660,6 @@ test "the selected line of the results is one even bar, and the others keep thei
   }
 }
 
-fn Player.key_line(edit self) -> Text { @screen().split_text("\n").get(@size.1 - 1) else "" }
-
 test "the race's key line names each control once, while it works" {
   var player = Player((80, 20))
   player.app.start_race()
@@ -842,30 +668,6 @@ test "the race's key line names each control once, while it works" {
   expect player.key_line() == "left/right steer  up/down or 1 to 6 gear  enter results  q menu"
   player.press("q")
   expect player.key_line() == ""
-}
-
-// Starts a race on road 31, with a note only for its first bend, which is a LEFT 4 at 145 m.
-fn racing_first_bend(noted: Severity, gear: Gear, timing: Timing = :usual) -> Player {
-  var player = Player(road: 31, timing: timing), book = Notebook()
-  book.write(Note { at: 145, hazard: :bend(:left, noted) })
-  player.use_book(book)
-  player.app.start_race()
-  player.press("{gear}")
-  player
-}
-
-// Lets the race run on, with no keys.
-fn Player.race_until(edit self, is_done: fn(Race) -> Bool) {
-  while edit @app.phase is :race(race) and not is_done(race) { race.advance(@app.road) }
-}
-
-// Once the car has crashed or got round, finishes the race and selects that first bend's line.
-fn Player.first_bend_line(edit self) -> Line {
-  end = @app.road.features[0].end
-  @race_until(race => race.car.footing is :in_ditch(_) or race.car.at() >= end)
-  @finish_race()
-  @press(home)
-  @selected_line()
 }
 
 test "a mishap that the notes and the driving share is in both columns" {
@@ -929,14 +731,6 @@ test "by daylight, the view from above names the gravel or the crest ahead, note
   if each(false, true) { player.use_true_notes() }
   ahead = player.screen().cut_text("▲").0
   expect ahead.contains(shown) and not ahead.contains(absent)
-}
-
-// Starts the daylight drive, and goes this far.
-fn by_daylight(number: RoadNumber, at: Int, size: (Int, Int) = (80, 20)) -> Player {
-  var player = Player(size, road: number)
-  player.press(enter)
-  player.drive_to(at)
-  player
 }
 
 // The line above the notes.
@@ -1034,11 +828,6 @@ test "the race and the results have no prompts" {
   }
 }
 
-// The line of the title that's about the road.
-fn Player.road_line(edit self) -> Text {
-  (@screen().lines().first_where(line => line.contains(" km, ")) else panic("no title")).trim()
-}
-
 test "a road comes back with its notes and its ghost, even if the results weren't looked at" {
   var player = Player((80, 20))
   expect player.road_line() == "Road 7, 2.10 km, no notes"
@@ -1069,22 +858,7 @@ test "from the title, r races at once and Enter drives by daylight, both with my
   }
 }
 
-fn squeezed(line: Str) -> Text { line.words().list().join(" ") }
-
-// The lines of the list of roads.
-fn Player.listed(edit self) -> List<Text> {
-  expect @screen().starts_with(" MY ROADS")
-  @screen().lines().map(squeezed).filter(line => line.bytes.first()?.is_digit() == true)
-}
-
 fn Player.selected_road(edit self) -> Text { squeezed(ui.highlighted_text(@frame())) }
-
-// Has one note on road 7 and two on road 8, and is driving road 8 by daylight.
-fn on_two_roads() -> Player {
-  var player = Player((80, 20))
-  player.press("{enter}cqn{enter}cg")
-  player
-}
 
 test "the list has only the roads with something on them, and goes to any number" {
   var player = on_two_roads()
@@ -1334,12 +1108,6 @@ test "with 500 roads at 80 by 20, the down arrow reaches each in turn" {
     expect player.selected_road().starts_with("{number} 14 notes {words.stopwatch(ghost.time())}")
     player.press(down)
   }
-}
-
-// Lets the race run on to its first call, and reads the cards.
-fn Player.first_cards(edit self) -> List<Text> {
-  @race_until(race => race.codriver.called > 0)
-  cards.read_cards(@screen()).map(card => "{words.hazard_name(card.hazard)} at {card.at} m")
 }
 
 test "a card first shows at the distance for its timing and the gear" {
