@@ -231,6 +231,12 @@ pub fn has_even_bar(frame: Frame) -> Bool {
   bar.style == Style { reverse: true } and bar.text.char_count() >= 54
 }
 
+// The sizes of terminal that tests generate.
+pub type Columns = Int where 1 <= it <= 160
+pub type Rows = Int where 1 <= it <= 40
+
+pub fn is_too_small(size: (Int, Int)) -> Bool { size.0 < 80 or size.1 < 20 }
+
 // Whether the screen has the notice and nothing else. A tiny one may have only the start of it.
 pub fn is_notice(screen: Str, size: (Int, Int)) -> Bool {
   whole = "Needs80by20.Thisis{size.0}by{size.1}."

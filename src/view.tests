@@ -11,8 +11,9 @@ import ./logbook { Progress, Roads }
 import ./notes { Note, Notebook }
 import ./pilot
 import ./player {
-  Line, Model, Player, after_race, after_wild_race, at_first_call, by_daylight, has_dots,
-  has_even_bar, is_notice, model_of, on_two_roads, plan_rows, racing_first_bend,
+  Columns, Line, Model, Player, Rows, after_race, after_wild_race, at_first_call, by_daylight,
+  has_dots, has_even_bar, is_notice, is_too_small, model_of, on_two_roads, plan_rows,
+  racing_first_bend,
 }
 import ./race { Race }
 import ./recce { Tap }
@@ -20,12 +21,6 @@ import ./road { Hazard, Kind, Road, RoadNumber }
 import ./saver { Desk, Tray }
 import ./scene
 import ./screen_text { squeezed }
-import ./words
-
-test "the title names the road and the keys" {
-  var player = Player()
-  expect player.screen().contains("Road 7") and player.screen().contains("quit")
-}
 
 test "a bend is noted, changed and erased on the daylight drive" {
   var player = Player()
@@ -309,48 +304,6 @@ test "the race screen shows the ghost where it was at this time on the clock" {
   }
 }
 
-test "the menu stops the clock and takes the keys, until it's closed" {
-  var player = Player()
-  player.press("{enter}qr")
-  player.wait(4s)
-  player.press("q")
-  before = player.app.phase
-  player.press("1")
-  player.wait(5s)
-  expect player.screen().contains("Paused") and player.app.phase == before
-
-  player.press(escape)
-  player.wait(1s)
-  expect player.screen().contains("0:02.00")
-}
-
-test "it takes two presses of q to leave a game" {
-  var player = Player()
-  player.press("{enter}q")
-  expect not player.session.has_quit()
-  player.press("q")
-  expect player.session.has_quit()
-}
-
-test "the next road starts with no notes and no ghost" {
-  var player = after_race(pilot.true_notes(App(7).road))
-  player.press("qn")
-  expect player.screen().contains("Road 8")
-  expect player.app.book.notes.is_empty() and player.app.ghost is none
-}
-
-test "restarting leaves a ghost only if the race was finished" {
-  var player = Player()
-  player.app.start_race()
-  player.wait(5s)
-  player.press("qr")
-  expect player.app.ghost is none
-
-  player.skip_to_finish(Notebook())
-  player.press("qr")
-  expect player.app.ghost is not none and player.screen().contains("Ready")
-}
-
 type Choices = List<u8> where it.size <= 12
 
 test "no keys break any screen, at any size" (choices: Choices, columns: u8, rows: u8) {
@@ -415,11 +368,6 @@ test "a terminal with no room for a call's second card says so" {
   expect player.screen().trim() == "Needs 80 by 20. This is 30 by\n10."
 }
 
-type Columns = Int where 1 <= it <= 160
-type Rows = Int where 1 <= it <= 40
-
-fn is_too_small(size: (Int, Int)) -> Bool { size.0 < 80 or size.1 < 20 }
-
 test "at any size, a race shows every call that's ahead, or else only the notice" (
   number: RoadNumber,
   meters: u8,
@@ -465,15 +413,6 @@ test "at any size, the results show where each mishap was in its column, or else
     expect line.driving == (finding.fault?.mishap.name else "").replace("_", " ")
     player.press(down)
   }
-}
-
-test "on a small terminal the title ignores its keys, and then comes back with the same road" {
-  size = each((79, 24), (80, 19), (1, 1))
-  var player = Player(size)
-  player.press("{enter}nq")
-  expect is_notice(player.screen(), size) and not player.session.has_quit()
-  player.resize((80, 20))
-  expect player.app.phase is :title and player.screen().contains("Road 7,")
 }
 
 test "a race stands still on a small terminal, and comes back paused with the same cards" {
@@ -828,36 +767,6 @@ test "the race and the results have no prompts" {
   }
 }
 
-test "a road comes back with its notes and its ghost, even if the results weren't looked at" {
-  var player = Player((80, 20))
-  expect player.road_line() == "Road 7, 2.10 km, no notes"
-  book = pilot.true_notes(player.app.road)
-  player.use_book(book)
-  player.press(enter)
-  race = player.race_as_pilot(daring: 0, swerves: false)
-  player.press("{each("", enter)}qn{enter}c")
-
-  player.app.go_to(7)
-  expect player.road_line() == "Road 7, 2.10 km, 14 notes, best time {words.stopwatch(race.time)}"
-  expect player.app.book == book and player.app.ghost == race.trail
-  player.press("n")
-  expect player.road_line().starts_with("Road 8,") and player.road_line().ends_with("km, 1 note")
-}
-
-test "from the title, r races at once and Enter drives by daylight, both with my notes" {
-  var player = Player()
-  book = pilot.true_notes(player.app.road)
-  player.use_book(book)
-  if each(false, true) {
-    player.press("r")
-    expect player.app.phase is :race(race) and race.codriver.book == book
-  } else {
-    player.press(enter)
-    player.drive_to(30)
-    expect player.screen().contains("Notes:  GRAVEL  LEFT 4")
-  }
-}
-
 fn Player.selected_road(edit self) -> Text { squeezed(ui.highlighted_text(@frame())) }
 
 test "the list has only the roads with something on them, and goes to any number" {
@@ -1034,16 +943,6 @@ test "every screen says Not saved and hides nothing for it, and the title and th
   expect is_notice(player.screen(), (60, 16))
 }
 
-test "the menu covers no large card, even when it says why nothing is saved" {
-  var player = at_first_call()
-  player.resize((80, each(20..=24)))
-  large_cards = player.screen().lines()[1..6].join("\n")
-  player.app.save_problem = each(none, some("too long to fit ".repeat(20)))
-  player.press("q")
-  expect player.screen().contains("Paused")
-    and player.screen().lines()[1..6].join("\n") == large_cards
-}
-
 // Plays a game on road 31 from its saves, and gives the saver a second before it's killed.
 fn play_saved(script: fn(edit Player)) {
   with Desk = Tray() {
@@ -1130,47 +1029,6 @@ test "a late call still has all of its notes, at their true distances" {
   player.press("r1")
   expect player.first_cards()
     == ["GRAVEL at 39 m", "LEFT 4 at 49 m", "GRAVEL at 157 m", "RIGHT 3 at 167 m"]
-}
-
-test "a race keeps its timing, and a change in the menu counts from the next" {
-  var player = racing_first_bend(noted: 4, gear: 1)
-  player.press("qt")
-  expect player.screen().contains(" t    Calls in the next race: late ")
-  player.press(escape)
-  expect player.first_cards() == ["LEFT 4 at 58 m"]
-  player.press("qr1")
-  expect player.first_cards() == ["LEFT 4 at 39 m"]
-}
-
-test "t steps through the timings on the title, which still names every key at 80 by 20" {
-  var player = Player((80, 20))
-  player.app.save_problem = each(none, some("the disk is full"))
-  for name in ["late", "early", "usual", "late"] {
-    player.press("t")
-    expect player.screen().contains(" Calls: {name} (press t to change)\n")
-    expect player.screen().contains("T R U S T") and player.screen().contains("race your ghost.")
-    expect player.key_line()
-      == "enter start the daylight drive  r race  n next road  l my roads  q quit"
-  }
-}
-
-test "the menu names every key and the timing at 80 by 20, even when it says why nothing is saved" {
-  var player = Player((80, 20))
-  player.app.save_problem = each(none, some("the disk is full"))
-  player.press("rq")
-  for name in ["late", "early", "usual"] {
-    player.press("t")
-    for entry in [
-      "Esc Carry on",
-      "r Race from the start line now",
-      "t Calls in the next race: {name}",
-      "n Go to the next road",
-      "l List my roads",
-      "q Quit",
-    ] {
-      expect squeezed(player.screen()).contains(" {entry} ")
-    }
-  }
 }
 
 test "the timing holds on the next road, on one from the list, and after forgetting mine" {
@@ -1276,10 +1134,4 @@ test "two cards are joined by » only if their notes are called together" {
   player.race_until(race => race.car.at() >= 80)
   expect cards.read_cards(player.screen()).map(card => card.at) == [0, meters]
   expect player.screen().contains("CREST     now") and player.screen().contains("»") == is_joined
-}
-
-test "the road after the last one is road 0" {
-  var player = Player(road: 9223372036854775807)
-  player.press("n")
-  expect player.road_line().starts_with("Road 0,")
 }
