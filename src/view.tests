@@ -1,34 +1,38 @@
-// These play the game through its keys, in a Session, which runs the view with no terminal.
+// What holds across several screens, or from one game to the next. Each screen has its own tests
+// too.
 import system { FakeDisk }
 import tasks
 import ./autosave { Autosave }
 import ./codriver { Timing }
-import ./keys { backspace, down, enter, escape, left, right, up }
-import ./logbook { Progress, Roads }
+import ./keys { down, enter, escape, left, right, up }
 import ./notes { Note, Notebook }
 import ./pilot
 import ./player {
-  Player, after_race, after_wild_race, at_first_call, by_daylight, has_dots, is_notice,
-  on_two_roads, plan_rows,
+  Player, after_wild_race, at_first_call, by_daylight, has_dots, is_notice, on_two_roads, plan_rows,
 }
 import ./race { Race }
 import ./road { Road, RoadNumber }
 import ./saver { Desk, Tray }
-import ./screen_text { squeezed }
-
-test "no key writes or erases a note on the title screen, in the menu or in a race" {
-  var player = Player()
-  book = pilot.true_notes(player.app.road)
-  player.use_book(book)
-  player.press(each("", "{enter}q", "{enter}qr"))
-  if player.app.phase is :recce(_) { player.drive_to(100) }
-  for key in ["1", "6", "c", "g", "x"] {
-    player.press(key)
-    expect player.app.book == book
-  }
-}
 
 type Choices = List<u8> where it.size <= 12
+
+// Plays a game on road 31 from its saves, and gives the saver a second before it's killed.
+fn play_saved(script: fn(edit Player)) {
+  with Desk = Tray() {
+    tasks.cancel_when(
+      () => {
+        var player = Player(road: 31), saving = Autosave()
+        saving.accept(edit player.app, saver.open_folder())
+        script(edit player)
+        for _ in 0..25 {
+          saving.step(edit player.app)
+          _ = tasks.sleep(frame_time)
+        }
+      },
+      () => saver.serve("saves"),
+    )
+  }
+}
 
 test "no keys break any screen, at any size" (choices: Choices, columns: u8, rows: u8) {
   set_time_limit(120s)
@@ -43,26 +47,6 @@ test "no keys break any screen, at any size" (choices: Choices, columns: u8, row
     player.wait(200ms)
     expect player.app.book.notes.map(note => note.at).is_sorted()
   }
-}
-
-test "a notebook with every line filled is called in full, and reviewed" {
-  var player = Player(timing: each(Timing.all)), book = Notebook()
-  road = App(7).road
-  for at in 0..=road.length() {
-    book.write(Note { at, hazard: :gravel })
-    book.write(Note { at, hazard: :crest })
-    book.write(Note { at, hazard: :bend(:left, 1) })
-  }
-
-  player.use_book(book)
-  player.app.start_race()
-  player.wait(4s)
-  expect player.screen().contains("LEFT 1")
-  player.press("6")
-  player.race_until(race => race.is_finished(road))
-  expect player.app.phase is :race(race) and race.codriver.called == book.notes.size
-  player.press(enter)
-  expect player.screen().contains("nothing there")
 }
 
 test "no key or wait changes any screen of the game while the terminal is too small" (
@@ -118,6 +102,56 @@ test "no key or wait changes any screen of the game while the terminal is too sm
   expect player.screen().contains("Paused") == (is_in_menu or stage is not "title" | "results")
 }
 
+test "no key writes or erases a note on the title screen, in the menu or in a race" {
+  var player = Player()
+  book = pilot.true_notes(player.app.road)
+  player.use_book(book)
+  player.press(each("", "{enter}q", "{enter}qr"))
+  if player.app.phase is :recce(_) { player.drive_to(100) }
+  for key in ["1", "6", "c", "g", "x"] {
+    player.press(key)
+    expect player.app.book == book
+  }
+}
+
+test "t does nothing by daylight, in a race, in the results, in the list or on a small terminal" {
+  var player = each(Player(), on_two_roads(), at_first_call(), after_wild_race())
+  is_on_title = player.app.phase is :title
+  match each("playing", "list", "small") {
+    "playing" => if is_on_title { player.press("r") }
+    "list" => player.press(if is_on_title { "l" } else { "ql" })
+    else => player.resize((60, 16))
+  }
+
+  (before, screen) = (copy player.app, player.screen())
+  player.press("t")
+  expect player.app == before and player.screen() == screen
+}
+
+test "the timing holds on the next road, on one from the list, and after forgetting mine" {
+  var player = Player((80, 20))
+  player.press("t")
+  player.press(each("n", "l31{enter}", "{enter}cqlxy{escape}"))
+  expect player.screen().contains("Calls: late")
+  player.press("r")
+  expect player.app.phase is :race(race) and race.codriver.timing is :late
+}
+
+test "the race and the results have no prompts" {
+  var player = Player((80, 20), road: 31)
+  player.press("r")
+  if each(false, true) {
+    player.race_until(race => race.car.at() >= 935)
+  } else {
+    _ = player.race_as_pilot(daring: 0, swerves: false)
+    player.press(enter)
+  }
+
+  for text in ["reached", "Crest in", "Gravel in", "how tight"] {
+    expect not player.screen().contains(text)
+  }
+}
+
 test "a marked bend that fits the view from above on 24 rows also fits it on 20 to 23" (
   number: RoadNumber,
   pick: u8,
@@ -145,167 +179,6 @@ test "a marked bend that fits the view from above on 24 rows also fits it on 20 
     short = plan_rows(player.frame())
     expect not has_dots(short[0], :yellow) and not has_dots(short[short.size - 1], :yellow)
   }
-}
-
-test "the race and the results have no prompts" {
-  var player = Player((80, 20), road: 31)
-  player.press("r")
-  if each(false, true) {
-    player.race_until(race => race.car.at() >= 935)
-  } else {
-    _ = player.race_as_pilot(daring: 0, swerves: false)
-    player.press(enter)
-  }
-
-  for text in ["reached", "Crest in", "Gravel in", "how tight"] {
-    expect not player.screen().contains(text)
-  }
-}
-
-fn Player.selected_road(edit self) -> Text { squeezed(ui.highlighted_text(@frame())) }
-
-test "the list has only the roads with something on them, and goes to any number" {
-  var player = on_two_roads()
-  player.press("ql39{backspace}1")
-  expect player.screen().contains("Go to road 31\n")
-  player.press(enter)
-  expect player.road_line().starts_with("Road 31,") and player.road_line().ends_with("no notes")
-  expect not player.screen().contains("Paused")
-
-  player.press("l")
-  expect player.listed() == ["7 1 note", "8 2 notes"] and player.selected_road() == "7 1 note"
-  player.press("{enter}{enter}xql")
-  expect player.listed() == ["8 2 notes"]
-}
-
-test "the list is by number, starts on my road, and goes to the selected one" {
-  var player = on_two_roads()
-  player.press("ql10{enter}{enter}gql9{enter}{enter}cql")
-  expect player.listed() == ["7 1 note", "8 2 notes", "9 1 note", "10 1 note"]
-  expect player.selected_road() == "9 1 note"
-  player.press("{down}{up}{up}5{backspace}{backspace}{enter}")
-  expect player.road_line().starts_with("Road 8,") and player.road_line().ends_with("2 notes")
-}
-
-test "a digit that makes the number too large is ignored" {
-  (typed, number) = each(
-    ("9223372036854775807", 9223372036854775807),
-    ("92233720368547758070", 9223372036854775807),
-    ("92233720368547758083", 9223372036854775803),
-    ("9223372036854775808{backspace}", 92233720368547758),
-    ("007", 7),
-    ("0", 0),
-  )
-
-  var player = Player((80, 20), road: 1)
-  player.press("l{typed}{enter}")
-  expect player.road_line().starts_with("Road {number},")
-}
-
-test "an empty list says so, and Esc goes back to the title" {
-  var player = Player((80, 20))
-  player.press("l{down}{enter}")
-  expect player.listed().is_empty() and player.screen().contains("No roads yet")
-  player.press(escape)
-  expect player.road_line().starts_with("Road 7,") and not player.app.is_paused
-}
-
-test "nothing moves while the list is open, its keys change no note, and Esc goes back to the menu" {
-  var player = each(on_two_roads(), at_first_call(), after_wild_race())
-  player.press("q")
-  (before, menu) = (copy player.app, player.screen())
-  player.press("l{down}{up}{left}16cgdrnq")
-  player.wait(5s)
-  player.press(escape)
-  expect player.app.phase == before.phase and player.app.book == before.book
-  expect player.screen() == menu and not player.session.has_quit()
-}
-
-test "the list has a time once the car has crossed the line, and the results still have the old ghost" {
-  var player = after_race(Notebook())
-  old_time = player.app.ghost?.time() else panic("no ghost")
-  player.use_true_notes()
-  race = player.race_as_pilot(daring: 0, swerves: false)
-  player.press("ql")
-  expect player.listed() == ["7 14 notes {words.stopwatch(race.time)}"]
-  player.press(escape)
-  player.press(escape)
-  player.press(enter)
-  expect race.time < old_time and player.screen().contains(words.gap_to_ghost(race.time - old_time))
-}
-
-test "a road is forgotten only by x and y, and the race on another carries on" {
-  var player = on_two_roads()
-  player.press("ql7{enter}r")
-  player.wait(5s)
-  player.press("ql")
-  before = copy player.app.phase
-  expect player.selected_road() == "7 1 note"
-  player.press("{down}x")
-  expect player.screen().contains("Forget road 8?")
-  player.press("n")
-  expect player.listed() == ["7 1 note", "8 2 notes"]
-  player.press("xy")
-  expect player.listed() == ["7 1 note"]
-
-  player.wait(5s)
-  player.press(escape)
-  expect player.screen().contains("Paused") and player.app.phase == before
-  player.press(escape)
-  player.wait(1s)
-  expect player.screen().starts_with(" 0:03.00")
-
-  player.press("qlxy")
-  player.press(escape)
-  expect player.road_line() == "Road 7, 2.10 km, no notes" and not player.app.is_paused
-}
-
-test "any other key keeps the road, and does nothing else" {
-  var player = on_two_roads()
-  player.press("ql")
-  before = player.screen()
-  player.press("x")
-  player.press(each(enter, escape, up, backspace, "x", "Y", "5", "q", "\t", "\x19"))
-  player.press("y")
-  expect player.screen() == before and not player.session.has_quit()
-}
-
-test "Ctrl-C still quits while the list is asking" {
-  var player = on_two_roads()
-  player.press("qlx\x03")
-  expect player.session.has_quit() and player.app.book.notes.size == 2
-}
-
-test "forgetting my road ends its results, or a race that has only just finished" {
-  var player = Player()
-  player.press(enter)
-  _ = player.race_as_pilot(daring: 0, swerves: false)
-  player.press("{each("", enter)}qlxy")
-  player.press(escape)
-  expect player.road_line() == "Road 7, 2.10 km, no notes"
-  player.press("nl")
-  expect player.listed().is_empty()
-}
-
-test "on a small terminal the list ignores its keys, even if it was asking" {
-  var player = on_two_roads()
-  player.press(each("ql", "qlx"))
-  before = player.screen()
-  player.resize((60, 16))
-  player.press("{each("xy", "y")}{up}5{enter}")
-  expect is_notice(player.screen(), (60, 16))
-  player.resize((80, 20))
-  expect player.screen() == before
-}
-
-test "a damaged road is listed as that, and plays from nothing until it's forgotten" {
-  var player = Player((80, 20))
-  player.app.load(Map(), logbook.damaged(7))
-  expect player.road_line() == "Road 7, 2.10 km, no notes"
-  player.press("{enter}cql")
-  expect player.listed() == ["7 damaged"] and player.app.take_changes().is_empty()
-  player.press("xy")
-  expect player.listed().is_empty() and player.app.take_changes().keys() == [7]
 }
 
 test "every screen says Not saved and hides nothing for it, and the title and the menu say why" {
@@ -338,22 +211,24 @@ test "every screen says Not saved and hides nothing for it, and the title and th
   expect is_notice(player.screen(), (60, 16))
 }
 
-// Plays a game on road 31 from its saves, and gives the saver a second before it's killed.
-fn play_saved(script: fn(edit Player)) {
-  with Desk = Tray() {
-    tasks.cancel_when(
-      () => {
-        var player = Player(road: 31), saving = Autosave()
-        saving.accept(edit player.app, saver.open_folder())
-        script(edit player)
-        for _ in 0..25 {
-          saving.step(edit player.app)
-          _ = tasks.sleep(frame_time)
-        }
-      },
-      () => saver.serve("saves"),
-    )
+test "a notebook with every line filled is called in full, and reviewed" {
+  var player = Player(timing: each(Timing.all)), book = Notebook()
+  road = App(7).road
+  for at in 0..=road.length() {
+    book.write(Note { at, hazard: :gravel })
+    book.write(Note { at, hazard: :crest })
+    book.write(Note { at, hazard: :bend(:left, 1) })
   }
+
+  player.use_book(book)
+  player.app.start_race()
+  player.wait(4s)
+  expect player.screen().contains("LEFT 1")
+  player.press("6")
+  player.race_until(race => race.is_finished(road))
+  expect player.app.phase is :race(race) and race.codriver.called == book.notes.size
+  player.press(enter)
+  expect player.screen().contains("nothing there")
 }
 
 test "a best run is saved from the line, comes back as the ghost, and gives way only to a faster one"
@@ -388,43 +263,6 @@ test "a best run is saved from the line, comes back as the ghost, and gives way 
     expect player.listed() == ["31 14 notes {words.stopwatch(best.time)}"]
     expect player.app.ghost == best.trail
   })
-}
-
-test "with 500 roads at 80 by 20, the down arrow reaches each in turn" {
-  var player = Player((80, 20), road: 1), saves: Roads = Map()
-  book = pilot.true_notes(player.app.road)
-  ghost = pilot.drive(player.app.road, book).trail
-  progress = Frozen.of(Progress { book, ghost })
-  for number in reverse 1..=500 { saves[number] = progress }
-  player.app.load(saves, Map())
-  player.press("l")
-  for number in 1..=500 {
-    expect player.selected_road().starts_with("{number} 14 notes {words.stopwatch(ghost.time())}")
-    player.press(down)
-  }
-}
-
-test "the timing holds on the next road, on one from the list, and after forgetting mine" {
-  var player = Player((80, 20))
-  player.press("t")
-  player.press(each("n", "l31{enter}", "{enter}cqlxy{escape}"))
-  expect player.screen().contains("Calls: late")
-  player.press("r")
-  expect player.app.phase is :race(race) and race.codriver.timing is :late
-}
-
-test "t does nothing by daylight, in a race, in the results, in the list or on a small terminal" {
-  var player = each(Player(), on_two_roads(), at_first_call(), after_wild_race())
-  is_on_title = player.app.phase is :title
-  match each("playing", "list", "small") {
-    "playing" => if is_on_title { player.press("r") }
-    "list" => player.press(if is_on_title { "l" } else { "ql" })
-    else => player.resize((60, 16))
-  }
-
-  (before, screen) = (copy player.app, player.screen())
-  player.press("t")
-  expect player.app == before and player.screen() == screen
 }
 
 test "a road has one ghost and one best time, whichever timing set it"
