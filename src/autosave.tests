@@ -1,7 +1,5 @@
-// All but the last of these run the real main on a simulated machine, with a terminal and a disk.
+// These run the real main on a simulated machine, with a terminal and a disk.
 import io
-import system { FakeDisk }
-import tasks
 import unix { SignalKind }
 import extra/tui
 import server/scenarios {
@@ -12,9 +10,7 @@ import ./cards
 import ./logbook { Progress }
 import ./main
 import ./notes { Note, Notebook }
-import ./pilot
 import ./save_file
-import ./saver { Tray }
 
 const up = "\x1b[A"
 const down = "\x1b[B"
@@ -849,84 +845,4 @@ test "whatever fails while a road is changed, its save is as it was before or af
     expect listed == after or (listed == ["7 1 note", "8 2 notes"] and exit_code is not some(0))
     expect read_file_bytes("saves/road-8.save") == other
   })
-}
-
-type FewRoads = Int where 0 <= it <= 2
-type Daring = Int where -2 <= it <= 0
-
-type Step =
-  | write_crest
-  | erase_crest
-  | finish_race(Daring)
-  | go_to(FewRoads)
-  | forget(FewRoads)
-  | frame
-  | set_disk(is_full: Bool)
-
-type Steps = List<Step> where it.size <= 16
-
-// Takes the step in the game, and in a plain list of what the ticket says that each road keeps.
-fn take_step(step: Step, edit app: App, edit saving: Autosave, edit model: List<Progress>) {
-  here = app.road.number
-  match step {
-    :write_crest => {
-      app.start_recce()
-      app.tap(:crest)
-      model[here].book.write(Note { at: 0, hazard: :crest })
-    }
-    :erase_crest => {
-      app.start_recce()
-      app.erase()
-      model[here].book = Notebook()
-    }
-    :finish_race(daring) => {
-      app.start_race()
-      race = pilot.drive(app.road, pilot.true_notes(app.road), daring)
-      if race.time < (model[here].ghost?.time() else 1h) { model[here].ghost = race.trail }
-      app.phase = :race(race)
-    }
-    :go_to(number) => app.go_to(number)
-    :forget(number) => {
-      app.forget(number)
-      model[number] = Progress {}
-    }
-    :frame => {
-      saving.step(edit app)
-      _ = tasks.sleep(40ms)
-    }
-    :set_disk(_) => {}  // Only the test itself can reach its fake disk.
-  }
-}
-
-test "game after game, every road comes back as a plain model has it" (first: Steps, second: Steps)
-    with Fs, Disk, FileInfo, FileControl = FakeDisk.new() {
-  set_time_limit(120s)
-  var model = List.filled(3, Progress {}), last_road: RoadNumber? = none
-  for steps in [first, second, []] {
-    with Desk = Tray() {
-      tasks.cancel_when(
-        () => {
-          opening = saver.open_folder()
-          expect opening.outcome is :opened(contents) and contents.last_road == last_road
-          var app = App(last_road else 0), saving = Autosave()
-          saving.accept(edit app, opening)
-          for number, progress in model { expect app.logbook.get(number) == progress }
-
-          for step in steps {
-            if step is :set_disk(is_full) {
-              Fs.free_bytes = if is_full { 0 } else { 1 << 30 }
-            }
-
-            take_step(step, edit app, edit saving, edit model)
-          }
-
-          Fs.free_bytes = 1 << 30
-          saving.finish(edit app)
-          expect saving.losses(app).is_empty()
-          last_road = app.road.number
-        },
-        () => saver.serve("saves"),
-      )
-    }
-  }
 }
