@@ -1,72 +1,16 @@
-// These run the real main on a simulated machine, with a terminal and a disk.
+// Saving, in the real main on a simulated machine.
 import io
 import unix { SignalKind }
-import extra/tui
 import server/scenarios {
-  HostProcess, becomes_true, main_host, read_file, read_file_bytes, remove_file, set_disk_fault,
-  start_command, wait, write_file,
+  read_file, read_file_bytes, remove_file, set_disk_fault, start_command, wait, write_file,
 }
 import ./cards
+import ./keys { backspace, down, home, up }
 import ./logbook { Progress }
-import ./main
+import ./machine { Game, meanwhile, on_machine, on_road }
 import ./notes { Note, Notebook }
 import ./save_file
-
-const up = "\x1b[A"
-const down = "\x1b[B"
-const home = "\x1b[H"
-
-fn on_machine(scene: fn()) {
-  scenarios.run(main.main, autostart: false, settings: ["HOME=/home/ann"], scene)
-}
-
-type Game { process: HostProcess, pane: tui.Pane, bytes_shown: Size = 0 }
-
-fn Game.start(arguments: Str = "--saves saves") -> Game {
-  process = start_command(arguments, has_terminal: true)
-  var game = Game { process, pane: tui.Pane.new(80, 24, 0) }
-  game.press("", "Road ")
-  game
-}
-
-fn on_road(number: RoadNumber) -> Game { Game.start("--saves saves --road {number}") }
-
-fn Game.screen(edit self) -> Text {
-  output = @process.terminal_output()
-  _ = @pane.push(output.bytes[@bytes_shown..])
-  @bytes_shown = output.size
-  @pane.frame(0).text()
-}
-
-// Types the keys, and waits for the screen to show the text.
-fn Game.press(edit self, keys: Str, expected: Str) {
-  @process.type_text(keys)
-  _ = becomes_true(1s, () => @screen().contains(expected))
-  expect @screen().contains(expected)
-}
-
-// From the title, writes a crest at the start line, and pauses.
-fn Game.write_note(edit self) { @press("\rcq", "Paused") }
-
-// Opens the list from the title or the menu, reads it and goes back.
-fn Game.listed(edit self) -> List<Text> {
-  @press("l", "MY ROADS")
-  lines = @screen().lines().map(line => line.words().list().join(" "))
-  @process.type_text("\x1b")
-  wait(100ms)
-  lines.filter(line => line.bytes.first()?.is_digit() == true)
-}
-
-// Quits from the title or the menu, and returns the exit code.
-fn Game.quit(self) -> Int? {
-  @process.type_text("q")
-  @process.wait_for_exit(1s)
-}
-
-fn Game.kill(self) {
-  @process.signal(:kill)
-  _ = @process.wait_for_exit(1s)
-}
+import ./screen_text { squeezed }
 
 test "a note survives a kill a second later, and the game opens on its road" with scenarios {
   on_machine(() => {
@@ -104,7 +48,7 @@ test "wrong notes come back as they were, and are raced, corrected and saved aga
     expect called == ["GRAVEL", "LEFT 3", "CREST"]
     time = copy (game.screen().words().first() else "")
     game.press("\r", "RESULTS  Road 7  {time}")
-    lines = game.screen().lines().map(line => line.words().list().join(" "))
+    lines = game.screen().lines().map(squeezed)
     expect lines.any(line => line.starts_with("0.12 LEFT 3 too slow"))
     stray =
       lines.find_where(line => line.starts_with("0.40 CREST nothing there")) else panic("no crest")
@@ -133,7 +77,7 @@ test "quitting, Ctrl-C and closing the terminal lose no note, however soon they 
 test "a road with no notes is where the game opens, but isn't listed" with scenarios {
   on_machine(() => {
     var game = on_road(7)
-    game.press("\rcqn\rcgql39\x7f1\r", "Road 31,")
+    game.press("\rcqn\rcgql39{backspace}1\r", "Road 31,")
     expect game.quit() == 0
 
     game = Game.start()
@@ -175,117 +119,11 @@ test "a second game on the same folder refuses to start, until the first is kill
   })
 }
 
-test "without --saves, they're in the usual place for a user's data" with scenarios {
-  (setting, folder) =
-    each(("XDG_STATE_HOME=/state", "/home/ann/.local/share"), ("XDG_DATA_HOME=/data", "/data"))
-
-  scenarios.run(main.main, autostart: false, settings: ["HOME=/home/ann", setting], () => {
-    expect Game.start("--road 7").quit() == 0
-    expect read_file("{folder}/pacenotes/last-road") == "7\n"
-  })
-}
-
-// Whether there's a file or a folder there on the machine.
-fn is_on_disk(path: Path) -> Bool {
-  main_host().run_function(() => io.exists(path) catch e { panic("{e}") })
-}
-
-test "LOCALAPPDATA comes before HOME, and XDG_DATA_HOME before both" with scenarios {
-  (setting, folder) = each(("XDG_STATE_HOME=/state", "/local"), ("XDG_DATA_HOME=/data", "/data"))
-  settings = ["HOME=/home/ann", "LOCALAPPDATA=/local", setting]
-  scenarios.run(main.main, autostart: false, settings: settings, () => {
-    var game = Game.start("--road 7")
-    game.write_note()
-    expect game.quit() == 0
-    expect read_file_bytes("{folder}/pacenotes/road-7.save")
-      == save_file.encode(7, logbook.crest_at(0))
-
-    expect not is_on_disk("/home/ann") and is_on_disk("/local") == (folder == "/local")
-  })
-}
-
-test "with NO_COLOR, the road is drawn in characters, by daylight and in the fog" with scenarios {
-  (setting, has_color) = each(("NO_COLOR=1", false), ("NO_COLOR=", true))
-  scenarios.run(main.main, autostart: false, settings: ["HOME=/home/ann", setting], () => {
-    var game = on_road(7)
-    for (keys, shown) in [("\r", "DAYLIGHT DRIVE"), ("qr", "Ready")] {
-      game.press(keys, shown)
-      expect game.screen().contains("#") != has_color and game.screen().contains("▄") == has_color
-    }
-  })
-}
-
-// Leaves road 31 with one note, a LEFT 4 on its first bend.
-fn save_first_bend() {
-  var game = on_road(31)
-  game.process.type_text("\r{up}")
-  wait(5s)
-  game.press("4", "is noted as LEFT 4.")
-  game.press("q", "Paused")
-  expect game.quit() == 0
-}
-
-test "--calls picks the timing, which is otherwise the usual one" with scenarios {
-  set_time_limit(120s)
-  on_machine(() => {
-    save_first_bend()
-    for (option, meters) in [
-      (" --calls usual", 58),
-      (" --calls late", 39),
-      (" --calls early", 77),
-      ("", 58),
-    ] {
-      var game = Game.start("--saves saves{option}")
-      game.press("r1", "Ready")
-      while cards.read_cards(game.screen()).is_empty() { wait(40ms) }
-      expect cards.read_cards(game.screen()) == [Note { at: meters, hazard: :bend(:left, 4) }]
-      game.press("q", "Paused")
-      expect game.quit() == 0
-    }
-  })
-}
-
-test "a best time outlasts its timing, and choosing one changes no save" with scenarios {
-  set_time_limit(300s)
-  on_machine(() => {
-    var game = Game.start("--saves saves --road 31 --calls early")
-    game.press("", "Calls: early")
-    game.press("r", "Ready")
-    while not game.screen().contains("Finished in") { wait(1s) }
-    time = copy (game.screen().words().first() else panic("no clock"))
-    game.press("q", "Paused")
-    expect game.quit() == 0
-    saved = read_file_bytes("saves/road-31.save") else panic("no save")
-
-    game = Game.start("--saves saves --calls late")
-    expect game.screen().contains("best time {time}\n") and game.screen().contains("Calls: late")
-    game.press("t", "Calls: early")
-    game.press("r", "Level with the ghost")
-    game.press("qtt", "next race: late")
-    expect game.quit() == 0 and read_file_bytes("saves/road-31.save") == saved
-    Game.start().press("", "Calls: usual")
-  })
-}
-
-test "--help lists --calls and its values" with scenarios {
-  on_machine(() => {
-    help = scenarios.run_command("--help")
-    expect help.exit_code == 0
-    expect help.stdout.lines()
-      .any(line => line.contains("--calls") and line.contains("usual, late, early"))
-  })
-}
-
 // Leaves one note on road 7 and two on road 8.
 fn save_two_roads() {
   var game = on_road(7)
   game.press("\rcqn\rcgq", "Paused")
   expect game.quit() == 0
-}
-
-// What the game printed once it had left the full screen.
-fn Game.last_words(self) -> Text {
-  (@process.terminal_output().cut_text("\x1b[?1049l").1 else panic("it's still running")).trim()
 }
 
 test "a damaged save is left alone until its road is forgotten" with scenarios {
@@ -381,13 +219,6 @@ test "what a bad disk wouldn't save or forget is done with the next change, on a
   })
 }
 
-test "with no home folder, the game plays on unsaved" with scenarios {
-  scenarios.run(main.main, autostart: false, settings: ["HOME="], () => {
-    var game = Game.start("--road 7")
-    expect game.screen().contains("Not saved: HOME isn't set") and game.quit() == 1
-  })
-}
-
 test "the car drives on while the disk hangs, and the notes are saved when it's back"
     with scenarios {
   on_machine(() => {
@@ -468,11 +299,6 @@ test "whenever a signal comes, saving has 30 s, and then the game ends by it and
     set_disk_fault(:ok)
     expect Game.start().listed() == if is_back_in_time { ["7 2 notes"] } else { [] }
   })
-}
-
-// Changes the machine's files from outside the game.
-fn meanwhile(change: fn() fails io.Error) {
-  main_host().run_function(() => change() catch e { panic("{e}") })
 }
 
 test "a folder that's removed during a game is made again, with every road" with scenarios {
