@@ -6,11 +6,16 @@ import server/scenarios {
 }
 import ./cards
 import ./keys { backspace, down, home, up }
-import ./logbook { Progress }
-import ./machine { Game, meanwhile, on_machine, on_road }
-import ./notes { Note, Notebook }
+import ./logbook
+import ./machine {
+  Game, backup, idle_on_road, meanwhile, on_machine, on_road, road_7, save_two_roads,
+  save_with_notes,
+}
 import ./save_file
 import ./screen_text { squeezed }
+
+const changed_warning = "Not saved: this save was changed outside the game; a restart loads it"
+const damaged_warning = "Not saved: this road's save is damaged, or couldn't be read"
 
 test "a note survives a kill a second later, and the game opens on its road" with scenarios {
   on_machine(() => {
@@ -119,40 +124,33 @@ test "a second game on the same folder refuses to start, until the first is kill
   })
 }
 
-// Leaves one note on road 7 and two on road 8.
-fn save_two_roads() {
-  var game = on_road(7)
-  game.press("\rcqn\rcgq", "Paused")
-  expect game.quit() == 0
-}
-
 test "a damaged save is left alone until its road is forgotten" with scenarios {
   on_machine(() => {
     save_two_roads()
-    var damaged = read_file_bytes("saves/road-7.save") else panic("no save")
+    var damaged = read_file_bytes(road_7) else panic("no save")
     match each("halved", "emptied", "changed") {
       "halved" => damaged.truncate(damaged.size / 2)
       "emptied" => damaged.clear()
       else => damaged[damaged.size - 1] ^= 1
     }
 
-    write_file("saves/road-7.save", damaged)
+    write_file(road_7, damaged)
     var game = Game.start()
-    expect game.screen().contains("2 notes") and not game.screen().contains("Not saved")
-    expect game.listed() == ["7 damaged", "8 2 notes"]
-    game.press("l7\r", "Not saved: this road's save is damaged, or couldn't be read")
+    expect game.screen().contains("1 note") and not game.screen().contains("Not saved")
+    expect game.listed() == ["7 damaged", "8 1 note"]
+    game.press("l7\r", damaged_warning)
     game.write_note()
     wait(1s)
-    expect game.screen().contains("Not saved: this road's save is damaged, or couldn't be read")
+    expect game.screen().contains(damaged_warning)
     expect game.quit() == 1 and game.last_words().contains("Not saved: road 7's save is damaged")
-    expect read_file_bytes("saves/road-7.save") == damaged
+    expect read_file_bytes(road_7) == damaged
 
     expect Game.start().quit() == 0  // Only looking at it leaves nothing unsaved.
     game = Game.start()
     game.press("lxy", "MY ROADS")
     game.press("7\r\rgq", "Paused")
     expect not game.screen().contains("Not saved") and game.quit() == 0
-    expect Game.start().listed() == ["7 1 note", "8 2 notes"]
+    expect Game.start().listed() == ["7 1 note", "8 1 note"]
   })
 }
 
@@ -215,21 +213,20 @@ test "what a bad disk wouldn't save or forget is done with the next change, on a
     wait(1s)
     expect not game.screen().contains("Not saved")
     game.kill()
-    expect Game.start().listed() == ["7 2 notes"]
+    expect Game.start().listed() == ["7 4 notes"]
   })
 }
 
 test "the car drives on while the disk hangs, and the notes are saved when it's back"
     with scenarios {
   on_machine(() => {
-    var game = on_road(7)
-    wait(1s)
+    var game = idle_on_road(7)
     set_disk_fault(:stalled("saves"))
     game.process.type_text("\rc")
     wait(2s)
     game.process.type_text("g")
     wait(200ms)  // That's 24 m in all, at 40 km/h.
-    expect game.screen().contains("0.02 km of") and read_file("saves/road-7.save") is none
+    expect game.screen().contains("0.02 km of") and read_file(road_7) is none
     game.process.type_text("\x03")
     wait(1s)
     game.process.signal(:int)
@@ -240,22 +237,19 @@ test "the car drives on while the disk hangs, and the notes are saved when it's 
   })
 }
 
-// Starts road 7 with an empty folder, and taps two notes while the disk hangs.
-fn with_two_notes() -> Game {
-  game = on_road(7)
-  wait(1s)
-  set_disk_fault(:stalled("saves"))
+// Starts the daylight drive and taps two notes, with time for the saver to start on the first.
+fn tap_two_notes(game: Game) {
   for key in ["\r", "c", "g"] {
     game.process.type_text(key)
     wait(200ms)
   }
-
-  game
 }
 
 test "on a slow disk, closing the terminal or SIGTERM loses no note" with scenarios {
   on_machine(() => {
-    game = with_two_notes()
+    game = idle_on_road(7)
+    set_disk_fault(:stalled("saves"))
+    tap_two_notes(game)
     set_disk_fault(:slow(2s))  // Unlike a real one, this would have held up the keys too.
     signal = each(SignalKind.hup, :term)
     game.process.signal(signal)
@@ -268,7 +262,9 @@ test "on a slow disk, closing the terminal or SIGTERM loses no note" with scenar
 test "if the disk never answers, SIGTERM ends the game with Not saved, and nothing else"
     with scenarios {
   on_machine(() => {
-    game = with_two_notes()
+    game = idle_on_road(7)
+    set_disk_fault(:stalled("saves"))
+    tap_two_notes(game)
     game.process.signal(:term)
     expect game.process.wait_for_exit(35s) == 143
     expect game.last_words() == "pacenotes: Not saved: the disk didn't answer in time"
@@ -279,7 +275,9 @@ test "whenever a signal comes, saving has 30 s, and then the game ends by it and
     with scenarios {
   set_time_limit(120s)
   on_machine(() => {
-    game = with_two_notes()
+    game = idle_on_road(7)
+    set_disk_fault(:stalled("saves"))
+    tap_two_notes(game)
     if each(false, true) {
       game.process.type_text("qq")
       wait(40s)  // Quitting has no limit of its own.
@@ -304,14 +302,13 @@ test "whenever a signal comes, saving has 30 s, and then the game ends by it and
 test "a folder that's removed during a game is made again, with every road" with scenarios {
   on_machine(() => {
     save_two_roads()
-    var game = on_road(7)
-    wait(1s)
+    var game = idle_on_road(7)
     meanwhile(() => io.remove_tree("saves"))
     game.press("\rgq", "Paused")
     wait(1s)
     expect start_command("--saves saves", has_terminal: true).wait_for_exit(1s) == 1
     game.kill()
-    expect Game.start().listed() == ["7 2 notes", "8 2 notes"]
+    expect Game.start().listed() == ["7 4 notes", "8 1 note"]
   })
 }
 
@@ -329,28 +326,27 @@ fn bring_folder_back() {
 test "a folder that goes away during a game is used again when it's back" with scenarios {
   on_machine(() => {
     save_two_roads()
-    var game = on_road(7)
-    wait(1s)
+    var game = idle_on_road(7)
     hide_folder()
     game.press("\rgq", "Not saved: can't open")
     bring_folder_back()
-    expect game.quit() == 0 and Game.start().listed() == ["7 2 notes", "8 2 notes"]
+    expect game.quit() == 0 and Game.start().listed() == ["7 4 notes", "8 1 note"]
   })
 }
 
 test "saves that turn up during a game are loaded, and none is written over" with scenarios {
   on_machine(() => {
     save_two_roads()
-    before = read_file_bytes("saves/road-7.save")
+    before = read_file_bytes(road_7)
     hide_folder()
     var game = on_road(7)
     game.press("\rgq", "Not saved: can't open")
     wait(1s)
     bring_folder_back()
-    game.press("n", "km, 2 notes\n")
-    expect game.listed() == ["7 changed outside the game", "8 2 notes"] and game.quit() == 1
-    expect read_file_bytes("saves/road-7.save") == before
-    expect Game.start().listed() == ["7 1 note", "8 2 notes"]
+    game.press("n", "km, 1 note\n")
+    expect game.listed() == ["7 changed outside the game", "8 1 note"] and game.quit() == 1
+    expect read_file_bytes(road_7) == before
+    expect Game.start().listed() == ["7 3 notes", "8 1 note"]
   })
 }
 
@@ -367,7 +363,7 @@ test "forgetting a road while the folder is away removes its save, if the game h
     bring_folder_back()
     if each(false, true) { swap_folder() }
     expect game.quit() == 0
-    expect Game.start().listed() == if was_read { ["8 2 notes"] } else { ["7 1 note", "8 2 notes"] }
+    expect Game.start().listed() == if was_read { ["8 1 note"] } else { ["7 3 notes", "8 1 note"] }
   })
 }
 
@@ -384,20 +380,6 @@ test "a game that had no folder doesn't write in one that another game has opene
   })
 }
 
-// A save with this many notes, none of them within reach of the start line.
-fn save_with_notes(number: RoadNumber, count: Size) -> List<u8> {
-  var book = Notebook()
-  for i in 0..count { book.write(Note { at: 500 + i, hazard: :crest }) }
-  save_file.encode(number, Progress { book })
-}
-
-const road_7 = "saves/road-7.save"
-
-fn backup() -> List<u8> { save_with_notes(7, 3) }
-
-const changed_warning = "Not saved: this save was changed outside the game; a restart loads it"
-const damaged_warning = "Not saved: this road's save is damaged, or couldn't be read"
-
 test "a save that's copied in during a game is left alone, and a restart loads it" with scenarios {
   on_machine(() => {
     (size, warning, line, line_afterward) = each(
@@ -405,8 +387,7 @@ test "a save that's copied in during a game is left alone, and a restart loads i
       (backup().size / 2, damaged_warning, "7 damaged", "7 damaged"),
     )
 
-    var game = on_road(6)
-    wait(1s)
+    var game = idle_on_road(6)
     write_file(road_7, backup()[..size])
     game.press("n\rc", "Not saved")
     game.press("q", warning)
@@ -484,8 +465,7 @@ test "a save that was damaged only while it was being copied in isn't called tha
 test "forgetting a road doesn't give up a save that's copied in afterward" with scenarios {
   on_machine(() => {
     write_file(road_7, backup())
-    var game = on_road(7)
-    wait(1s)
+    var game = idle_on_road(7)
     set_disk_fault(each(:ok, :error), optional: true)
     game.press("lxy", "No roads yet")
     wait(1s)
@@ -499,8 +479,7 @@ test "forgetting a road doesn't give up a save that's copied in afterward" with 
 test "on a slow disk, a backup survives whenever it arrives during a save" with scenarios {
   on_machine(() => {
     write_file(road_7, save_file.encode(7, logbook.crest_at(0)))
-    game = on_road(7)
-    wait(1s)
+    game = idle_on_road(7)
     set_disk_fault(:slow(2s), optional: true)
     game.process.type_text("\r{each("g", "x")}")
     wait(each(10ms, 1s, 3s, 5s))
@@ -508,15 +487,6 @@ test "on a slow disk, a backup survives whenever it arrives during a save" with 
     game.process.type_text("qq")
     expect game.process.wait_for_exit(1m) is not none and read_file_bytes(road_7) == backup()
   })
-}
-
-// Starts on road 8, with three notes there already on road 7 and one on road 8.
-fn with_my_folder() -> Game {
-  write_file(road_7, backup())
-  write_file("saves/road-8.save", save_with_notes(8, 1))
-  game = on_road(8)
-  wait(1s)
-  game
 }
 
 fn empty_folder() {
@@ -527,7 +497,8 @@ fn empty_folder() {
 
 test "quitting saves again whatever has gone, even with no change" with scenarios {
   on_machine(() => {
-    var game = with_my_folder()
+    save_two_roads()
+    var game = idle_on_road(8)
     match each("the folder", "its files", "one save") {
       "the folder" => meanwhile(() => io.remove_tree("saves"))
       "its files" => empty_folder()
@@ -543,7 +514,8 @@ test "quitting saves again whatever has gone, even with no change" with scenario
 test "a healthy save that's copied over a road that I haven't changed is left, without a word"
     with scenarios {
   on_machine(() => {
-    game = with_my_folder()
+    save_two_roads()
+    game = idle_on_road(8)
     write_file(road_7, save_with_notes(7, 1))
     expect game.quit() == 0 and game.last_words() == ""
     expect read_file_bytes(road_7) == save_with_notes(7, 1)
@@ -553,7 +525,8 @@ test "a healthy save that's copied over a road that I haven't changed is left, w
 
 test "a change on one road saves the others again, if the folder was emptied" with scenarios {
   on_machine(() => {
-    game = with_my_folder()
+    save_two_roads()
+    game = idle_on_road(8)
     empty_folder()
     game.process.type_text("\rg")
     wait(1s)
@@ -564,7 +537,8 @@ test "a change on one road saves the others again, if the folder was emptied" wi
 
 test "a forgotten road isn't among those that are saved again" with scenarios {
   on_machine(() => {
-    var game = with_my_folder()
+    save_two_roads()
+    var game = idle_on_road(8)
     empty_folder()
     game.press("lxy", "MY ROADS")
     wait(each(0s, 1s))
@@ -576,7 +550,8 @@ test "a forgotten road isn't among those that are saved again" with scenarios {
 
 test "a save that can't be made again isn't tried over and over" with scenarios {
   on_machine(() => {
-    var game = with_my_folder()
+    save_two_roads()
+    var game = idle_on_road(8)
     empty_folder()
     set_disk_fault(:full)
     game.press("n", "Not saved")
@@ -590,7 +565,8 @@ test "a save that can't be made again isn't tried over and over" with scenarios 
 
 test "quitting says Not saved if a save has gone and can't be made again" with scenarios {
   on_machine(() => {
-    game = with_my_folder()
+    save_two_roads()
+    game = idle_on_road(8)
     match each("a file for the folder", "a full disk", "a damaged save") {
       "a file for the folder" => hide_folder()
       "a full disk" => {
@@ -616,7 +592,8 @@ fn swap_folder() {
 
 test "a note is saved as usual after the folder is swapped for an exact copy" with scenarios {
   on_machine(() => {
-    var game = with_my_folder()
+    save_two_roads()
+    var game = idle_on_road(8)
     swap_folder()
     game.press("\rgq", "Paused")
     wait(1s)
@@ -627,7 +604,8 @@ test "a note is saved as usual after the folder is swapped for an exact copy" wi
 
 test "a road that's forgotten just after such a swap stays gone" with scenarios {
   on_machine(() => {
-    var game = with_my_folder()
+    save_two_roads()
+    var game = idle_on_road(8)
     swap_folder()
     game.press("l{up}xy", "MY ROADS")
     wait(1s)
@@ -639,7 +617,8 @@ test "a road that's forgotten just after such a swap stays gone" with scenarios 
 
 test "on a slow disk, a swap does no harm whenever it comes during a save" with scenarios {
   on_machine(() => {
-    game = with_my_folder()
+    save_two_roads()
+    game = idle_on_road(8)
     set_disk_fault(:slow(2s))
     game.process.type_text("\rg{each("", "qq")}")
     wait(each(1s, 3s))
@@ -659,7 +638,7 @@ test "whatever fails while a road is changed, its save is as it was before or af
     save_two_roads()
     other = read_file_bytes("saves/road-8.save")
     (keys, after): (Str, List<Text>) =
-      each(("\rgqq", ["7 2 notes", "8 2 notes"]), ("lxy\x03", ["8 2 notes"]))
+      each(("\rgqq", ["7 4 notes", "8 1 note"]), ("lxy\x03", ["8 1 note"]))
 
     exit_code = simulate(() => {
       process = start_command("--saves saves --road 7", has_terminal: true)
@@ -668,7 +647,7 @@ test "whatever fails while a road is changed, its save is as it was before or af
     })
 
     listed = Game.start().listed()
-    expect listed == after or (listed == ["7 1 note", "8 2 notes"] and exit_code is not some(0))
+    expect listed == after or (listed == ["7 3 notes", "8 1 note"] and exit_code is not some(0))
     expect read_file_bytes("saves/road-8.save") == other
   })
 }

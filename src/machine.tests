@@ -1,11 +1,16 @@
 // Runs the real main on a simulated machine, with a terminal and a disk.
 import io
 import extra/tui
-import server/scenarios { HostProcess, becomes_true, main_host, start_command, wait }
+import server/scenarios { HostProcess, becomes_true, main_host, start_command, wait, write_file }
 import ./keys { escape }
+import ./logbook { Progress }
 import ./main
+import ./notes { Note, Notebook }
 import ./road { RoadNumber }
+import ./save_file
 import ./screen_text { listed_roads }
+
+pub const road_7 = "saves/road-7.save"
 
 pub fn on_machine(settings: [Str] = ["HOME=/home/ann"], scene: fn()) {
   scenarios.run(main.main, autostart: false, settings: settings, scene)
@@ -21,6 +26,13 @@ pub fn Game.start(arguments: Str = "--saves saves") -> Game {
 }
 
 pub fn on_road(number: RoadNumber) -> Game { Game.start("--saves saves --road {number}") }
+
+// Also gives the saver time to finish what it does at the start.
+pub fn idle_on_road(number: RoadNumber) -> Game {
+  game = on_road(number)
+  wait(1s)
+  game
+}
 
 pub fn Game.screen(edit self) -> Text {
   output = @process.terminal_output()
@@ -67,4 +79,20 @@ pub fn Game.last_words(self) -> Text {
 // Changes the machine's files from outside the game.
 pub fn meanwhile(change: fn() fails io.Error) {
   main_host().run_function(() => change() catch e { panic("{e}") })
+}
+
+// A save with this many notes, none of them within reach of the start line.
+pub fn save_with_notes(number: RoadNumber, count: Size) -> List<u8> {
+  var book = Notebook()
+  for i in 0..count { book.write(Note { at: 500 + i, hazard: :crest }) }
+  save_file.encode(number, Progress { book })
+}
+
+pub fn backup() -> List<u8> { save_with_notes(7, 3) }
+
+// Leaves three notes on road 7, and one on road 8, which is the road to open on.
+pub fn save_two_roads() {
+  write_file(road_7, backup())
+  write_file("saves/road-8.save", save_with_notes(8, 1))
+  write_file("saves/last-road", "8\n")
 }
