@@ -1,12 +1,12 @@
 // Plays generated games one after another, and compares what they save with a plain model.
 import system { FakeDisk }
-import tasks
 import ./app { App }
 import ./autosave { Autosave }
 import ./logbook { Progress }
 import ./notes { Note, Notebook }
 import ./pilot
 import ./road { RoadNumber }
+import ./saved_game
 import ./saver { Desk, Tray }
 
 type FewRoads = Int where 0 <= it <= 2
@@ -48,10 +48,7 @@ fn take_step(step: Step, edit app: App, edit saving: Autosave, edit model: List<
       app.forget(number)
       model[number] = Progress {}
     }
-    :frame => {
-      saving.step(edit app)
-      _ = tasks.sleep(40ms)
-    }
+    :frame => saved_game.run_frames(edit app, edit saving, 1)
     :set_disk(_) => {}  // Only the test itself can reach its fake disk.
   }
 }
@@ -62,29 +59,23 @@ test "game after game, every road comes back as a plain model has it" (first: St
   var model = List.filled(3, Progress {}), last_road: RoadNumber? = none
   for steps in [first, second, []] {
     with Desk = Tray() {
-      tasks.cancel_when(
-        () => {
-          opening = saver.open_folder()
-          expect opening.outcome is :opened(contents) and contents.last_road == last_road
-          var app = App(last_road else 0), saving = Autosave()
-          saving.accept(edit app, opening)
-          for number, progress in model { expect app.logbook.get(number) == progress }
+      saved_game.start(last_road else 0, (take app, take saving, contents) => {
+        expect contents.last_road == last_road
+        for number, progress in model { expect app.logbook.get(number) == progress }
 
-          for step in steps {
-            if step is :set_disk(is_full) {
-              Fs.free_bytes = if is_full { 0 } else { 1 << 30 }
-            }
-
-            take_step(step, edit app, edit saving, edit model)
+        for step in steps {
+          if step is :set_disk(is_full) {
+            Fs.free_bytes = if is_full { 0 } else { 1 << 30 }
           }
 
-          Fs.free_bytes = 1 << 30
-          saving.finish(edit app)
-          expect saving.losses(app).is_empty()
-          last_road = app.road.number
-        },
-        () => saver.serve("saves"),
-      )
+          take_step(step, edit app, edit saving, edit model)
+        }
+
+        Fs.free_bytes = 1 << 30
+        saving.finish(edit app)
+        expect saving.losses(app).is_empty()
+        last_road = app.road.number
+      })
     }
   }
 }

@@ -1,13 +1,13 @@
 // Plays generated games while something else, such as a sync or a restore, changes the saves.
 import io
 import system { FakeDisk }
-import tasks
 import ./app { App }
 import ./autosave { Autosave }
 import ./logbook { Progress, crest_at }
 import ./notes { Note }
 import ./road { RoadNumber }
 import ./save_file
+import ./saved_game
 import ./saver { Desk, Tray }
 
 with Fs, Disk, FileInfo, FileControl = FakeDisk.new()
@@ -39,8 +39,8 @@ type Turns = List<(Step, Pause)> where it.size <= 20
 data Stranger { saved: List<u8>, note: Note }
 
 type World {
-  app: App = App(0),
-  saving: Autosave = Autosave(),
+  app: App,
+  saving: Autosave,
   strangers: Map<RoadNumber, Stranger> = Map(),  // those that the player hasn't removed
   forgetting: Set<RoadNumber> = Set(),           // what the saver may not have caught up with
   copies: Size = 0,
@@ -100,31 +100,23 @@ fn World.take_step(edit self, step: Step) {
 }
 
 fn World.wait(edit self, pause: Pause) {
-  for _ in 0..pause.frames {
-    @saving.step(edit @app)
-    _ = tasks.sleep(40ms)
-  }
-
+  saved_game.run_frames(edit @app, edit @saving, pause.frames)
   if pause is :a_second and not @is_disk_full { @forgetting = Set() }
 }
 
 // Takes the turns and quits. `check` gets the world, and the reasons for any "Not saved".
 fn play(turns: [(Step, Pause)], check: fn(World, [Text])) {
   with Desk = Tray() {
-    tasks.cancel_when(
-      () => {
-        var world = World {}
-        world.saving.accept(edit world.app, saver.open_folder())
-        for (step, pause) in turns {
-          world.take_step(step)
-          world.wait(pause)
-        }
+    saved_game.start(0, (take app, take saving, _) => {
+      var world = World { app, saving }
+      for (step, pause) in turns {
+        world.take_step(step)
+        world.wait(pause)
+      }
 
-        world.saving.finish(edit world.app)
-        check(world, world.saving.losses(world.app))
-      },
-      () => saver.serve("saves"),
-    )
+      world.saving.finish(edit world.app)
+      check(world, world.saving.losses(world.app))
+    })
   }
 }
 

@@ -1,8 +1,6 @@
 // What holds across several screens, or from one game to the next. Each screen has its own tests
 // too.
 import system { FakeDisk }
-import tasks
-import ./autosave { Autosave }
 import ./codriver { Timing }
 import ./keys { down, enter, escape, left, right, up }
 import ./notes { Note, Notebook }
@@ -12,6 +10,7 @@ import ./player {
 }
 import ./race { Race }
 import ./road { Road, RoadNumber }
+import ./saved_game
 import ./saver { Desk, Tray }
 
 type Choices = List<u8> where it.size <= 12
@@ -19,18 +18,12 @@ type Choices = List<u8> where it.size <= 12
 // Plays a game on road 31 from its saves, and gives the saver a second before it's killed.
 fn play_saved(script: fn(edit Player)) {
   with Desk = Tray() {
-    tasks.cancel_when(
-      () => {
-        var player = Player(road: 31), saving = Autosave()
-        saving.accept(edit player.app, saver.open_folder())
-        script(edit player)
-        for _ in 0..25 {
-          saving.step(edit player.app)
-          _ = tasks.sleep(frame_time)
-        }
-      },
-      () => saver.serve("saves"),
-    )
+    saved_game.start(31, (take app, take saving, _) => {
+      var player = Player()
+      player.app = app
+      script(edit player)
+      saved_game.run_frames(edit player.app, edit saving, 25)
+    })
   }
 }
 
