@@ -3,9 +3,7 @@ import extra/term_ui as ui
 import extra/tui { Frame, Run, Style }
 import ./car { Car }
 import ./cards
-import ./codriver { Timing }
 import ./ghost { Ghost }
-import ./logbook { Progress }
 import ./notes { Notebook }
 import ./picture { Ink }
 import ./plan
@@ -17,74 +15,7 @@ import ./words
 
 pub const bold = Style { bold: true }
 pub const dim = Style { dim: true }
-const warning = Style { color: :red, bold: true }
-
-pub fn title(ink: Ink, road: Road, progress: Progress, timing: Timing, not_saved: Text?) {
-  ui.canvas((edit frame) => {
-    scene.draw(edit frame, ink, road, :fog, Pose {})
-    banner(edit frame, "T R U S T   Y O U R   O W N   N O T E S", row: 0)
-  })
-
-  ui.column(gap: 1, padding: (1, 0), () => {
-    ui.column(() => {
-      ui.label(road_summary(road, progress), style: bold, align: :center)
-      ui.label("Calls: {timing.name} (press t to change)", align: :center)
-    })
-
-    if not_saved is some(why) { ui.label("Not saved: {why}", style: warning, align: :center) }
-    step(
-      "By daylight",
-      "Tap 1 to 6 for each bend, from a hairpin to a kink. Tap c for a crest, and g for loose gravel.",
-    )
-    step(
-      "In the fog",
-      "Your notes are called back. LEFT 3 means be in gear 3 by then, and tap ← as you get there. Take gravel one gear lower, and a crest in 4. Braking from 6 to 1 takes about 75 m.",
-    )
-    step(
-      "Afterward",
-      "See whether the notes or the driving let you down. Correct the notes, and race your ghost.",
-    )
-  })
-
-  ui.separator()
-}
-
-fn road_summary(road: Road, progress: Progress) -> Text {
-  notes = words.note_count(progress.book.notes.size)
-  best = if progress.ghost is some(ghost) {
-    ", best time {words.stopwatch(ghost.time())}"
-  } else {
-    ""
-  }
-
-  "Road {road.number}, {words.kilometers(road.length())}, {notes}{best}"
-}
-
-fn step(name: Str, text: Str) {
-  ui.row(gap: 1, () => {
-    ui.label(name, style: Style { color: :cyan, bold: true }, width: :fixed(12))
-    ui.text(text, width: :fill)
-  })
-}
-
-// With over six rows it would cover the large cards at 80 by 20. So the reason for not saving gets
-// only one, and two keys share another to make room for it.
-pub fn menu(timing: Timing, not_saved: Text?) {
-  restart = " r    Race from the start line now"
-  calls = " t    Calls in the next race: {timing.name}"
-  ui.label(" Esc  Carry on")
-  if not_saved is none {
-    ui.label(restart)
-    ui.label(calls)
-  } else {
-    ui.label("{restart}   {calls}")
-  }
-
-  ui.label(" n    Go to the next road")
-  ui.label(" l    List my roads")
-  ui.label(" q    Quit")
-  if not_saved is some(why) { ui.label(" Not saved: {why}", style: warning) }
-}
+pub const warning = Style { color: :red, bold: true }
 
 // This goes at the end of the key line, where there's never a card.
 pub fn not_saved_corner() {
@@ -215,7 +146,7 @@ fn race_banner(road: Road, run: Race) -> Text? {
   none
 }
 
-fn banner(edit frame: Frame, message: Str, row: Int) {
+pub fn banner(edit frame: Frame, message: Str, row: Int) {
   style = Style { color: :numbered(231), background: :numbered(16), bold: true }
   width = message.char_count() + 6
   column = (frame.columns - width) / 2

@@ -1,7 +1,6 @@
 import ./keys { enter }
 import ./pilot
 import ./player { Player, is_notice }
-import ./words
 
 test "the title names the road and the keys" {
   var player = Player()

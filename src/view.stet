@@ -1,11 +1,13 @@
 // What each key does, and which screen is shown.
 import extra/term_ui as ui
 import ./app { App }
+import ./menu_screen
 import ./picture { Ink }
 import ./results_screen
 import ./road { Severity }
 import ./roads_screen
 import ./screens
+import ./title_screen
 import ./words
 
 pub const frame_time = 40ms
@@ -94,7 +96,7 @@ fn show_game(edit app: App, ink: Ink) {
 fn show_menu(edit app: App) {
   not_saved = why_not_saved(app)
   ui.dialog("menu", "Paused", width: :fixed(if not_saved is none { 46 } else { 76 }), () => {
-    screens.menu(app.timing, not_saved)
+    menu_screen.show(app.timing, not_saved)
     if ui.is_pressed(:escape) { app.is_paused = false }
     if ui.is_pressed(:enter) { app.is_paused = false }
     if is_typed('r') { app.start_race() }
@@ -133,7 +135,7 @@ fn show_question(edit app: App) {
 }
 
 fn show_title(edit app: App, ink: Ink) {
-  screens.title(ink, app.road, app.progress(), app.timing, why_not_saved(app))
+  title_screen.show(ink, app.road, app.progress(), app.timing, why_not_saved(app))
   if ui.is_pressed(:enter, help: "start the daylight drive") { app.start_recce() }
   if is_typed('r', help: "race") { app.start_race() }
   if is_typed('t') { app.next_timing() }  // The key line is full, so the title itself names this.
