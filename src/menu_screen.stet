@@ -1,7 +1,7 @@
 // Shows the lines of the menu, over a game that's paused.
 import extra/term_ui as ui
 import ./codriver { Timing }
-import ./screens
+import ./widgets
 
 // With over six rows it would cover the large cards at 80 by 20. So the reason for not saving gets
 // only one, and two keys share another to make room for it.
@@ -19,5 +19,5 @@ pub fn show(timing: Timing, not_saved: Text?) {
   ui.label(" n    Go to the next road")
   ui.label(" l    List my roads")
   ui.label(" q    Quit")
-  if not_saved is some(why) { ui.label(" Not saved: {why}", style: screens.warning) }
+  if not_saved is some(why) { ui.label(" Not saved: {why}", style: widgets.warning) }
 }

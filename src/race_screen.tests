@@ -10,9 +10,7 @@ import ./player {
   Columns, Player, Rows, after_race, at_first_call, by_daylight, is_notice, is_too_small,
   racing_first_bend,
 }
-import ./race { Race }
-import ./road { Road, RoadNumber }
-import ./scene
+import ./road { RoadNumber }
 
 // The race's picture at 80 by 20, with nothing drawn over it.
 fn bare_scene(road: Road, race: Race) -> Frame {

@@ -1,8 +1,7 @@
 import ./keys { down, enter, up }
-import ./notes { Notebook }
 import ./player { Model, Player, by_daylight, has_dots, model_of, plan_rows }
 import ./recce { Tap }
-import ./road { Hazard, Kind, Road, RoadNumber }
+import ./road { Hazard, RoadNumber }
 import ./screen_text { squeezed }
 
 type NoteKey = tap(Tap) | erase

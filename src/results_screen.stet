@@ -7,7 +7,7 @@ import ./notes { Note, Notebook }
 import ./results { Results }
 import ./review { Finding, Verdict }
 import ./road { Road }
-import ./screens { bold, dim }
+import ./widgets { bold, dim }
 import ./words
 
 const notes_style = Style { color: :yellow, bold: true }
@@ -25,7 +25,7 @@ pub fn show(road: Road, results: Results, book: Notebook) -> Size {
   ui.row(gap: 2, () => {
     ui.label(" RESULTS  Road {road.number}  {words.stopwatch(results.time)}", style: bold)
     if results.ghost_time is some(best) {
-      screens.gap_label(results.time - best)
+      widgets.gap_label(results.time - best)
     } else {
       ui.label("This run is now the ghost to beat.")
     }
@@ -48,12 +48,12 @@ pub fn show(road: Road, results: Results, book: Notebook) -> Size {
         ui.label(run.text, style: if row == results.selected { Style {} } else { run.style })
       },
     )
-    screens.plan_panel(road, F64(finding.at), finding.feature, width: :percent(30), full_rows: 15)
+    widgets.plan_panel(road, F64(finding.at), finding.feature, width: :percent(30), full_rows: 15)
   })
 
   ui.label(" {advice(finding)}", style: notes_style)
   ui.label(" {if finding.fault is some(fault) { explanation(fault.blame) } else { "" }}")
-  screens.severity_key()
+  widgets.severity_key()
   selected
 }
 

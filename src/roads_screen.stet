@@ -3,7 +3,7 @@ import extra/term_ui as ui
 import ./logbook { Logbook }
 import ./road { RoadNumber }
 import ./road_list { RoadList }
-import ./screens { bold, dim }
+import ./widgets { bold, dim }
 import ./words
 
 const columns = [

@@ -6,13 +6,13 @@ import ./logbook { Progress }
 import ./picture { Ink }
 import ./road { Pose, Road }
 import ./scene
-import ./screens { bold }
+import ./widgets { bold }
 import ./words
 
 pub fn show(ink: Ink, road: Road, progress: Progress, timing: Timing, not_saved: Text?) {
   ui.canvas((edit frame) => {
     scene.draw(edit frame, ink, road, :fog, Pose {})
-    screens.banner(edit frame, "T R U S T   Y O U R   O W N   N O T E S", row: 0)
+    widgets.banner(edit frame, "T R U S T   Y O U R   O W N   N O T E S", row: 0)
   })
 
   ui.column(gap: 1, padding: (1, 0), () => {
@@ -22,7 +22,7 @@ pub fn show(ink: Ink, road: Road, progress: Progress, timing: Timing, not_saved:
     })
 
     if not_saved is some(why) {
-      ui.label("Not saved: {why}", style: screens.warning, align: :center)
+      ui.label("Not saved: {why}", style: widgets.warning, align: :center)
     }
 
     step(

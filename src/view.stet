@@ -3,10 +3,12 @@ import extra/term_ui as ui
 import ./app { App }
 import ./menu_screen
 import ./picture { Ink }
+import ./race_screen
+import ./recce_screen
 import ./results_screen
 import ./road { Severity }
 import ./roads_screen
-import ./screens
+import ./widgets
 import ./title_screen
 import ./words
 
@@ -41,7 +43,7 @@ pub fn show(edit app: App, ink: Ink, size: (Int, Int)) {
   if is_too_small { return show_notice(columns, rows) }
 
   if why_not_saved(app) is not none and (app.list is not none or app.phase is not :title) {
-    screens.not_saved_corner()  // The title has a line of its own for this.
+    widgets.not_saved_corner()  // The title has a line of its own for this.
   }
 
   if app.list is not none {
@@ -86,7 +88,7 @@ fn show_game(edit app: App, ink: Ink) {
   }
 
   ui.row(gap: 2, () => {
-    if app.phase is :race(_) and not app.is_paused { screens.car_controls() }
+    if app.phase is :race(_) and not app.is_paused { race_screen.car_controls() }
     ui.key_help()
   })
 
@@ -143,7 +145,7 @@ fn show_title(edit app: App, ink: Ink) {
 
 fn show_recce(edit app: App, ink: Ink) {
   :recce(recce) = edit app.phase else return
-  screens.recce(ink, app.road, recce, app.book)
+  recce_screen.show(ink, app.road, recce, app.book)
   if ui.is_pressed(:up, help: "faster") { recce.speed_up() }
   if ui.is_pressed(:down, help: "slower") { recce.slow_down() }
   is_at_finish = recce.is_at_finish(app.road)
@@ -153,7 +155,7 @@ fn show_recce(edit app: App, ink: Ink) {
 
 fn show_race(edit app: App, ink: Ink) {
   :race(race) = edit app.phase else return
-  screens.race(ink, app.road, race, app.ghost)
+  race_screen.show(ink, app.road, race, app.ghost)
   if ui.is_pressed(:left) { race.car.steer(:left) }
   if ui.is_pressed(:right) { race.car.steer(:right) }
   if ui.is_pressed(:up) { race.car.shift_up() }
