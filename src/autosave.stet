@@ -20,10 +20,10 @@
 // save that was turned down. So those that it has read wait in `Ledger.offered` until the next job,
 // whose `held` names the roads that are held back. The rest then become the game's own.
 import ./app { App }
+import ./not_saved
 import ./road { RoadNumber }
 import ./save_folder { Contents, Survey }
 import ./saver { Changes, Desk, Job, Problem, Report }
-import ./words
 
 pub type Autosave {
   unsaved: Changes = Changes {},
@@ -76,7 +76,7 @@ pub fn Autosave.accept(edit self, edit app: App, report: Report) {
 
   @unsaved.roads.retain((number, _) => not app.logbook.obstacles.has(number))
   if @problem is none and not @unsaved.is_empty() { @is_due = true }
-  app.save_problem = @problem?.summary()
+  app.save_problem = @problem.map(problem => not_saved.short_reason(problem))
 }
 
 fn Autosave.load(edit self, edit app: App, contents: Contents) {
@@ -103,14 +103,9 @@ fn Autosave.unless_forgotten<T: Copy>(self, seen: Map<RoadNumber, T>) -> Map<Roa
   seen.filter((number, _) => not @unsaved.forgotten.has(number))
 }
 
-// Why each thing that's left after `finish` isn't saved.
+// The warnings for whatever is left unsaved after `finish`.
 pub fn Autosave.losses(self, app: App) -> List<Text> {
-  var reasons = app.logbook.held_back()
-    .map(((number, obstacle)) => { "road {number}'s save {words.what_happened(obstacle)}" })
-
-  if @problem is some(problem) { reasons.push(problem.details()) }
-  if @is_waiting { reasons.push("the disk didn't answer in time") }
-  reasons
+  not_saved.on_quitting(app.logbook.held_back(), @problem, is_out_of_time: @is_waiting)
 }
 
 // Adds whatever has changed since the last call to the next job.

@@ -103,7 +103,7 @@ fn play(wanted: RoadNumber?, timing: Timing) -> u8 {
   // If a signal stopped the program, it exits by that signal once main has returned.
   if received is some(signal) { Signals.exit_with_signal(signal) }
   losses = game.autosave.losses(game.app)
-  for reason in losses { io.print_error("pacenotes: Not saved: {reason}") }
+  for warning in losses { io.print_error("pacenotes: {warning}") }
   if losses.is_empty() { exit_code } else { 1 }
 }
 

@@ -104,7 +104,7 @@ fn World.wait(edit self, pause: Pause) {
   if pause is :a_second and not @is_disk_full { @forgetting = Set() }
 }
 
-// Takes the turns and quits. `check` gets the world, and the reasons for any "Not saved".
+// Takes the turns and quits. `check` gets the world, and any warnings of "Not saved".
 fn play(turns: [(Step, Pause)], check: fn(World, [Text])) {
   with Desk = Tray() {
     saved_game.start(0, (take app, take saving, _) => {
@@ -136,7 +136,7 @@ test "a road with nothing in its way is saved as it was left, with no warning" (
     for number in 0..=1 {
       if world.strangers.has(number) { continue }
       progress = world.progress(number)
-      expect not losses.any(reason => reason.contains("road {number}"))
+      expect not losses.any(warning => warning.contains("road {number}"))
       expect on_disk(number)
         == if progress.is_empty() { none } else { some(save_file.encode(number, progress)) }
     }

@@ -5,11 +5,11 @@ import ./widgets
 
 // With over six rows it would cover the large cards at 80 by 20. So the reason for not saving gets
 // only one, and two keys share another to make room for it.
-pub fn show(timing: Timing, not_saved: Text?) {
+pub fn show(timing: Timing, warning: Text?) {
   restart = " r    Race from the start line now"
   calls = " t    Calls in the next race: {timing.name}"
   ui.label(" Esc  Carry on")
-  if not_saved is none {
+  if warning is none {
     ui.label(restart)
     ui.label(calls)
   } else {
@@ -19,5 +19,5 @@ pub fn show(timing: Timing, not_saved: Text?) {
   ui.label(" n    Go to the next road")
   ui.label(" l    List my roads")
   ui.label(" q    Quit")
-  if not_saved is some(why) { ui.label(" Not saved: {why}", style: widgets.warning) }
+  if warning is some(line) { ui.label(" {line}", style: widgets.alert) }
 }

@@ -25,24 +25,6 @@ pub data Job {
 
 pub type Problem = no_home | in_use | cant_open(io.Error) | cant_write(io.Error)
 
-// This leaves out the path, so that it fits on a line of the menu.
-pub fn Problem.summary(self) -> Text {
-  match self {
-    :no_home => "HOME isn't set, and there's no --saves"
-    :in_use => "another game is using the saves folder"
-    :cant_open(error) => "can't open the saves folder: {error.reason}"
-    :cant_write(error) => "can't write a save: {error.reason}"
-  }
-}
-
-pub fn Problem.details(self) -> Text {
-  if self is :cant_open(error) | :cant_write(error) {
-    "{@summary()} ({error.path})"
-  } else {
-    @summary()
-  }
-}
-
 pub type Outcome =
   | opened(Contents)  // Nothing is written there until the game has seen what it has.
   | tried(Survey, Problem?)

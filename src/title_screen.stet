@@ -9,7 +9,7 @@ import ./scene
 import ./widgets { bold }
 import ./words
 
-pub fn show(ink: Ink, road: Road, progress: Progress, timing: Timing, not_saved: Text?) {
+pub fn show(ink: Ink, road: Road, progress: Progress, timing: Timing, warning: Text?) {
   ui.canvas((edit frame) => {
     scene.draw(edit frame, ink, road, :fog, Pose {})
     widgets.banner(edit frame, "T R U S T   Y O U R   O W N   N O T E S", row: 0)
@@ -21,9 +21,7 @@ pub fn show(ink: Ink, road: Road, progress: Progress, timing: Timing, not_saved:
       ui.label("Calls: {timing.name} (press t to change)", align: :center)
     })
 
-    if not_saved is some(why) {
-      ui.label("Not saved: {why}", style: widgets.warning, align: :center)
-    }
+    if warning is some(line) { ui.label(line, style: widgets.alert, align: :center) }
 
     step(
       "By daylight",

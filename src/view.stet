@@ -2,15 +2,15 @@
 import extra/term_ui as ui
 import ./app { App }
 import ./menu_screen
+import ./not_saved
 import ./picture { Ink }
 import ./race_screen
 import ./recce_screen
 import ./results_screen
 import ./road { Severity }
 import ./roads_screen
-import ./widgets
 import ./title_screen
-import ./words
+import ./widgets
 
 pub const frame_time = 40ms
 
@@ -42,7 +42,7 @@ pub fn show(edit app: App, ink: Ink, size: (Int, Int)) {
   if ui.every("frame", frame_time) { app.catch_up(ui.elapsed()) }
   if is_too_small { return show_notice(columns, rows) }
 
-  if why_not_saved(app) is not none and (app.list is not none or app.phase is not :title) {
+  if not_saved.on_screen(app) is not none and (app.list is not none or app.phase is not :title) {
     widgets.not_saved_corner()  // The title has a line of its own for this.
   }
 
@@ -52,14 +52,6 @@ pub fn show(edit app: App, ink: Ink, size: (Int, Int)) {
   } else {
     show_game(edit app, ink)
   }
-}
-
-fn why_not_saved(app: App) -> Text? {
-  obstacle = app.logbook.obstacles.get(app.road.number) else return app.save_problem
-
-  // The longer reason only just fits on its line of the menu.
-  subject = if obstacle is :damaged { "this road's save" } else { "this save" }
-  "{subject} {words.what_happened(obstacle)}"
 }
 
 fn show_notice(columns: Int, rows: Int) {
@@ -96,9 +88,9 @@ fn show_game(edit app: App, ink: Ink) {
 }
 
 fn show_menu(edit app: App) {
-  not_saved = why_not_saved(app)
-  ui.dialog("menu", "Paused", width: :fixed(if not_saved is none { 46 } else { 76 }), () => {
-    menu_screen.show(app.timing, not_saved)
+  warning = not_saved.on_screen(app)
+  ui.dialog("menu", "Paused", width: :fixed(if warning is none { 46 } else { 76 }), () => {
+    menu_screen.show(app.timing, warning)
     if ui.is_pressed(:escape) { app.is_paused = false }
     if ui.is_pressed(:enter) { app.is_paused = false }
     if is_typed('r') { app.start_race() }
@@ -137,7 +129,7 @@ fn show_question(edit app: App) {
 }
 
 fn show_title(edit app: App, ink: Ink) {
-  title_screen.show(ink, app.road, app.progress(), app.timing, why_not_saved(app))
+  title_screen.show(ink, app.road, app.progress(), app.timing, not_saved.on_screen(app))
   if ui.is_pressed(:enter, help: "start the daylight drive") { app.start_recce() }
   if is_typed('r', help: "race") { app.start_race() }
   if is_typed('t') { app.next_timing() }  // The key line is full, so the title itself names this.

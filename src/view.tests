@@ -12,6 +12,7 @@ import ./race { Race }
 import ./road { Road, RoadNumber }
 import ./saved_game
 import ./saver { Desk, Tray }
+import ./words
 
 type Choices = List<u8> where it.size <= 12
 

@@ -1,17 +1,18 @@
 // The styles and the pieces that several screens share.
 import extra/term_ui as ui
 import extra/tui { Frame, Run, Style }
+import ./not_saved
 import ./plan
 import ./road { Feature, Road }
 import ./words
 
 pub const bold = Style { bold: true }
 pub const dim = Style { dim: true }
-pub const warning = Style { color: :red, bold: true }
+pub const alert = Style { color: :red, bold: true }
 
 // This goes at the end of the key line, where there's never a card.
 pub fn not_saved_corner() {
-  ui.overlay(:bottom_right, () => ui.label("Not saved", style: warning))
+  ui.overlay(:bottom_right, () => ui.label(not_saved.heading, style: alert))
 }
 
 // `full_rows` is the height inside the panel on a terminal of 24 rows.

@@ -42,11 +42,6 @@ pub table obstacle_name(obstacle: Obstacle) -> Str {
   :changed_outside => "changed outside the game"
 }
 
-pub table what_happened(obstacle: Obstacle) -> Str {
-  :damaged         => "is damaged, or couldn't be read"
-  :changed_outside => "was changed outside the game; a restart loads it"
-}
-
 pub fn note_count(count: Size) -> Text {
   if count == 0 { "no notes" } else { count.with_noun("note", "notes") }
 }
