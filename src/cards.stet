@@ -9,6 +9,7 @@ import ./words
 
 const card_width = 15
 const gap_width = 3
+const large_pitch = card_width + gap_width
 const large_card_height = 5
 
 // Small cards are set apart, so that none reads as the end of the large one above it. They come
@@ -127,52 +128,65 @@ spec fn is_on_card(heard: [Note], index: Int, cards: [Card]) -> Bool {
 
 // Returns how many rows the cards take.
 pub fn draw(edit frame: Frame, race: Race) -> Int {
-  (notes, at) = (race.codriver.book.notes, race.car.at())
-  pitch = card_width + gap_width
-  per_row = max((frame.columns - gap_width) / pitch, 1)
-  cards = deal(race.codriver, at, per_row)
-  margin = (frame.columns - min(cards.size, per_row) * pitch + gap_width) / 2
-  small_width = min(cards.size - per_row, per_row) * small_pitch - 1
-  small_margin = (frame.columns - small_width + then_label.size) / 2
+  per_row = max((frame.columns - gap_width) / large_pitch, 1)
+  cards = deal(race.codriver, race.car.at(), per_row)
+  if cards.is_empty() { return 0 }
 
-  var height = 0
+  draw_large_row(edit frame, race, cards.first_items(per_row), has_more: cards.size > per_row)
+  if cards.size <= per_row { return large_card_height }
+
+  small = cards[per_row..]
+  draw_small_rows(edit frame, race, small, per_row)
+  first_small_row + small.size.ceil_div(per_row)
+}
+
+// A » joins the cards of one call, and ends the row if small cards follow.
+fn draw_large_row(edit frame: Frame, race: Race, cards: [Card], has_more: Bool) {
+  margin = (frame.columns - cards.size * large_pitch + gap_width) / 2
   for place, card in cards {
-    note = notes[card.index]
-    is_new = card.index >= race.latest_call.first and race.time < race.latest_call.time + flash_time
-    style = if is_new {
-      white
-    } else {
-      Style { ..ink, background: words.hazard_color(note.hazard) }
-    }
+    column = margin + place * large_pitch
+    draw_large_card(edit frame, race, card, column)
 
-    (column, row) = if place < per_row {
-      (margin + place * pitch, large_card_height - 1)
-    } else {
-      (small_margin + place % per_row * small_pitch, first_small_row + place / per_row - 1)
-    }
+    is_last = place + 1 == cards.size
+    is_joined = if is_last { has_more } else { is_linked(race.codriver.book.notes, card.index + 1) }
+    if is_joined { frame.put(column + card_width, 2, " » ", white) }
+  }
+}
 
-    height = row + 1
-    frame.put(column, row, caption(note, at), style)
-    if card.is_shared { frame.put(column + card_width, row, "+", white) }
-    if place >= per_row {
-      if place % per_row == 0 {
-        frame.put(column - then_label.size, row, then_label, on_black)
-      }
-
-      continue
-    }
-
-    frame.put(column, 0, " ".repeat(card_width), style)
-    for line in 0..3 {
-      frame.put(column, line + 1, "   {sign(note.hazard, line)}   ", style)
-    }
-
-    if place + 1 < cards.size and (place + 1 == per_row or is_linked(notes, card.index + 1)) {
-      frame.put(column + card_width, 2, " » ", white)
-    }
+fn draw_large_card(edit frame: Frame, race: Race, card: Card, column: Int) {
+  (note, style) = (race.codriver.book.notes[card.index], card_style(race, card))
+  frame.put(column, 0, " ".repeat(card_width), style)
+  for line in 0..3 {
+    frame.put(column, line + 1, "   {sign(note.hazard, line)}   ", style)
   }
 
-  height
+  frame.put(column, large_card_height - 1, caption(note, race.car.at()), style)
+}
+
+// The first row is centered, with its label, and the others line up under it.
+fn draw_small_rows(edit frame: Frame, race: Race, cards: [Card], per_row: CardsPerRow) {
+  width = min(cards.size, per_row) * small_pitch - 1
+  margin = (frame.columns - width + then_label.size) / 2
+  for place, card in cards {
+    (column, row) = (margin + place % per_row * small_pitch, first_small_row + place / per_row)
+    if column == margin {
+      frame.put(margin - then_label.size, row, then_label, on_black)
+    }
+
+    draw_small_card(edit frame, race, card, column, row)
+  }
+}
+
+fn draw_small_card(edit frame: Frame, race: Race, card: Card, column: Int, row: Int) {
+  note = race.codriver.book.notes[card.index]
+  frame.put(column, row, caption(note, race.car.at()), card_style(race, card))
+  if card.is_shared { frame.put(column + card_width, row, "+", white) }
+}
+
+fn card_style(race: Race, card: Card) -> Style {
+  is_new = card.index >= race.latest_call.first and race.time < race.latest_call.time + flash_time
+  if is_new { return white }
+  Style { ..ink, background: words.hazard_color(race.codriver.book.notes[card.index].hazard) }
 }
 
 // The bottom line of a large card, and all of a small one.
