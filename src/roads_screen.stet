@@ -6,11 +6,14 @@ import ./road_list { RoadList }
 import ./widgets { bold, dim }
 import ./words
 
-const columns = [
-  ui.TableColumn { title: "Road", width: :fixed(20) },
-  ui.TableColumn { title: "Notes", width: :fixed(26) },
-  ui.TableColumn { title: "Best time", width: :fill },
-]
+table Column | title: Str  | width: ui.Length {
+  number     | "Road"      | :fixed(20)
+  notes      | "Notes"     | :fixed(26)
+  best_time  | "Best time" | :fill
+}
+
+const columns =
+  Column.all.map(column => ui.TableColumn { title: column.title, width: column.width })
 
 // Returns the line that's selected, which the list's keys may have changed.
 pub fn show(logbook: Logbook, listed: [RoadNumber], list: RoadList) -> Size {
@@ -23,7 +26,7 @@ pub fn show(logbook: Logbook, listed: [RoadNumber], list: RoadList) -> Size {
       ui.label("No roads yet. A road is listed once it has a note or a ghost.")
     } else {
       selected = ui.table_list("roads", columns, listed.size, selected, (row, column) => {
-        ui.label(cell(logbook, listed[row], column))
+        ui.label(cell(logbook, listed[row], Column.all[column]))
       })
     }
   })
@@ -44,12 +47,21 @@ pub fn ask_to_forget(number: RoadNumber) {
   })
 }
 
-fn cell(logbook: Logbook, number: RoadNumber, column: Size) -> Text {
+fn cell(logbook: Logbook, number: RoadNumber, column: Column) -> Text {
   match column {
-    0 => "{number}"
-    1 if logbook.obstacles.get(number) is some(obstacle) => words.obstacle_name(obstacle)
-    _ if logbook.obstacles.has(number) => ""
-    1 => words.note_count(logbook.note_count(number))
-    else => if logbook.best_time(number) is some(time) { words.stopwatch(time) } else { "" }
+    :number => "{number}"
+    :notes => notes_cell(logbook, number)
+    :best_time => best_time_cell(logbook, number)
   }
+}
+
+// A road with an obstacle shows that in place of its notes, and has no time.
+fn notes_cell(logbook: Logbook, number: RoadNumber) -> Text {
+  if logbook.obstacles.get(number) is some(obstacle) { return words.obstacle_name(obstacle) }
+  words.note_count(logbook.note_count(number))
+}
+
+fn best_time_cell(logbook: Logbook, number: RoadNumber) -> Text {
+  if logbook.obstacles.has(number) { return "" }
+  if logbook.best_time(number) is some(time) { words.stopwatch(time) } else { "" }
 }
