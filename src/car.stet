@@ -2,7 +2,7 @@
 //
 // A terminal doesn't say when a key is released, so no control needs a key held down. A gear sets
 // the speed that the car accelerates or brakes to, and the wheel stays turned through a bend.
-import ./road { Point, Pose, Road, Side, crest_height, half_width }
+import ./road { Point, Pose, Road, Side, crest_height, ditch_offset, half_width }
 
 pub type Gear = Int where 1 <= it <= 6
 
@@ -37,7 +37,6 @@ table Surface | grip: F64 | braking: F64 {
   verge       | 8.5       | 11.0
 }
 
-const ditch_offset = half_width + 2.5
 const edge_width = 1.5
 const verge_speed = 10.0
 const speed_after_spin = 4.0

@@ -24,8 +24,8 @@ const unshared_rows = 3
 // A new call flashes white for this long.
 const flash_time = 300ms
 
-const ink = Style { color: :numbered(16), bold: true }
-const white = Style { ..ink, background: :numbered(231) }
+const lettering = Style { color: :numbered(16), bold: true }
+const white = Style { ..lettering, background: :numbered(231) }
 const on_black = Style { color: :numbered(231), background: :numbered(16), bold: true }
 
 // Which note in the notebook a card shows, and whether it also stands for later ones like it.
@@ -186,7 +186,7 @@ fn draw_small_card(edit frame: Frame, race: Race, card: Card, column: Int, row: 
 fn card_style(race: Race, card: Card) -> Style {
   is_new = card.index >= race.latest_call.first and race.time < race.latest_call.time + flash_time
   if is_new { return white }
-  Style { ..ink, background: words.hazard_color(race.codriver.book.notes[card.index].hazard) }
+  Style { ..lettering, background: words.hazard_color(race.codriver.book.notes[card.index].hazard) }
 }
 
 // The bottom line of a large card, and all of a small one.

@@ -56,6 +56,9 @@ pub type Road {
 
 pub const half_width = 4.5
 
+// How far from the center line the verge ends, and the ditch begins.
+pub const ditch_offset = half_width + 2.5
+
 data Shape { radius: F64, degrees: Int }
 
 // Tighter bends also turn further, so that a player can judge one by its shape.
@@ -87,7 +90,7 @@ pub fn Road.new(number: RoadNumber) -> Road {
   loop {
     features = lay_out(edit rng)
     finish = features[features.size - 1].end + 120
-    points = survey(features, finish)
+    points = center_line(features, finish)
     if keeps_clear_of_itself(points) { return Road { number, features, points } }
   }
 }
@@ -139,7 +142,7 @@ fn choose_side(edit rng: random.Rng, bearing: Int, degrees: Int) -> Side {
 }
 
 // Works out the center line, a meter at a time.
-fn survey(features: [Feature], finish: Size) -> List<Point> {
+fn center_line(features: [Feature], finish: Size) -> List<Point> {
   var points = List<Point>(), point = Point {}
   for at in 0..=finish {
     point = Point { east: point.east, north: point.north, heading: point.heading }

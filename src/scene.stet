@@ -1,7 +1,7 @@
 // The view from behind the car, in daylight or in fog.
 import extra/tui { Frame }
 import ./picture { Ink, Picture, Rgb, Vertex, rgb }
-import ./road { Point, Pose, Road, half_width }
+import ./road { Point, Pose, Road, ditch_offset, half_width }
 
 // Things start to fade at `clear_for` meters from the camera, and are gone at `visibility`.
 pub table Weather | clear_for: F64 | visibility: F64 | camera_height: F64 | haze: Rgb          | sky: Rgb {
@@ -142,7 +142,7 @@ fn Scene.draw_strip(edit self, road: Road, strip: Int) {
   far = road.point_at(F64((strip + 1) * strip_length))
   stripe = strip.floor_div(2).floor_mod(2)
   for side in [-1.0, 1.0] {
-    (edge, ditch, foot) = (side * half_width, side * (half_width + 2.5), side * 15.0)
+    (edge, ditch, foot) = (side * half_width, side * ditch_offset, side * 15.0)
     @fill(
       [
         near.beside(ditch),

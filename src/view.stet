@@ -7,7 +7,6 @@ import ./picture { Ink }
 import ./race_screen
 import ./recce_screen
 import ./results_screen
-import ./road { Severity }
 import ./roads_screen
 import ./title_screen
 import ./widgets
@@ -152,7 +151,7 @@ fn show_race(edit app: App, ink: Ink) {
   if ui.is_pressed(:right) { race.car.steer(:right) }
   if ui.is_pressed(:up) { race.car.shift_up() }
   if ui.is_pressed(:down) { race.car.shift_down() }
-  if typed_digit() is some(gear) { race.car.gear = gear }
+  if typed_one_to_six() is some(gear) { race.car.gear = gear }
 
   // The results wait for Enter, so that a last gear change can't rewrite a note.
   if race.is_finished(app.road) and ui.is_pressed(:enter, help: "results") { app.show_results() }
@@ -167,7 +166,7 @@ fn show_results(edit app: App) {
 }
 
 fn handle_note_keys(edit app: App) {
-  if typed_digit() is some(severity) { app.tap(:severity(severity)) }
+  if typed_one_to_six() is some(severity) { app.tap(:severity(severity)) }
   if is_typed('c', help: "crest") { app.tap(:crest) }
   if is_typed('g', help: "gravel") { app.tap(:gravel) }
   if is_typed('x', help: "erase") { app.erase() }
@@ -175,8 +174,11 @@ fn handle_note_keys(edit app: App) {
 
 fn is_typed(char: Char, help: Str = "") -> Bool { ui.is_pressed(:char(char), help: help) }
 
-fn typed_digit() -> Severity? {
-  var typed: Severity? = none
+// The same keys give a bend's severity for a note, and a gear in a race.
+type OneToSix = Int where 1 <= it <= 6
+
+fn typed_one_to_six() -> OneToSix? {
+  var typed: OneToSix? = none
   for index, char in "123456".char_list() {
     if is_typed(char) { typed = index + 1 }
   }
