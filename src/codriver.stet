@@ -18,11 +18,17 @@ pub table timing_after(timing: Timing) -> Timing {
   :early => :usual
 }
 
+// What's left of `meters` after going on for a second and a half, and then stopping at 9 m/s²,
+// which the brakes can do on any surface. Those take speed / 2.4 and speed² / 233.28 meters, so
+// this counts in 23328ths of a meter to keep to whole numbers. The claims use it, and the code
+// doesn't.
+pub spec fn room_to_spare(meters: Int, speed: Kmh) -> Int {
+  meters * 23328 - speed * 9720 - speed * speed * 100
+}
+
 // How many meters ahead of the car a note is called.
 pub fn lead_distance(speed: Kmh, timing: Timing) -> Size {
-  // There's room to go on for a second and a half, and then to stop at 9 m/s², which the brakes
-  // can do on any surface. In meters, those are speed / 2.4 and speed² / 233.28.
-  claim result * 23328 >= speed * 9720 + speed * speed * 100
+  claim room_to_spare(result, speed) >= 0
 
   usual = 10 + speed + speed * speed / 600
   match timing {
@@ -44,7 +50,7 @@ pub proof fn timings_are_a_third_apart(speed: Kmh) {
   spec late = lead_distance(speed, :late)
   spec early = lead_distance(speed, :early)
 
-  // The usual distance is the one from before there were timings.
+  // The usual distance is the one that NOTES.md gives.
   claim usual == 10 + speed + speed * speed / 600
   claim late < usual < early
 
@@ -53,7 +59,7 @@ pub proof fn timings_are_a_third_apart(speed: Kmh) {
   claim if speed < 100 { -3 < 3 * late - 2 * usual < 3 }
 
   // From there up, a late call leaves under 2 m more than it takes to stop.
-  claim if speed >= 100 { (late - 2) * 23328 < speed * 9720 + speed * speed * 100 }
+  claim if speed >= 100 { room_to_spare(late - 2, speed) < 0 }
 }
 
 pub proof fn faster_is_called_earlier(slow: Kmh, fast: Kmh, timing: Timing) {

@@ -1,6 +1,6 @@
 // One timed run: the car, the calls that it's given, and a record of what went wrong.
 import ./car { Car, Gear, Kmh, Mishap, tick }
-import ./codriver { CoDriver, Timing, lead_distance }
+import ./codriver { CoDriver, Timing, lead_distance, room_to_spare }
 import ./ghost { Ghost }
 import ./notes { Notebook }
 import ./road { Feature, Road, Side }
@@ -84,7 +84,7 @@ pub fn Race.advance(edit self, road: Road) {
   // on for a second and a half, and then to stop at 9 m/s².
   claim if not identical(@car, old @car) {
     every note in @codriver.book.notes[@codriver.called..] {
-      (note.at - @car.at()) * 23328 > @car.kmh() * 9720 + @car.kmh() * @car.kmh() * 100
+      room_to_spare(note.at - @car.at(), @car.kmh()) > 0
     }
   }
 
