@@ -33,9 +33,6 @@ pub fn Notebook.find(self, at: Size, kind: Kind) -> Note? {
 // Replaces any note that's on the same line.
 pub fn Notebook.write(edit self, note: Note) {
   claim is_written(old self, self, note)
-  claim @notes.has(note)
-  claim every other in old @notes { other.line() == note.line() or @notes.has(other) }
-  claim every other in @notes { other == note or (old @notes).has(other) }
 
   index = @notes.find_where(other => other.line() >= note.line()) else @notes.size
   if index < @notes.size and @notes[index].line() == note.line() {
