@@ -26,6 +26,7 @@
 
 ### The race
 - A note of any kind joins the call before it if it's within 135 m of that call's last note. Calls go by whole meters, so with the late timing it can take 2 km/h more to make one earlier.
+- In the six gears, late calls come 39, 55, 72, 92, 120 and 160 m ahead, and early ones 77, 109, 142, 177, 214 and 262 m. `t` steps from usual to late, to early and back.
 - Calls that don't fit in the row of large cards get small ones underneath, after a clear row and the word "then", and move up as earlier ones are passed. After three rows (12 cards at 80 columns), notes that say the same thing share one, which has the nearest one's distance and a +.
 - Messages such as "GO!" and "Not saved" cover no card. The menu may cover small cards, and never covers a large one.
 - The verge slows the car to 36 km/h. The ditch stops it for 2 s, and then it's back on the center line. A crest taken above 107 km/h ends in a spin, which is always listed at the crest.

@@ -6,7 +6,8 @@ import ./keys { down, enter, escape, left, right, up }
 import ./notes { Note, Notebook }
 import ./pilot
 import ./player {
-  Player, after_wild_race, at_first_call, by_daylight, has_dots, is_notice, on_two_roads, plan_rows,
+  Line, Player, after_wild_race, at_first_call, by_daylight, has_dots, is_notice, on_two_roads,
+  plan_rows,
 }
 import ./race { Race }
 import ./road { Road, RoadNumber }
@@ -26,6 +27,28 @@ fn play_saved(script: fn(edit Player)) {
       saved_game.run_frames(edit player.app, edit saving, 25)
     })
   }
+}
+
+test "the first road goes as README.md says" {
+  var player = Player()
+  player.press(enter)
+  player.wait(5s)
+  expect player.screen().contains("Gravel in") and player.screen().contains("how tight is it?")
+  player.press("g4")
+  expect player.screen().contains("Notes:  GRAVEL  LEFT 4\n")
+
+  player.press("qr3")
+  expect player.first_cards().map(card => copy card.cut_text(" at ").0) == ["GRAVEL", "LEFT 4"]
+  player.race_until(race => race.car.at() >= 120)
+  player.press(left)
+  _ = player.first_bend_line()
+  player.press(down)
+  expect player.selected_line() == Line { km: "0.12", bad_note: "", driving: "" }
+
+  player.press("{down}g{enter}")
+  expect player.app.book.notes.size == 3 and player.screen().contains("Level with the ghost")
+  player.press("qq")
+  expect player.session.has_quit()
 }
 
 test "no keys break any screen, at any size" (choices: Choices, columns: u8, rows: u8) {
